@@ -1,0 +1,15 @@
+# Notes
+
+## Open questions about the spec
+- **Should a request that's sent again get the same batch?** Here it gets a new one, and the batch whose reply was lost is never used. The server can't tell a retry from another caller who reuses a port and a tag, and a wrong guess would give both the same identifiers.
+- **What if the clock leaps far ahead, and is then put right?** If a batch was issued meanwhile, later ones can't both follow it and stay near the clock. Here the server keeps both rules and asks callers to wait, for years if need be. The way out is to retire its number, and start with a new number and a new folder.
+- **Is a time span about when identifiers were issued, or the time in them?** Here it's the time in them, which can be later than their issue by as much as the limit. To find all that were issued in a span, add the limit to its end.
+- **Who may call?** The spec names no sign-in, so anyone who can reach the port may.
+
+## Rules that must always hold
+1. Nobody else is given an identifier that I was given, even after a crash, a power failure or a clock that jumps back.
+2. My batch sorts after every earlier batch from that server, and after the identifier that I asked it to follow.
+3. Nobody's hint, however wild, puts an identifier further ahead of the clock than the configured limit.
+4. I'm only asked to wait when no batch could keep those rules, and a request that has to wait costs other callers nothing.
+5. An identifier decodes to the time, server and counter that were packed into it.
+6. Search bounds take in every identifier whose time is in my span, and no other.
