@@ -1,0 +1,2 @@
+# idserver
+A UDP server that issues batches of identifiers that sort by time.

@@ -1,0 +1,55 @@
+// Reads requests and writes replies. Each is one line of text in one datagram, and begins with a
+// tag that the caller chose. README.md lists them.
+import time
+import ./ids { Id, Parts }
+
+pub const max_request_size = 512
+const max_tag_size = 64
+
+pub type Tag = Text where 1 <= it.size <= max_tag_size and it.bytes.all(byte => byte is '!'..='~')
+
+pub type Command = decode(Id)
+
+pub type Problem = bad_request | bad_id
+
+// A request whose arguments are wrong still gets a reply, which says what's wrong with them.
+pub data Request { tag: Tag, body: Body }
+pub type Body = valid(Command) | invalid(Problem)
+
+// No reply may begin with a request's verb. If one did, a forged datagram could set two servers
+// answering each other forever.
+type Verb = decode
+pub type Reply = parts(Parts) | error(Problem)
+
+// Returns none for a datagram that doesn't begin with a tag and a verb, which gets no reply.
+pub fn parse(datagram: [u8]) -> Request? {
+  words = (try datagram.utf8()).words().list()
+  tag = try Tag.of(try words.get(0))
+  verb = try Verb.from_name(try words.get(1))
+  command = parse_command(verb, words[2..]) catch problem {
+    return Request { tag, body: :invalid(problem) }
+  }
+
+  Request { tag, body: :valid(command) }
+}
+
+fn parse_command(verb: Verb, arguments: [Str]) -> Command {
+  match (verb, arguments) {
+    (:decode, [id]) => :decode(parse_id(id))
+    else => fail Problem.bad_request
+  }
+}
+
+fn parse_id(word: Str) -> Id {
+  number = word.parse_digits(10) else fail Problem.bad_id
+  Id.of(number) else fail Problem.bad_id
+}
+
+pub fn format(tag: Tag, reply: Reply) -> Text {
+  body = match reply {
+    :parts(parts) => "parts {time.format(ids.start_of(parts.tick))} {parts.server} {parts.counter}"
+    :error(problem) => "error {problem.name}"
+  }
+
+  "{tag} {body}\n"
+}

@@ -1,0 +1,26 @@
+fn body_of(datagram: Str) -> Body? { parse(datagram)?.body }
+
+expect parse("t-1 decode 42\r\n") == Request { tag: "t-1", body: :valid(:decode(42)) }
+expect body_of("t decode 0000000000000000042") == :valid(:decode(42))
+expect body_of("t decode 9223372036854775807") == :valid(:decode(Int.max_value()))
+
+test "an identifier is digits alone, and fits in 63 bits" {
+  id = each("9223372036854775808", "99999999999999999999999", "-1", "+1", "1.0", "0x1", "x")
+  expect body_of("t decode {id}") == :invalid(:bad_id)
+}
+
+test "a request needs the right number of arguments" {
+  expect body_of(each("t decode", "t decode 1 2")) == :invalid(:bad_request)
+}
+
+test "a datagram without a tag and a verb isn't a request" {
+  expect parse(each("", "t", "decode 1", "t DECODE 1", "t\0 decode 1", "é decode 1")) is none
+  expect parse([0xff, ' ', 'd']) is none
+}
+
+expect parse("{"t".repeat(64)} decode 1") is not none
+expect parse("{"t".repeat(65)} decode 1") is none
+
+test "no reply can be taken for a request" (reply: Reply) {
+  expect parse(format(each("t", "decode"), reply)) is none
+}

@@ -1,0 +1,44 @@
+// Receives datagrams, and answers each one in a task of its own.
+import net
+import tasks
+import ./ids
+import ./protocol { Command, Reply }
+
+data Datagram { sender: net.Peer, bytes: List<u8> }
+
+// Returns when it's canceled, or if the socket fails.
+pub fn serve(socket: net.Socket) {
+  tasks.workers<Datagram>(
+    limits: tasks.request_limits,
+    () => receive(socket),
+    datagram => answer(socket, datagram),
+  )
+}
+
+fn receive(socket: net.Socket) -> tasks.Next<Datagram> {
+  var bytes = List<u8>()
+
+  // A longer datagram is dropped.
+  match Udp.receive(socket, edit bytes, protocol.max_request_size) {
+    :ok(_, sender) => :ok(Datagram { sender, bytes })
+    :refused | :timed_out => :not_yet
+    :closed | :canceled | :malformed => :done
+  }
+}
+
+fn answer(socket: net.Socket, datagram: Datagram) {
+  request = protocol.parse(datagram.bytes) else return
+  reply = match request.body {
+    :valid(command) => run(command)
+    :invalid(problem) => Reply.error(problem)
+  }
+
+  // A reply that can't be sent is like one that the network lost, and the caller will ask again.
+  _ = Udp.reply(socket, datagram.sender, protocol.format(request.tag, reply))
+}
+
+fn run(command: Command) -> Reply {
+  match command {
+    :decode(id) => :parts(ids.unpack(id))
+  }
+}
