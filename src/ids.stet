@@ -40,3 +40,8 @@ pub fn unpack(id: Id) -> Parts {
 }
 
 pub fn start_of(tick: Tick) -> Moment { Moment.from_ms(epoch_ms + tick) }
+
+pub fn time_of(id: Id) -> Moment { start_of(unpack(id).tick) }
+
+// The tick that `moment` falls in. It's outside Tick's range before 2019 and after 2088.
+pub fn tick_at(moment: Moment) -> Int { moment.ms() - epoch_ms }

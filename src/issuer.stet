@@ -1,0 +1,61 @@
+// Decides which identifiers a request gets, or how long its caller has to wait. It's told the time,
+// and never trusts that to go forward.
+must not panic
+
+import ./ids { Id, Parts, Server, Tick }
+
+// A batch is a run of consecutive numbers, so it has to fit in one tick.
+pub type Count = Int where 1 <= it <= ids.counter_count
+pub data Batch { first: Id, last: Id }
+
+// How far the time in an identifier may be ahead of the clock.
+pub type MaxAhead = Duration where it >= 0s, "can't be negative"
+
+// `exhausted` means that the batch would come after the last tick, so waiting wouldn't help.
+pub type Decision = issued(Batch) | wait(Duration) | exhausted
+
+// `latest` is at or after everything that this server has ever issued.
+pub type Issuer {
+  pub readonly server: Server,
+  pub readonly max_ahead: MaxAhead,
+  pub readonly latest: Id,
+}
+
+pub fn Issuer.new(server: Server, max_ahead: MaxAhead, latest: Id) -> Issuer {
+  Issuer { server, max_ahead, latest }
+}
+
+pub fn Issuer.issue(edit self, now: Moment, count: Count) -> Decision {
+  // **Order.** A batch sorts after all earlier ones, whatever the clock says.
+  claim if result is :issued(batch) { batch.first > old @latest and @latest == batch.last }
+
+  // **The limit.** No identifier is further ahead of the clock than the limit.
+  claim if result is :issued(batch) { ids.time_of(batch.last) - now <= @max_ahead }
+
+  // A request that gets no batch costs other callers nothing.
+  claim if result is not :issued(_) { identical(self, old self) }
+
+  batch = earliest_batch(@server, @latest, now, count) else return :exhausted
+  ahead = ids.time_of(batch.last) - now
+  if ahead > @max_ahead { return :wait(ahead - @max_ahead) }
+  @latest = batch.last
+  :issued(batch)
+}
+
+// The server's lowest batch that sorts after `floor` and isn't behind the clock.
+fn earliest_batch(server: Server, floor: Id, now: Moment, count: Count) -> Batch? {
+  used = ids.unpack(floor)
+  current_tick = ids.tick_at(now)
+  (tick, counter) = if current_tick > used.tick {
+    (current_tick, 0)
+  } else if used.server < server {
+    (used.tick, 0)
+  } else if used.server == server and used.counter + count < ids.counter_count {
+    (used.tick, used.counter + 1)
+  } else {
+    (used.tick + 1, 0)
+  }
+
+  first = ids.pack(Parts { tick: try Tick.of(tick), server, counter })
+  Batch { first, last: first + (count - 1) }
+}
