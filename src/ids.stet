@@ -45,3 +45,8 @@ pub fn time_of(id: Id) -> Moment { start_of(unpack(id).tick) }
 
 // The tick that `moment` falls in. It's outside Tick's range before 2019 and after 2088.
 pub fn tick_at(moment: Moment) -> Int { moment.ms() - epoch_ms }
+
+// The highest identifier that any server could have in a tick.
+pub fn last_in(tick: Tick) -> Id {
+  pack(Parts { tick, server: server_count - 1, counter: counter_count - 1 })
+}

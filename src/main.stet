@@ -4,17 +4,29 @@ import error
 import net { LocalPort }
 import serving
 import tasks
-import ./service
+import server/saved_state
+import ./ids { Server }
+import ./issuer { Issuer, MaxAhead }
+import ./reservation { database }
+import ./service { Batches }
 
 // Issues identifiers that sort by time.
 data Options is cli.Cli {
-  listen: net.Address,  // where callers send their requests
+  listen: net.Address,       // where callers send their requests
+  server: Server,            // this server's number, from 0 to 1023, which no other may have
+  data: cli.File,            // the folder that it keeps through restarts
+  max_ahead: MaxAhead = 1s,  // how far identifiers may run ahead of the clock
 }
 
-// The exit code is 2 for a bad option, and 1 for any other failure.
+// The exit code is 2 for a bad option, 3 if the data is in use, 4 if it's damaged, and 1 for any
+// other failure.
 fn main() {
   options = cli.read<Options>("idserver")
-  serve_until_stopped(options.listen)
+  with saved_state.Store = database.open_in(options.data.path()) {
+    with Batches = Issuer(options.server, options.max_ahead, latest: reservation.saved_ceiling()) {
+      database.upkeep().run(() => serve_until_stopped(options.listen))
+    }
+  }
 }
 
 fn serve_until_stopped(address: net.Address) {

@@ -2,15 +2,17 @@
 // tag that the caller chose. README.md lists them.
 import time
 import ./ids { Id, Parts }
+import ./issuer { Batch, Count }
 
 pub const max_request_size = 512
 const max_tag_size = 64
+const id_digits = 19
 
 pub type Tag = Text where 1 <= it.size <= max_tag_size and it.bytes.all(byte => byte is '!'..='~')
 
-pub type Command = decode(Id)
+pub type Command = next(Count) | decode(Id)
 
-pub type Problem = bad_request | bad_id
+pub type Problem = bad_request | bad_count | bad_id | exhausted | unavailable
 
 // A request whose arguments are wrong still gets a reply, which says what's wrong with them.
 pub data Request { tag: Tag, body: Body }
@@ -18,8 +20,8 @@ pub type Body = valid(Command) | invalid(Problem)
 
 // No reply may begin with a request's verb. If one did, a forged datagram could set two servers
 // answering each other forever.
-type Verb = decode
-pub type Reply = parts(Parts) | error(Problem)
+type Verb = next | decode
+pub type Reply = ids(Batch) | wait(Duration) | parts(Parts) | error(Problem)
 
 // Returns none for a datagram that doesn't begin with a tag and a verb, which gets no reply.
 pub fn parse(datagram: [u8]) -> Request? {
@@ -35,9 +37,15 @@ pub fn parse(datagram: [u8]) -> Request? {
 
 fn parse_command(verb: Verb, arguments: [Str]) -> Command {
   match (verb, arguments) {
+    (:next, [count]) => :next(parse_count(count))
     (:decode, [id]) => :decode(parse_id(id))
     else => fail Problem.bad_request
   }
+}
+
+fn parse_count(word: Str) -> Count {
+  number = word.parse_digits(10) else fail Problem.bad_count
+  Count.of(number) else fail Problem.bad_count
 }
 
 fn parse_id(word: Str) -> Id {
@@ -47,9 +55,14 @@ fn parse_id(word: Str) -> Id {
 
 pub fn format(tag: Tag, reply: Reply) -> Text {
   body = match reply {
+    :ids(batch) => "ids {format_id(batch.first)} {format_id(batch.last)}"
+    :wait(delay) => "wait {delay.round_up(1ms).ms()}"
     :parts(parts) => "parts {time.format(ids.start_of(parts.tick))} {parts.server} {parts.counter}"
     :error(problem) => "error {problem.name}"
   }
 
   "{tag} {body}\n"
 }
+
+// Identifiers all have the same width, so that they sort as text too.
+fn format_id(id: Id) -> Text { id.zero_pad(id_digits) }

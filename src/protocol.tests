@@ -9,8 +9,15 @@ test "an identifier is digits alone, and fits in 63 bits" {
   expect body_of("t decode {id}") == :invalid(:bad_id)
 }
 
+expect body_of("t next 1") == :valid(:next(1))
+
+test "a count is from 1 to 4096" {
+  expect body_of("t next {each("0", "4097", "-1", "99999999999999999999", "x")}")
+    == :invalid(:bad_count)
+}
+
 test "a request needs the right number of arguments" {
-  expect body_of(each("t decode", "t decode 1 2")) == :invalid(:bad_request)
+  expect body_of(each("t decode", "t decode 1 2", "t next", "t next 1 2")) == :invalid(:bad_request)
 }
 
 test "a datagram without a tag and a verb isn't a request" {
@@ -20,6 +27,13 @@ test "a datagram without a tag and a verb isn't a request" {
 
 expect parse("{"t".repeat(64)} decode 1") is not none
 expect parse("{"t".repeat(65)} decode 1") is none
+
+expect format("t", :ids(Batch { first: 9, last: 10 }))
+  == "t ids 0000000000000000009 0000000000000000010\n"
+
+// A wait is rounded up, or the caller would come back too soon.
+expect format("t", :wait(1us)) == "t wait 1\n"
+expect format("t", :wait(2ms)) == "t wait 2\n"
 
 test "no reply can be taken for a request" (reply: Reply) {
   expect parse(format(each("t", "decode"), reply)) is none

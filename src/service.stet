@@ -2,7 +2,11 @@
 import net
 import tasks
 import ./ids
+import ./issuer { Count, Issuer }
 import ./protocol { Command, Reply }
+import ./reservation
+
+pub shared port Batches = Issuer { issue }
 
 data Datagram { sender: net.Peer, bytes: List<u8> }
 
@@ -39,6 +43,24 @@ fn answer(socket: net.Socket, datagram: Datagram) {
 
 fn run(command: Command) -> Reply {
   match command {
+    :next(count) => next_batch(count)
     :decode(id) => :parts(ids.unpack(id))
+  }
+}
+
+// The batch is chosen before the wait for the disk, so batches are in the order that their requests
+// arrived, and all the requests that arrive during one write can share it.
+fn next_batch(count: Count) -> Reply {
+  match Batches.issue(Clock.now(), count) {
+    :issued(batch) => {
+      reservation.cover(batch.last) catch e {
+        Log.line("can't save the ceiling: {e}")
+        return :error(:unavailable)
+      }
+
+      :ids(batch)
+    }
+    :wait(delay) => :wait(delay)
+    :exhausted => :error(:exhausted)
   }
 }

@@ -1,0 +1,41 @@
+// What the server remembers through a crash. It doesn't save each batch. It saves a ceiling that's
+// a little above them, sends no identifier above the saved ceiling, and after a restart carries on
+// from there.
+import server/rules
+import server/saved_state
+import server/store
+import ./ids { Id }
+
+// A larger margin means fewer writes, but a restart skips more time, which callers may have to wait
+// out.
+const margin_ticks = 250
+
+pub type State { ceiling: Id = 0 }
+pub State is store.Tables
+
+pub State is saved_state.Stored {
+  fn rules(before: State, after: State, edit tx: saved_state.Tx) {
+    never_falls = tx.keeps_rule("the ceiling never falls", after.ceiling >= before.ceiling)
+    proved require never_falls
+  }
+}
+
+pub const database = saved_state.Database<State>.new()
+
+// No identifier above this has ever been sent.
+pub fn saved_ceiling() -> Id { database.state().ceiling }
+
+// Returns once the ceiling on disk is at or above `id`. If it fails, `id` mustn't be sent.
+pub fn cover(id: Id) {
+  if saved_ceiling() >= id { return }
+  database.change(rules.no_caller(), (state, _) => state.raise_to_cover(id))
+}
+
+fn State.raise_to_cover(edit self, id: Id) {
+  claim @ceiling >= id
+
+  // Another request may have raised it while this one waited for its turn.
+  if @ceiling >= id { return }
+  last_tick = ids.tick_count - 1
+  @ceiling = ids.last_in(min(ids.unpack(id).tick + margin_ticks, last_tick))
+}
