@@ -1,6 +1,9 @@
 // These tests run the real main on a simulated network, disk and clock.
 import tasks
-import server/scenarios { checkpoint, send_sigterm, udp_connect_to, write_bytes }
+import server/scenarios {
+  checkpoint, kill, move_clock, power_loss, send_sigterm, set_disk_fault, start, udp_connect_to,
+  wait, write_bytes,
+}
 import ./ids
 import ./issuer { Batch }
 
@@ -93,5 +96,155 @@ test "SIGTERM stops the server at once" {
     since = checkpoint()
     send_sigterm()
     expect since.exit_codes() == [0] and checkpoint().at - since.at < 1000
+  })
+}
+
+// ## Restarts, clocks and disks
+
+test "after a restart with the clock set back, callers wait, and then the order carries on" {
+  with_server(() => {
+    before = get_batch("ann")
+    match each(0..3) {
+      0 => kill()
+      1 => power_loss()
+      else => send_sigterm()
+    }
+
+    move_clock(-1m)
+    start([])
+    delay = wait_in(send("ann", "t next 1"))
+    expect 58s < delay < 60s
+    wait(delay)
+    expect are_in_order([before, get_batch("ann")])
+  })
+}
+
+test "a clock that jumps back is borrowed over up to the limit, and waited out beyond it" {
+  with_server(() => {
+    first = get_batch("ann")
+    move_clock(-900ms)
+    second = get_batch("ann")
+    expect second.first == first.last + 1
+
+    move_clock(-1m)
+    wait(wait_in(send("ann", "t next 1")))
+    expect are_in_order([second, get_batch("ann")])
+  })
+}
+
+test "a clock that leaps ahead and is put right costs a wait, and not the order" {
+  with_server(() => {
+    move_clock(24h)
+    early = get_batch("ann")
+    move_clock(-24h)
+    delay = wait_in(send("ann", "t next 1"))
+    expect 24h - 2s < delay < 24h
+    move_clock(delay)
+    expect are_in_order([early, get_batch("ann")])
+  })
+}
+
+test "with no borrowing, a quick restart costs a wait of no more than the margin" {
+  with_server(max_ahead: "0s", () => {
+    before = get_batch("ann")
+    kill()
+    start([])
+    delay = wait_in(send("ann", "t next 1"))
+    expect delay <= 251ms
+    wait(delay)
+    expect are_in_order([before, get_batch("ann")])
+  })
+}
+
+test "while the disk is full no batch is issued, but identifiers are still decoded" {
+  with_server(() => {
+    before = get_batch("ann")
+    wait(1s)
+    set_disk_fault(:full)
+    expect send("ann", "t next 1") == "t error unavailable\n"
+    expect send("ann", "t next 1") == "t error unavailable\n"
+    expect send("ann", "t decode 0") == "t parts 2019-01-01T00:00:00.000Z 0 0\n"
+
+    set_disk_fault(:ok)
+    expect are_in_order([before, get_batch("ann")])
+  })
+}
+
+test "a batch under the saved ceiling doesn't need the disk" {
+  with_server(() => {
+    before = get_batch("ann")
+    set_disk_fault(:full, optional: true)
+    expect are_in_order([before, get_batch("ann")])
+  })
+}
+
+test "a slow disk delays a batch, and nothing else" {
+  with_server(() => {
+    set_disk_fault(:slow(2s))
+    asked_at = server_time()
+    _ = tasks.all(
+      () => {
+        _ = get_batch("ann")
+        expect server_time() - asked_at >= 2s
+      },
+      () => {
+        wait(100ms)
+        expect send("bo", "t decode 0") == "t parts 2019-01-01T00:00:00.000Z 0 0\n"
+        expect server_time() - asked_at < 1s
+      },
+    )
+  })
+}
+
+test "a disk that hangs costs a request its reply, and the server carries on afterward" {
+  with_server(() => {
+    set_disk_fault(:slow(20s))
+    expect send("ann", "t next 1") == ""
+    set_disk_fault(:ok)
+    wait(1m)
+    expect send("ann", "") == ""
+    _ = get_batch("bo")
+  })
+}
+
+test "a shutdown answers a request that's waiting for the disk" {
+  with_server(() => {
+    set_disk_fault(:slow(1s))
+    since = checkpoint()
+    _ = tasks.all(
+      () => get_batch("ann"),
+      () => {
+        wait(100ms)
+        send_sigterm()
+      },
+    )
+    expect since.exit_codes() == [0]
+  })
+}
+
+// This runs many times, with a crash, a power loss, a full disk or a failed sync at each write in
+// turn. The clock is then set back to before all of it, so only what was saved keeps the order. The
+// limit is wide enough that the last request doesn't have to wait.
+test "whatever fails, no identifier is issued twice or out of order" {
+  with_server(max_ahead: "48h", () => {
+    var batches: List<Batch> = [get_batch("ann")]
+    wait(1s)
+    replies = simulate(() => {
+      together = tasks.map_index(2, i => send("caller-{i}", "t next 4096"))
+      wait(1s)
+      (together, send("bo", "t next 4096"))
+    })
+
+    batches.extend(replies.0.filter_map(reply => batch_in(reply)).sorted_by(batch => batch.first))
+    if batch_in(replies.1) is some(batch) { batches.push(batch) }
+
+    move_clock(-24h)
+    for caller in ["cy", "di"] {
+      power_loss()
+      start([])
+      batches.push(get_batch(caller))
+    }
+
+    expect are_in_order(batches)
   })
 }

@@ -8,6 +8,10 @@ import ./reservation
 
 pub shared port Batches = Issuer { issue }
 
+// A request that waits longer than this for the disk gets no reply. Until then, a shutdown doesn't
+// cut it off.
+const request_timeout = 5s
+
 data Datagram { sender: net.Peer, bytes: List<u8> }
 
 // Returns when it's canceled, or if the socket fails.
@@ -15,7 +19,7 @@ pub fn serve(socket: net.Socket) {
   tasks.workers<Datagram>(
     limits: tasks.request_limits,
     () => receive(socket),
-    datagram => answer(socket, datagram),
+    datagram => tasks.uncanceled(request_timeout, () => answer(socket, datagram)),
   )
 }
 
@@ -54,7 +58,8 @@ fn next_batch(count: Count) -> Reply {
   match Batches.issue(Clock.now(), count) {
     :issued(batch) => {
       reservation.cover(batch.last) catch e {
-        Log.line("can't save the ceiling: {e}")
+        // The store logs its own refusals, and a line for each request would flood the log.
+        if not e.had_no_effect() { Log.line("can't save the ceiling: {e}") }
         return :error(:unavailable)
       }
 
