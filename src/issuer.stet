@@ -12,7 +12,10 @@ pub data Batch { first: Id, last: Id }
 pub type MaxAhead = Duration where it >= 0s, "can't be negative"
 
 // `exhausted` means that the batch would come after the last tick, so waiting wouldn't help.
-pub type Decision = issued(Batch) | wait(Duration) | exhausted
+pub type Decision = issued(Batch) | wait(Duration, Cause) | exhausted
+
+// What's too far ahead of the clock. If it's the server, another server might not need to wait.
+pub type Cause = server | hint
 
 // `latest` is at or after everything that this server has ever issued.
 pub type Issuer {
@@ -25,19 +28,28 @@ pub fn Issuer.new(server: Server, max_ahead: MaxAhead, latest: Id) -> Issuer {
   Issuer { server, max_ahead, latest }
 }
 
-pub fn Issuer.issue(edit self, now: Moment, count: Count) -> Decision {
+// `hint` is an identifier that the batch has to follow. It may be any number at all.
+pub fn Issuer.issue(edit self, now: Moment, count: Count, hint: Id? = none) -> Decision {
   // **Order.** A batch sorts after all earlier ones, whatever the clock says.
   claim if result is :issued(batch) { batch.first > old @latest and @latest == batch.last }
 
-  // **The limit.** No identifier is further ahead of the clock than the limit.
+  // **Hints.** A batch sorts after its hint.
+  claim if result is :issued(batch) and hint is some(named) { batch.first > named }
+
+  // **The limit.** No identifier is further ahead of the clock than the limit, whatever the hint.
   claim if result is :issued(batch) { ids.time_of(batch.last) - now <= @max_ahead }
 
   // A request that gets no batch costs other callers nothing.
   claim if result is not :issued(_) { identical(self, old self) }
 
-  batch = earliest_batch(@server, @latest, now, count) else return :exhausted
+  (floor, cause) = match hint {
+    some(named) if named > @latest => (named, Cause.hint)
+    else => (@latest, Cause.server)
+  }
+
+  batch = earliest_batch(@server, floor, now, count) else return :exhausted
   ahead = ids.time_of(batch.last) - now
-  if ahead > @max_ahead { return :wait(ahead - @max_ahead) }
+  if ahead > @max_ahead { return :wait(ahead - @max_ahead, cause) }
   @latest = batch.last
   :issued(batch)
 }

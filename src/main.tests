@@ -38,7 +38,7 @@ fn batch_in(reply: Str) -> Batch? {
 }
 
 fn wait_in(reply: Str) -> Duration {
-  [_, "wait", ms] = reply.words().list()[..] else panic("not a wait: {reply}")
+  [_, "wait", ms, _] = reply.words().list()[..] else panic("not a wait: {reply}")
   Duration.from_ms(ms.to_int() else panic("not a number: {ms}"))
 }
 
@@ -96,6 +96,46 @@ test "SIGTERM stops the server at once" {
     since = checkpoint()
     send_sigterm()
     expect since.exit_codes() == [0] and checkpoint().at - since.at < 1000
+  })
+}
+
+// ## Hints
+
+// An identifier from a server with a higher number, whose clock is ahead by `lead`.
+fn hint_ahead_by(lead: Duration) -> ids.Id { ids.last_in(ids.tick_at(server_time() + lead)) }
+
+test "a hint within the limit is followed at once, and so is its batch after a power failure" {
+  with_server(max_ahead: "1h", () => {
+    hint = hint_ahead_by(59m)
+    batch = get_batch("ann", "t next 10 after {hint}")
+    expect batch.first > hint
+
+    power_loss()
+    start([])
+    expect are_in_order([batch, get_batch("bo")])
+  })
+}
+
+test "a hint beyond the limit is followed after the wait that's given" {
+  with_server(() => {
+    hint = hint_ahead_by(5s)
+    reply = send("ann", "t next 10 after {hint}")
+    expect reply == "t wait 4001 hint\n"
+    wait(wait_in(reply))
+    expect get_batch("ann", "t next 10 after {hint}").first > hint
+  })
+}
+
+test "a wild hint leaves no trace, even after a restart" {
+  with_server(() => {
+    expect send("ann", "t next 1 after {hint_ahead_by(24h * 3650)}").ends_with(" hint\n")
+    expect send("ann", "t next 1 after {Int.max_value()}") == "t error exhausted\n"
+    if each(false, true) {
+      kill()
+      start([])
+    }
+
+    expect ids.time_of(get_batch("bo").last) <= server_time()
   })
 }
 

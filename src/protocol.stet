@@ -2,7 +2,7 @@
 // tag that the caller chose. README.md lists them.
 import time
 import ./ids { Id, Parts }
-import ./issuer { Batch, Count }
+import ./issuer { Batch, Cause, Count }
 
 pub const max_request_size = 512
 const max_tag_size = 64
@@ -10,7 +10,7 @@ const id_digits = 19
 
 pub type Tag = Text where 1 <= it.size <= max_tag_size and it.bytes.all(byte => byte is '!'..='~')
 
-pub type Command = next(Count) | decode(Id)
+pub type Command = next(count: Count, hint: Id?) | decode(Id)
 
 pub type Problem = bad_request | bad_count | bad_id | exhausted | unavailable
 
@@ -21,7 +21,7 @@ pub type Body = valid(Command) | invalid(Problem)
 // No reply may begin with a request's verb. If one did, a forged datagram could set two servers
 // answering each other forever.
 type Verb = next | decode
-pub type Reply = ids(Batch) | wait(Duration) | parts(Parts) | error(Problem)
+pub type Reply = ids(Batch) | wait(Duration, Cause) | parts(Parts) | error(Problem)
 
 // Returns none for a datagram that doesn't begin with a tag and a verb, which gets no reply.
 pub fn parse(datagram: [u8]) -> Request? {
@@ -37,7 +37,8 @@ pub fn parse(datagram: [u8]) -> Request? {
 
 fn parse_command(verb: Verb, arguments: [Str]) -> Command {
   match (verb, arguments) {
-    (:next, [count]) => :next(parse_count(count))
+    (:next, [count]) => :next(parse_count(count), none)
+    (:next, [count, "after", hint]) => :next(parse_count(count), parse_id(hint))
     (:decode, [id]) => :decode(parse_id(id))
     else => fail Problem.bad_request
   }
@@ -56,7 +57,7 @@ fn parse_id(word: Str) -> Id {
 pub fn format(tag: Tag, reply: Reply) -> Text {
   body = match reply {
     :ids(batch) => "ids {format_id(batch.first)} {format_id(batch.last)}"
-    :wait(delay) => "wait {delay.round_up(1ms).ms()}"
+    :wait(delay, cause) => "wait {delay.round_up(1ms).ms()} {cause.name}"
     :parts(parts) => "parts {time.format(ids.start_of(parts.tick))} {parts.server} {parts.counter}"
     :error(problem) => "error {problem.name}"
   }

@@ -9,7 +9,14 @@ test "an identifier is digits alone, and fits in 63 bits" {
   expect body_of("t decode {id}") == :invalid(:bad_id)
 }
 
-expect body_of("t next 1") == :valid(:next(1))
+expect body_of("t next 1") == :valid(:next(1, none))
+expect body_of("t next 4096 after 42") == :valid(:next(4096, 42))
+
+test "a hint that can't be read is refused, and never ignored" {
+  expect body_of("t next 1 after 9223372036854775808") == :invalid(:bad_id)
+  expect body_of(each("t next 1 after", "t next 1 before 2", "t next 1 after 2 3"))
+    == :invalid(:bad_request)
+}
 
 test "a count is from 1 to 4096" {
   expect body_of("t next {each("0", "4097", "-1", "99999999999999999999", "x")}")
@@ -32,8 +39,8 @@ expect format("t", :ids(Batch { first: 9, last: 10 }))
   == "t ids 0000000000000000009 0000000000000000010\n"
 
 // A wait is rounded up, or the caller would come back too soon.
-expect format("t", :wait(1us)) == "t wait 1\n"
-expect format("t", :wait(2ms)) == "t wait 2\n"
+expect format("t", :wait(1us, :server)) == "t wait 1 server\n"
+expect format("t", :wait(2ms, :hint)) == "t wait 2 hint\n"
 
 test "no reply can be taken for a request" (reply: Reply) {
   expect parse(format(each("t", "decode"), reply)) is none

@@ -1,7 +1,7 @@
 // Receives datagrams, and answers each one in a task of its own.
 import net
 import tasks
-import ./ids
+import ./ids { Id }
 import ./issuer { Count, Issuer }
 import ./protocol { Command, Reply }
 import ./reservation
@@ -47,15 +47,15 @@ fn answer(socket: net.Socket, datagram: Datagram) {
 
 fn run(command: Command) -> Reply {
   match command {
-    :next(count) => next_batch(count)
+    :next(count, hint) => next_batch(count, hint)
     :decode(id) => :parts(ids.unpack(id))
   }
 }
 
 // The batch is chosen before the wait for the disk, so batches are in the order that their requests
 // arrived, and all the requests that arrive during one write can share it.
-fn next_batch(count: Count) -> Reply {
-  match Batches.issue(Clock.now(), count) {
+fn next_batch(count: Count, hint: Id?) -> Reply {
+  match Batches.issue(Clock.now(), count, hint) {
     :issued(batch) => {
       reservation.cover(batch.last) catch e {
         // The store logs its own refusals, and a line for each request would flood the log.
@@ -65,7 +65,7 @@ fn next_batch(count: Count) -> Reply {
 
       :ids(batch)
     }
-    :wait(delay) => :wait(delay)
+    :wait(delay, cause) => :wait(delay, cause)
     :exhausted => :error(:exhausted)
   }
 }
