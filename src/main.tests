@@ -83,6 +83,22 @@ test "an identifier is decoded, and the reply has the request's tag" {
   })
 }
 
+test "a search for a span finds the batch that was issued in it, and not its neighbors" {
+  with_server(() => {
+    earlier = get_batch("ann")
+    from = server_time()
+    during = get_batch("ann")
+    until = server_time()
+    later = get_batch("ann")
+
+    reply = send("bo", "t bounds {from} {until}")
+    expect reply.words().list()[..] is ["t", "range", low, high]
+      and "{earlier.last}" < low <= "{during.first}"
+      and "{during.last}" <= high < "{later.first}"
+    expect send("bo", "t bounds {from} {from}") == "t empty\n"
+  })
+}
+
 test "a datagram that isn't a request, or is too long, gets no reply" {
   with_server(() => {
     expect send("ann", "t error bad_id\n") == ""

@@ -3,6 +3,7 @@
 import time
 import ./ids { Id, Parts }
 import ./issuer { Batch, Cause, Count }
+import ./search { Bounds, Span }
 
 pub const max_request_size = 512
 const max_tag_size = 64
@@ -10,9 +11,9 @@ const id_digits = 19
 
 pub type Tag = Text where 1 <= it.size <= max_tag_size and it.bytes.all(byte => byte is '!'..='~')
 
-pub type Command = next(count: Count, hint: Id?) | decode(Id)
+pub type Command = next(count: Count, hint: Id?) | decode(Id) | bounds(Span)
 
-pub type Problem = bad_request | bad_count | bad_id | exhausted | unavailable
+pub type Problem = bad_request | bad_count | bad_id | bad_time | bad_span | exhausted | unavailable
 
 // A request whose arguments are wrong still gets a reply, which says what's wrong with them.
 pub data Request { tag: Tag, body: Body }
@@ -20,8 +21,15 @@ pub type Body = valid(Command) | invalid(Problem)
 
 // No reply may begin with a request's verb. If one did, a forged datagram could set two servers
 // answering each other forever.
-type Verb = next | decode
-pub type Reply = ids(Batch) | wait(Duration, Cause) | parts(Parts) | error(Problem)
+type Verb = next | decode | bounds
+
+pub type Reply =
+  | ids(Batch)
+  | wait(Duration, Cause)
+  | parts(Parts)
+  | range(Bounds)
+  | empty
+  | error(Problem)
 
 // Returns none for a datagram that doesn't begin with a tag and a verb, which gets no reply.
 pub fn parse(datagram: [u8]) -> Request? {
@@ -40,6 +48,7 @@ fn parse_command(verb: Verb, arguments: [Str]) -> Command {
     (:next, [count]) => :next(parse_count(count), none)
     (:next, [count, "after", hint]) => :next(parse_count(count), parse_id(hint))
     (:decode, [id]) => :decode(parse_id(id))
+    (:bounds, [from, until]) => :bounds(parse_span(from, until))
     else => fail Problem.bad_request
   }
 }
@@ -54,11 +63,21 @@ fn parse_id(word: Str) -> Id {
   Id.of(number) else fail Problem.bad_id
 }
 
+fn parse_span(from: Str, until: Str) -> Span {
+  span = Span { from: parse_time(from), until: parse_time(until) }
+  if span.until < span.from { fail Problem.bad_span }
+  span
+}
+
+fn parse_time(word: Str) -> Moment { time.parse(word) else fail Problem.bad_time }
+
 pub fn format(tag: Tag, reply: Reply) -> Text {
   body = match reply {
     :ids(batch) => "ids {format_id(batch.first)} {format_id(batch.last)}"
     :wait(delay, cause) => "wait {delay.round_up(1ms).ms()} {cause.name}"
     :parts(parts) => "parts {time.format(ids.start_of(parts.tick))} {parts.server} {parts.counter}"
+    :range(bounds) => "range {format_id(bounds.low)} {format_id(bounds.high)}"
+    :empty => "empty"
     :error(problem) => "error {problem.name}"
   }
 

@@ -23,8 +23,19 @@ test "a count is from 1 to 4096" {
     == :invalid(:bad_count)
 }
 
+expect body_of("t bounds 1970-01-01T00:00:01Z 1970-01-01T02:00:02.5+02:00")
+  == :valid(:bounds(Span { from: Moment.from_ms(1000), until: Moment.from_ms(2500) }))
+
+test "a span has two full times, in order" {
+  bad_time = each("2027-01-08", "2027-02-30T00:00:00Z", "2027-01-08T00:00:00", "5")
+  expect body_of("t bounds {bad_time} 2028-01-01T00:00:00Z") == :invalid(:bad_time)
+  expect body_of("t bounds 2026-01-01T00:00:00Z {bad_time}") == :invalid(:bad_time)
+  expect body_of("t bounds 2028-01-01T00:00:00Z 2026-01-01T00:00:00Z") == :invalid(:bad_span)
+}
+
 test "a request needs the right number of arguments" {
-  expect body_of(each("t decode", "t decode 1 2", "t next", "t next 1 2")) == :invalid(:bad_request)
+  expect body_of(each("t decode", "t decode 1 2", "t next", "t next 1 2", "t bounds 1"))
+    == :invalid(:bad_request)
 }
 
 test "a datagram without a tag and a verb isn't a request" {

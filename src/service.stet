@@ -5,6 +5,7 @@ import ./ids { Id }
 import ./issuer { Count, Issuer }
 import ./protocol { Command, Reply }
 import ./reservation
+import ./search
 
 pub shared port Batches = Issuer { issue }
 
@@ -49,6 +50,7 @@ fn run(command: Command) -> Reply {
   match command {
     :next(count, hint) => next_batch(count, hint)
     :decode(id) => :parts(ids.unpack(id))
+    :bounds(span) => :range(search.bounds(span) else return :empty)
   }
 }
 
