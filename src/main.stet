@@ -23,6 +23,7 @@ data Options is cli.Cli {
 fn main() {
   options = cli.read<Options>("idserver")
   with saved_state.Store = database.open_in(options.data.path()) {
+    reservation.take_ownership(options.server)
     with Batches = Issuer(options.server, options.max_ahead, latest: reservation.saved_ceiling()) {
       database.upkeep().run(() => serve_until_stopped(options.listen))
     }

@@ -1,8 +1,8 @@
 // These tests run the real main on a simulated network, disk and clock.
 import tasks
 import server/scenarios {
-  checkpoint, kill, move_clock, power_loss, send_sigterm, set_disk_fault, start, udp_connect_to,
-  wait, write_bytes,
+  checkpoint, kill, move_clock, power_loss, run_command, send_sigterm, set_disk_fault, start,
+  udp_connect_to, wait, write_bytes,
 }
 import ./ids
 import ./issuer { Batch }
@@ -302,5 +302,27 @@ test "whatever fails, no identifier is issued twice or out of order" {
     }
 
     expect are_in_order(batches)
+  })
+}
+
+// ## Options
+
+test "a folder can't be used by another server" {
+  with_server(() => {
+    before = get_batch("ann")
+    send_sigterm()
+    since = checkpoint()
+    start(["--listen", "127.0.0.1:8090", "--server", "8", "--data", "data"])
+    expect since.exit_codes() == [2] and since.was_logged("belongs to server 7")
+
+    start(["--listen", "127.0.0.1:8090", "--server", "7", "--data", "data"])
+    expect are_in_order([before, get_batch("ann")])
+  })
+}
+
+test "a missing or impossible option is refused" {
+  options = each("", "--server 1024", "--server -1", "--server 7 --max-ahead=-1s")
+  scenarios.run(main, autostart: false, () => {
+    expect run_command("--listen 127.0.0.1:8090 --data data {options}").exit_code == 2
   })
 }

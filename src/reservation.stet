@@ -1,16 +1,17 @@
 // What the server remembers through a crash. It doesn't save each batch. It saves a ceiling that's
 // a little above them, sends no identifier above the saved ceiling, and after a restart carries on
 // from there.
+import server/config
 import server/rules
 import server/saved_state
 import server/store
-import ./ids { Id }
+import ./ids { Id, Server }
 
 // A larger margin means fewer writes, but a restart skips more time, which callers may have to wait
 // out.
 const margin_ticks = 250
 
-pub type State { ceiling: Id = 0 }
+pub type State { owner: Server? = none, ceiling: Id = 0 }
 pub State is store.Tables
 
 pub State is saved_state.Stored {
@@ -21,6 +22,16 @@ pub State is saved_state.Stored {
 }
 
 pub const database = saved_state.Database<State>.new()
+
+// Gives a new folder to `server`, and refuses one that's another's. A ceiling says nothing about
+// what a different server has issued, so two whose folders were swapped could repeat themselves.
+pub fn take_ownership(server: Server) {
+  match database.state().owner {
+    none => database.change(rules.no_caller(), (state, _) => state.owner = server)
+    some(owner) if owner == server => {}
+    some(owner) => fail config.exit_error(2, "--data belongs to server {owner}, and not {server}")
+  }
+}
 
 // No identifier above this has ever been sent.
 pub fn saved_ceiling() -> Id { database.state().ceiling }
