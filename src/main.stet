@@ -13,7 +13,7 @@ import ./service { Batches }
 // Issues identifiers that sort by time.
 data Options is cli.Cli {
   listen: net.Address,       // where callers send their requests
-  server: Server,            // this server's number, from 0 to 1023, which no other may have
+  server: Server,            // this server's number, which no other may have
   data: cli.File,            // the folder that it keeps through restarts
   max_ahead: MaxAhead = 1s,  // how far identifiers may run ahead of the clock
 }

@@ -1,0 +1,132 @@
+#!/usr/bin/env python3
+"""Checks the built server on real sockets and a real disk: bursts, kills and the largest requests.
+
+The test runner sets PROGRAM and PORT. This reads identifiers as README.md says to, and not with
+the server's own code.
+"""
+import itertools
+import os
+import random
+import socket
+import subprocess
+import time
+from concurrent.futures import ThreadPoolExecutor
+
+ADDRESS = ("127.0.0.1", int(os.environ["PORT"]))
+EPOCH_MS = 1546300800000
+SERVER = 1023
+MAX_AHEAD_MS = 400
+MAX_COUNT = 4096
+CALLERS = 8
+
+
+def command(port):
+    return [os.environ["PROGRAM"], "--listen", f"127.0.0.1:{port}", "--server", str(SERVER),
+            "--data", "data", "--max-ahead", f"{MAX_AHEAD_MS}ms"]
+
+
+def start_server():
+    server = subprocess.Popen(command(ADDRESS[1]), stdout=subprocess.PIPE, text=True)
+    assert server.stdout.readline().startswith("listening on "), "the server didn't start"
+    return server
+
+
+def new_socket(timeout):
+    caller = socket.socket(socket.AF_INET, socket.SOCK_DGRAM)
+    caller.settimeout(timeout)
+    caller.connect(ADDRESS)
+    return caller
+
+
+def ask(request):
+    with new_socket(timeout=10) as caller:
+        caller.send(request.encode())
+        return caller.recv(1024).decode()
+
+
+def tick_now():
+    return time.time_ns() // 1_000_000 - EPOCH_MS
+
+
+def call_until_killed(server, batches):
+    """Asks for batches as fast as it can, some with hints on either side of the limit."""
+    with new_socket(timeout=0.5) as caller:
+        for tag in itertools.count():
+            count = random.choice([1, 100, MAX_COUNT])
+            lead = random.choice([MAX_AHEAD_MS - 50, MAX_AHEAD_MS + 50, 10**9])
+            hint = (tick_now() + lead) << 22 if tag % 10 == 0 else 0
+            try:
+                caller.send(f"{tag} next {count} after {hint}".encode())
+                while (reply := caller.recv(1024).decode().split())[0] != str(tag):
+                    pass
+            except (socket.timeout, ConnectionRefusedError):
+                if server.poll() is not None:
+                    return
+                continue
+
+            assert reply[1] in ("ids", "wait"), reply
+            if reply[1] == "ids":
+                first, last = int(reply[2]), int(reply[3])
+                assert last - first + 1 == count and first > hint, reply
+                assert first >> 12 == last >> 12 and (first >> 12) % 1024 == SERVER, reply
+                assert last >> 22 <= tick_now() + MAX_AHEAD_MS, f"too far ahead: {reply}"
+                batches.append((first, last))
+
+
+def burst_and_kill():
+    """Returns the batches of one run of the server, in order."""
+    server = start_server()
+    by_caller = [[] for _ in range(CALLERS)]
+    with ThreadPoolExecutor(CALLERS) as pool:
+        try:
+            calls = [pool.submit(call_until_killed, server, batches) for batches in by_caller]
+            deadline = time.monotonic() + 30
+            while min(map(len, by_caller)) < 200 and not any(call.done() for call in calls):
+                assert time.monotonic() < deadline, "the callers got too few batches"
+                time.sleep(0.01)
+        finally:
+            server.kill()
+            server.wait()
+
+    for call, batches in zip(calls, by_caller):
+        call.result()
+        check_order(batches)
+    return sorted(itertools.chain(*by_caller))
+
+
+def check_order(batches):
+    for earlier, later in zip(batches, batches[1:]):
+        assert earlier[1] < later[0], f"{later} doesn't follow {earlier}"
+
+
+def check_extremes():
+    tag = "t" * 64
+    largest = 2**63 - 1
+    assert ask(f"{tag} decode {largest}".ljust(512)) == (
+        f"{tag} parts 2088-09-06T15:47:35.551Z 1023 4095\n")
+    assert ask("t bounds 0000-01-01T00:00:00Z 9999-12-31T23:59:59.999999999Z") == (
+        f"t range {0:019} {largest}\n")
+    assert ask(f"t next {MAX_COUNT} after {largest}") == "t error exhausted\n"
+
+    # The first reply is to the last datagram, so the largest one that UDP allows got none.
+    with new_socket(timeout=10) as caller:
+        caller.send(b"large decode 1".ljust(65507))
+        caller.send(b"small decode 1")
+        assert caller.recv(1024).startswith(b"small parts ")
+
+
+def main():
+    check_order([batch for _ in range(4) for batch in burst_and_kill()])
+
+    server = start_server()
+    try:
+        check_extremes()
+        second = subprocess.run(command(0), timeout=30)
+        assert second.returncode == 3, f"a second server on the folder gave {second.returncode}"
+        server.terminate()
+        assert server.wait(timeout=10) == 0, "the server didn't stop cleanly"
+    finally:
+        server.kill()
+
+
+main()
