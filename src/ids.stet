@@ -41,7 +41,12 @@ pub fn unpack(id: Id) -> Parts {
 
 pub fn start_of(tick: Tick) -> Moment { Moment.from_ms(epoch_ms + tick) }
 
-pub fn time_of(id: Id) -> Moment { start_of(unpack(id).tick) }
+pub fn time_of(id: Id) -> Moment {
+  // The claims about the limit and about searches rest on this, so it's stated in plain numbers.
+  claim result.micros() == (1_546_300_800_000 + id / (1 << 22)) * 1000
+
+  start_of(unpack(id).tick)
+}
 
 // The tick that `moment` falls in. It's outside Tick's range before 2019 and after 2088.
 pub fn tick_at(moment: Moment) -> Int { moment.ms() - epoch_ms }

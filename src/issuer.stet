@@ -23,9 +23,24 @@ pub type Issuer {
   pub readonly max_ahead: MaxAhead,
   pub readonly latest: Id,
 }
+  claim every method {
+    @latest >= old @latest and @server == old @server and @max_ahead == old @max_ahead
+  }
 
 pub fn Issuer.new(server: Server, max_ahead: MaxAhead, latest: Id) -> Issuer {
   Issuer { server, max_ahead, latest }
+}
+
+// Whether the `count` numbers from `first` would do as a batch, if there were no limit. They have
+// to be this server's, follow its earlier ones and the hint, and have a time that isn't in the
+// past.
+spec fn Issuer.could_issue(self, first: Id, now: Moment, count: Count, hint: Id?) -> Bool {
+  parts = ids.unpack(first)
+  parts.server == @server
+    and parts.counter + count <= ids.counter_count
+    and first > @latest
+    and (hint is not some(named) or first > named)
+    and now - ids.time_of(first) < 1ms
 }
 
 // `hint` is an identifier that the batch has to follow. It may be any number at all.
@@ -38,6 +53,29 @@ pub fn Issuer.issue(edit self, now: Moment, count: Count, hint: Id? = none) -> D
 
   // **The limit.** No identifier is further ahead of the clock than the limit, whatever the hint.
   claim if result is :issued(batch) { ids.time_of(batch.last) - now <= @max_ahead }
+
+  // **Batches.** It has the size that was asked for, and borrows no more time than it has to.
+  claim if result is :issued(batch) {
+    batch.last - batch.first + 1 == count
+      and (old self).could_issue(batch.first, now, count, hint)
+      and every other: Id {
+        if (old self).could_issue(other, now, count, hint) { other >= batch.first }
+      }
+  }
+
+  // **Waiting.** A caller only waits if every possible batch is beyond the limit, and no longer
+  // than it takes for one to come within it.
+  claim if result is :wait(delay, _) {
+    delay > 0s and every other: Id {
+      if (old self).could_issue(other, now, count, hint) {
+        ids.time_of(other) - now - @max_ahead >= delay
+      }
+    }
+  }
+
+  claim if result is :exhausted {
+    every other: Id { not (old self).could_issue(other, now, count, hint) }
+  }
 
   // A request that gets no batch costs other callers nothing.
   claim if result is not :issued(_) { identical(self, old self) }
@@ -52,6 +90,16 @@ pub fn Issuer.issue(edit self, now: Moment, count: Count, hint: Id? = none) -> D
   if ahead > @max_ahead { return :wait(ahead - @max_ahead, cause) }
   @latest = batch.last
   :issued(batch)
+}
+
+// A caller who waits as long as it's told to gets its batch, unless another got in first. Nothing
+// calls this, which is here to be proved.
+pub fn waiting_is_enough(before: Issuer, now: Moment, count: Count, hint: Id?) -> Bool {
+  claim result
+
+  var issuer = copy before
+  :wait(delay, _) = issuer.issue(now, count, hint) else return true
+  issuer.issue(now + delay, count, hint) is :issued(_)
 }
 
 // The server's lowest batch that sorts after `floor` and isn't behind the clock.

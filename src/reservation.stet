@@ -38,6 +38,10 @@ pub fn saved_ceiling() -> Id { database.state().ceiling }
 
 // Returns once the ceiling on disk is at or above `id`. If it fails, `id` mustn't be sent.
 pub fn cover(id: Id) {
+  claim if succeeds {
+    (any saved_ceiling returned ceiling { ceiling >= id }) or saved_state.Database.change returned _
+  }
+
   if saved_ceiling() >= id { return }
   database.change(rules.no_caller(), (state, _) => state.raise_to_cover(id))
 }

@@ -36,6 +36,16 @@ fn receive(socket: net.Socket) -> tasks.Next<Datagram> {
 }
 
 fn answer(socket: net.Socket, datagram: Datagram) {
+  // **Saving.** A reply only has a batch that the issuer chose for this request, and only once the
+  // saved ceiling covers it.
+  claim before protocol.format(_, sent) {
+    if sent is :ids(batch) {
+      last Batches.issue returned decision
+        and decision == :issued(batch)
+        and reservation.cover(batch.last) returned _
+    }
+  }
+
   request = protocol.parse(datagram.bytes) else return
   reply = match request.body {
     :valid(command) => run(command)
