@@ -10,6 +10,17 @@
 1. Nobody else is given an identifier that I was given, even after a crash, a power failure or a clock that jumps back.
 2. My batch sorts after every earlier batch from that server, and after the identifier that I asked it to follow.
 3. Nobody's hint, however wild, puts an identifier further ahead of the clock than the configured limit.
-4. I'm only asked to wait when no batch could keep those rules, and a request that has to wait costs other callers nothing.
+4. I'm only asked to wait when the server can't be sure of those rules yet, and a request that has to wait costs other callers nothing.
 5. An identifier decodes to the time, server and counter that were packed into it.
 6. Search bounds take in every identifier whose time is in my span, and no other.
+
+## Other rules
+- Batches are in the order that the server read their requests. Replies to requests that overlap may arrive in another order.
+- A batch never spans two milliseconds. If it doesn't fit in what's left of one, the rest of that one is skipped.
+- A restart skips up to 251 ms of identifiers. If that puts the server past its limit, callers wait out the difference.
+- A hint can be any identifier, even one that nobody issued. One within the limit moves the server ahead for every caller.
+- A wait is rounded up to a whole millisecond. It has no upper bound, and holds no place in line.
+- An identifier's time is a whole millisecond. In a span's times, digits finer than a microsecond are ignored.
+- `decode` and `bounds` work while the disk is failing, and so does `next` while it's under the saved ceiling. A batch that was refused as `unavailable` is never sent to anyone.
+- A request that waits over 5 s for the disk gets no reply. A shutdown finishes the requests that the server has read.
+- A data folder belongs to the first server number that used it. With another number, the server exits with 2.

@@ -1,2 +1,53 @@
 # idserver
-A UDP server that issues batches of identifiers that sort by time.
+A UDP server that issues batches of identifiers that sort by time. They stay unique and in order through bursts, crashes and a clock that jumps back. Servers share nothing, so run as many as you like, each with its own number and folder.
+
+    stet build
+    tmp/main --listen 127.0.0.1:7400 --server 7 --data data
+
+`--server` is from 0 to 1023. `--max-ahead` is how far an identifier's time may run ahead of the clock, which is 1s by default. To try it from bash:
+
+    exec 3<> /dev/udp/127.0.0.1/7400
+    ask() { echo "$*" >&3; timeout 5 head -n 1 <&3; }
+
+    ask a next 100                               # a ids FIRST LAST
+    ask b next 1 after 2000000000000000000       # b wait MS hint, until the year 2034
+    ask c decode 1061577503539228714             # c parts 2027-01-08T09:30:00.000Z 7 42
+    ask d bounds 2027-01-08T00:00:00Z 2027-01-09T00:00:00Z
+
+## Identifiers
+An identifier is a number that fits in a signed 64-bit column. From its highest bits, it has 41 for the milliseconds since 2019-01-01 UTC, 10 for the server and 12 for a counter. That's 4,096 for each server in each millisecond, until September 2088. Replies give it in 19 digits, so it sorts as text too. Keep it as a string in JavaScript, which would round it.
+
+## The protocol
+A request is one datagram of words, up to 512 bytes. It begins with a tag that you choose, of up to 64 printable ASCII characters. The reply is one line that begins with the same tag.
+
+| Request | Reply | Meaning |
+|-|-|-|
+| `TAG next COUNT` or `TAG next COUNT after ID` | `TAG ids FIRST LAST` | Every number from FIRST to LAST is yours, and sorts after ID, your *hint*. COUNT is from 1 to 4096. |
+| | `TAG wait MS server` | A burst, a restart or a clock that jumped back has put this server at its limit. Ask again in MS milliseconds, or ask another server. |
+| | `TAG wait MS hint` | Your hint is too far ahead of the clock to follow yet. |
+| `TAG decode ID` | `TAG parts TIME SERVER COUNTER` | What's packed in it. That doesn't show that it was ever issued. |
+| `TAG bounds FROM UNTIL` | `TAG range LOW HIGH` | Search with `BETWEEN LOW AND HIGH` for any server's identifiers whose time is at or after FROM, and before UNTIL. Times are in RFC 3339. |
+| | `TAG empty` | No identifier could have such a time. |
+| Any of those | `TAG error WORD` | WORD is `bad_request`, `bad_count`, `bad_id`, `bad_time`, `bad_span` (it ends before it starts), `exhausted` (the batch would be past 2088) or `unavailable` (the server can't save, so try later). |
+
+Any other datagram gets no reply. Datagrams can be lost or repeated, so **give each request a new tag, and use only the first reply that has it.** If none comes, ask again, and you'll get a new batch.
+
+## Running it
+- **Never give two servers the same number.** Nothing can check that for you.
+- **Keep the data folder.** It holds a ceiling, a quarter of a second above the latest batch when it's saved. Nothing above the saved ceiling is sent, and a restart carries on from it. After the first start, set `DATA_THERE=1`, so that a missing folder is an error.
+- **If the folder is lost, or is an old copy,** start with a new number and a new folder. The old number is only safe again once the clock has passed all that it issued.
+- **Listen only on a private network.** There's no sign-in, so any caller can use up the server's identifiers for as long as it keeps asking.
+
+## What's proved
+These hold for every request, clock reading and hint, within one run of the server:
+- A batch has the size that was asked for, and the server's number. It sorts after the server's earlier batches and after its hint, so no identifier is issued twice.
+- No identifier is further ahead than the limit, by the clock as it was read for that request. None is from an earlier millisecond than the clock's, or borrows more time than it has to.
+- A caller only waits if no batch fits within the limit, and its request then changes nothing. The wait is just long enough, if the clock runs steadily and nobody else gets a batch first.
+- An identifier decodes to the parts that were packed into it.
+- Search bounds take in every identifier whose time is in the span, and no other.
+- A reply has a batch only if it was chosen for that request, and the step that saves the ceiling succeeded. No change lowers the saved ceiling.
+
+## What's only tested
+- That the ceiling reaches the disk and a restart carries on from it, which is what keeps the order through a crash. The tests simulate kills, power failures and bad disks at each write, with the clock then set back, and kill the built server in the middle of bursts.
+- Reading options and requests, passing them and the clock's time to the proved code, and writing replies as text.
+- Shutdown, and refusing a folder that's in use or is another server's.
