@@ -43,6 +43,13 @@ spec fn Issuer.could_issue(self, first: Id, now: Moment, count: Count, hint: Id?
     and now - ids.time_of(first) < 1ms
 }
 
+// Whether every batch that would do for a request is beyond the limit.
+spec fn Issuer.has_no_room(self, now: Moment, count: Count, hint: Id?) -> Bool {
+  every first: Id {
+    if @could_issue(first, now, count, hint) { ids.time_of(first) - now > @max_ahead }
+  }
+}
+
 // `hint` is an identifier that the batch has to follow. It may be any number at all.
 pub fn Issuer.issue(edit self, now: Moment, count: Count, hint: Id? = none) -> Decision {
   // **Order.** A batch sorts after all earlier ones, whatever the clock says.
@@ -71,6 +78,18 @@ pub fn Issuer.issue(edit self, now: Moment, count: Count, hint: Id? = none) -> D
         ids.time_of(other) - now - @max_ahead >= delay
       }
     }
+  }
+
+  // **Blame.** A wait names whichever is further ahead, and the server if they're level.
+  claim if result is :wait(_, cause) {
+    (cause is :hint) == (hint is some(named) and named > old @latest)
+  }
+
+  // What's blamed would have caused a wait by itself. So nobody leaves a server that has room, or
+  // doubts a hint that a server which had issued nothing could have followed.
+  claim if result is :wait(_, :server) { (old self).has_no_room(now, count, none) }
+  claim if result is :wait(_, :hint) {
+    Issuer { ..old self, latest: 0 }.has_no_room(now, count, hint)
   }
 
   claim if result is :exhausted {

@@ -83,6 +83,22 @@ test "hints that each go a little further can't creep past the limit" {
   expect issuer.issue(at(100), 1, id(110, 8, 0)) == :wait(1ms, :hint)
 }
 
+test "if the server and the hint are both beyond the limit, the further one is blamed" {
+  (hint, expected) = each(
+    (id(120, 7, 0), Decision.wait(40ms, :server)),
+    (id(150, 7, 5), Decision.wait(40ms, :server)),
+    (id(150, 7, 6), Decision.wait(40ms, :hint)),
+    (id(180, 7, 0), Decision.wait(70ms, :hint)),
+  )
+  var issuer = Issuer(7, 10ms, id(150, 7, 5))
+  expect issuer.issue(at(100), 1, hint) == expected
+}
+
+test "a hint within the limit isn't blamed for a server that's beyond it" {
+  var issuer = Issuer(7, 10ms, id(150, 7, 5))
+  expect issuer.issue(at(100), 1, each(0, id(110, 7, 0))) == :wait(40ms, :server)
+}
+
 // ## A plain model
 
 type NearTick = Int where 0 <= it <= 6
@@ -109,7 +125,8 @@ test "any requests, with the clock going both ways, get what a plain search find
     ticks_over = expected.last / 4_194_304 - (step.clock + 2)
     decision = issuer.issue(at(step.clock), step.count, hint)
     if ticks_over > 0 {
-      expect decision is :wait(delay, _) and delay == 1ms * ticks_over
+      cause: Cause = if (hint else 0) > highest { :hint } else { :server }
+      expect decision == :wait(1ms * ticks_over, cause)
     } else {
       expect decision == :issued(expected)
       highest = expected.last
