@@ -5,3 +5,6 @@ limits src/main.stet
   may listen on $--listen
   may read $BACKUP_SENT
   may edit $--data
+
+  // The proofs rest on every change keeping the store's rules, and being saved if it returns.
+  nobody may use saved_state.Tx.skip_proof, saved_state.Tx.rollback, saved_state.Tx.dry_run

@@ -310,7 +310,7 @@ test "whatever fails, no identifier is issued twice or out of order" {
 test "a folder can't be used by another server" {
   with_server(() => {
     before = get_batch("ann")
-    send_sigterm()
+    if each(false, true) { power_loss() } else { send_sigterm() }
     since = checkpoint()
     start(["--listen", "127.0.0.1:8090", "--server", "8", "--data", "data"])
     expect since.exit_codes() == [2] and since.was_logged("belongs to server 7")

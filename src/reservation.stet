@@ -18,6 +18,10 @@ pub State is saved_state.Stored {
   fn rules(before: State, after: State, edit tx: saved_state.Tx) {
     never_falls = tx.keeps_rule("the ceiling never falls", after.ceiling >= before.ceiling)
     proved require never_falls
+
+    is_same_owner = before.owner is none or after.owner == before.owner
+    keeps_owner = tx.keeps_rule("a folder's owner never changes", is_same_owner)
+    proved require keeps_owner
   }
 }
 
@@ -26,11 +30,27 @@ pub const database = saved_state.Database<State>.new()
 // Gives a new folder to `server`, and refuses one that's another's. A ceiling says nothing about
 // what a different server has issued, so two whose folders were swapped could repeat themselves.
 pub fn take_ownership(server: Server) {
-  match database.state().owner {
-    none => database.change(rules.no_caller(), (state, _) => state.owner = server)
-    some(owner) if owner == server => {}
-    some(owner) => fail config.exit_error(2, "--data belongs to server {owner}, and not {server}")
+  // **Ownership.** It only returns once the store has said that the folder is this server's.
+  claim if succeeds {
+    (any saved_state.Database<State>.state returned saved { saved.owner == server })
+      or any saved_state.Database<State>.change<Server> returned saved { saved == server }
   }
+
+  owner = database.state().owner else save_first_owner(server)
+  if owner != server {
+    fail config.exit_error(2, "--data belongs to server {owner}, and not {server}")
+  }
+}
+
+// Returns the folder's owner, which becomes `server` if there was none.
+fn save_first_owner(server: Server) -> Server {
+  database.change(rules.no_caller(), (state, _) => {
+    claim state.owner == result
+
+    owner = state.owner else server
+    state.owner = owner
+    owner
+  })
 }
 
 // No identifier above this has ever been sent.

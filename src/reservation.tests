@@ -13,3 +13,25 @@ test "the margin stops at the last identifier" {
   state.raise_to_cover(Int.max_value() - 1)
   expect state.ceiling == Int.max_value()
 }
+
+// ## The store's rules
+
+fn is_allowed(before: State, after: State) -> Bool {
+  var tx = saved_state.fake_tx("", Moment.epoch())
+  saved_state.run_rules(before, after, edit tx)
+  tx.broken_rule is none
+}
+
+test "a folder gets an owner once, which can't be changed or removed" {
+  owned = State { owner: each(0, 7) }
+  expect is_allowed(State {}, owned)
+  expect is_allowed(owned, State { ..owned, ceiling: 1 })
+  expect not is_allowed(owned, State { owner: 8 })
+  expect not is_allowed(owned, State { owner: none })
+}
+
+test "the ceiling can stay or rise, but can't fall" {
+  before = State { owner: 7, ceiling: 100 }
+  expect is_allowed(before, State { ..before, ceiling: each(100, 101) })
+  expect not is_allowed(before, State { ..before, ceiling: 99 })
+}
