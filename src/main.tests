@@ -252,6 +252,21 @@ test "a slow disk delays a batch, and nothing else" {
   })
 }
 
+test "a batch under a ceiling that's still being written waits for that write" {
+  with_server(() => {
+    set_disk_fault(:slow(2s))
+    asked_at = server_time()
+    batches = tasks.map_index(3, i => {
+      wait(50ms * i)
+      batch = get_batch("caller-{i}")
+      expect server_time() - asked_at >= 2s
+      batch
+    })
+
+    expect are_in_order(batches)
+  })
+}
+
 test "a disk that hangs costs a request its reply, and the server carries on afterward" {
   with_server(() => {
     set_disk_fault(:slow(20s))

@@ -54,20 +54,46 @@ fn save_first_owner(server: Server) -> Server {
 }
 
 // No identifier above this has ever been sent.
-pub fn saved_ceiling() -> Id { database.state().ceiling }
+pub fn saved_ceiling() -> Id {
+  claim any saved_state.Database<State>.state returned saved { result == saved.ceiling }
+
+  database.state().ceiling
+}
+
+// Whether the store has shown a ceiling at or above `id`, or has finished saving one.
+pub spec fn is_covered(id: Id) -> Bool {
+  (any saved_state.Database<State>.state returned saved { saved.ceiling >= id })
+    or any save_ceiling returned ceiling { ceiling >= id }
+}
 
 // Returns once the ceiling on disk is at or above `id`. If it fails, `id` mustn't be sent.
 pub fn cover(id: Id) {
+  claim if succeeds { is_covered(id) } else { saved_state.Database.change failed _ }
+
+  if saved_ceiling() < id { _ = save_ceiling(id) }
+}
+
+// Raises the ceiling to cover `id`. It returns the ceiling that the store saved, since a claim can
+// only see what a change did through its result.
+fn save_ceiling(id: Id) -> Id {
   claim if succeeds {
-    (any saved_ceiling returned ceiling { ceiling >= id }) or saved_state.Database.change returned _
+    any saved_state.Database<State>.change<Id> returned saved { saved == result }
   }
 
-  if saved_ceiling() >= id { return }
-  database.change(rules.no_caller(), (state, _) => state.raise_to_cover(id))
+  database.change(rules.no_caller(), (state, _) => {
+    claim state.ceiling == result
+
+    state.raise_to_cover(id)
+    state.ceiling
+  })
 }
 
 fn State.raise_to_cover(edit self, id: Id) {
   claim @ceiling >= id
+
+  // **The margin.** A restart carries on from the ceiling, so one that ran away would lock callers
+  // out.
+  claim @ceiling == old @ceiling or ids.time_of(@ceiling) - ids.time_of(id) <= 250ms
 
   // Another request may have raised it while this one waited for its turn.
   if @ceiling >= id { return }

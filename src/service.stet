@@ -42,7 +42,7 @@ fn answer(socket: net.Socket, datagram: Datagram) {
     if sent is :ids(batch) {
       last Batches.issue returned decision
         and decision == :issued(batch)
-        and reservation.cover(batch.last) returned _
+        and reservation.is_covered(batch.last)
     }
   }
 
