@@ -17,8 +17,9 @@ pub type Decision = issued(Batch) | wait(Duration, Cause) | exhausted
 // What's too far ahead of the clock. If it's the server, another server might not need to wait.
 pub type Cause = server | hint
 
-// `latest` is at or after everything that this server has ever issued.
-pub type Issuer {
+// `latest` is at or after everything that this server has ever issued. An Issuer is unique,
+// since a copy would issue the same identifiers again.
+pub unique type Issuer {
   pub readonly server: Server,
   pub readonly max_ahead: MaxAhead,
   pub readonly latest: Id,
@@ -28,6 +29,8 @@ pub type Issuer {
   }
 
 pub fn Issuer.new(server: Server, max_ahead: MaxAhead, latest: Id) -> Issuer {
+  claim result.server == server and result.max_ahead == max_ahead and result.latest == latest
+
   Issuer { server, max_ahead, latest }
 }
 
@@ -113,10 +116,9 @@ pub fn Issuer.issue(edit self, now: Moment, count: Count, hint: Id? = none) -> D
 
 // A caller who waits as long as it's told to gets its batch, unless another got in first. Nothing
 // calls this, which is here to be proved.
-pub fn waiting_is_enough(before: Issuer, now: Moment, count: Count, hint: Id?) -> Bool {
+pub fn waiting_is_enough(edit issuer: Issuer, now: Moment, count: Count, hint: Id?) -> Bool {
   claim result
 
-  var issuer = copy before
   :wait(delay, _) = issuer.issue(now, count, hint) else return true
   issuer.issue(now + delay, count, hint) is :issued(_)
 }

@@ -18,6 +18,22 @@ data Options is cli.Cli {
   max_ahead: MaxAhead = 1s,  // how far identifiers may run ahead of the clock
 }
 
+// **Restarts.** A run has one issuer. It has the number and the limit that were asked for, and
+// starts from the saved ceiling of a folder that belongs to that number.
+claim before Issuer.new(server, max_ahead, latest) {
+  not Issuer.new called
+    and (any cli.read<Options> returned options {
+      server == options.server and max_ahead == options.max_ahead
+    })
+    and reservation.take_ownership(server) returned _
+    and last reservation.saved_ceiling returned ceiling
+    and latest == ceiling
+}
+
+claim before saved_state.Database<reservation.State>.open_in(_, folder) {
+  any cli.read<Options> returned options { folder == options.data.path() }
+}
+
 // The exit code is 2 for a bad option, 3 if the data is in use, 4 if it's damaged, and 1 for any
 // other failure.
 fn main() {
