@@ -34,6 +34,9 @@ claim before saved_state.Database<reservation.State>.open_in(_, folder) {
   any cli.read<Options> returned options { folder == options.data.path() }
 }
 
+// Nothing is sent that the claims on `answer` don't cover.
+claim never uses Udp except [Udp.listen, Udp.receive, service.answer]
+
 // The exit code is 2 for a bad option, 3 if the data is in use, 4 if it's damaged, and 1 for any
 // other failure.
 fn main() {

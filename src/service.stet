@@ -1,9 +1,10 @@
 // Receives datagrams, and answers each one in a task of its own.
 import net
 import tasks
+import server/saved_state
 import ./ids { Id }
-import ./issuer { Count, Issuer }
-import ./protocol { Command, Reply }
+import ./issuer { Count, Decision, Issuer }
+import ./protocol { Body, Command, Reply }
 import ./reservation
 import ./search
 
@@ -35,7 +36,44 @@ fn receive(socket: net.Socket) -> tasks.Next<Datagram> {
   }
 }
 
+// Whether `reply` is the one for a request, given what the issuer and the store have said to it.
+spec fn is_reply_to(body: Body, reply: Reply) -> Bool {
+  match body {
+    :valid(:next(_, _)) => last Batches.issue returned decision and reports(decision, reply)
+    :valid(:decode(id)) => reply == :parts(ids.unpack(id))
+    :valid(:bounds(span)) => match search.bounds(span) {
+      some(bounds) => reply == :range(bounds)
+      none => reply == :empty
+    }
+    :invalid(problem) => reply == :error(problem)
+  }
+}
+
+// A batch that was chosen is only held back if the store failed to save.
+spec fn reports(decision: Decision, reply: Reply) -> Bool {
+  match decision {
+    :issued(batch) => reply == :ids(batch)
+      or (reply == :error(:unavailable) and saved_state.Database.change failed _)
+    :wait(delay, cause) => reply == :wait(delay, cause)
+    :exhausted => reply == :error(:exhausted)
+  }
+}
+
 fn answer(socket: net.Socket, datagram: Datagram) {
+  // **Asking.** The issuer is asked at most once, with the request's own count and hint.
+  claim before Batches.issue(_, count, hint) {
+    protocol.parse(datagram.bytes)?.body == :valid(:next(count, hint)) and not Batches.issue called
+  }
+
+  claim never uses Batches except [ask_issuer]
+
+  // **Replies.** A reply has its request's tag, and is the answer to that request.
+  claim before protocol.format(tag, sent) {
+    protocol.parse(datagram.bytes) is some(asked)
+      and tag == asked.tag
+      and is_reply_to(asked.body, sent)
+  }
+
   // **Saving.** A reply only has a batch that the issuer chose for this request, and only once the
   // saved ceiling covers it.
   claim before protocol.format(_, sent) {
@@ -45,6 +83,14 @@ fn answer(socket: net.Socket, datagram: Datagram) {
         and reservation.is_covered(batch.last)
     }
   }
+
+  // **Sending.** That reply goes to whoever asked. Each request gets one, and other datagrams none.
+  claim before Udp.reply(_, receiver, bytes) {
+    receiver == datagram.sender and last protocol.format returned line and bytes == line.bytes
+  }
+
+  claim Udp.reply.calls.size == if protocol.parse(datagram.bytes) is none { 0 } else { 1 }
+  claim never uses Udp except [Udp.reply]
 
   request = protocol.parse(datagram.bytes) else return
   reply = match request.body {
@@ -67,7 +113,7 @@ fn run(command: Command) -> Reply {
 // The batch is chosen before the wait for the disk, so batches are in the order that their requests
 // arrived, and all the requests that arrive during one write can share it.
 fn next_batch(count: Count, hint: Id?) -> Reply {
-  match Batches.issue(Clock.now(), count, hint) {
+  match ask_issuer(count, hint) {
     :issued(batch) => {
       reservation.cover(batch.last) catch e {
         // The store logs its own refusals, and a line for each request would flood the log.
@@ -80,4 +126,12 @@ fn next_batch(count: Count, hint: Id?) -> Reply {
     :wait(delay, cause) => :wait(delay, cause)
     :exhausted => :error(:exhausted)
   }
+}
+
+// It has no way to wait, so the time can't go stale before the issuer gets it.
+fn ask_issuer(count: Count, hint: Id?) -> Decision uses Batches, Clock {
+  // **The clock.** The issuer is given the clock's time, just as it was read.
+  claim before Batches.issue(now, _, _) { last Clock.now returned time and now == time }
+
+  Batches.issue(Clock.now(), count, hint)
 }
