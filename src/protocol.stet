@@ -1,9 +1,13 @@
 // Reads requests and writes replies. Each is one line of text in one datagram, and begins with a
 // tag that the caller chose. README.md lists them.
+must not panic
+
 import time
 import ./ids { Id, Parts }
 import ./issuer { Batch, Cause, Count }
 import ./search { Bounds, Span }
+
+part grammar
 
 pub const max_request_size = 512
 const max_tag_size = 64
@@ -33,6 +37,13 @@ pub type Reply =
 
 // Returns none for a datagram that doesn't begin with a tag and a verb, which gets no reply.
 pub fn parse(datagram: [u8]) -> Request? {
+  // **Reading.** Every request is read as the grammar says, and nothing else is taken for one.
+  claim (result is not none) == is_request(datagram)
+  claim if result is some(request) {
+    said = datagram.word_list()
+    request.tag.bytes == said[0] and means(said[1], said[2..], request.body)
+  }
+
   words = (try datagram.utf8()).words().list()
   tag = try Tag.of(try words.get(0))
   verb = try Verb.from_name(try words.get(1))

@@ -46,6 +46,25 @@ test "a datagram without a tag and a verb isn't a request" {
 expect parse("{"t".repeat(64)} decode 1") is not none
 expect parse("{"t".repeat(65)} decode 1") is none
 
+test "any count and identifier are read, with any spacing" (count: Count, id: Id) {
+  gap = each(" ", "\t", " \r\n ")
+  expect body_of("t{gap}next{gap}{count}") == :valid(:next(count, none))
+  expect body_of("{gap}t next {count} after{gap}{id}") == :valid(:next(count, id))
+  expect body_of("t decode {id.zero_pad(30)}{gap}") == :valid(:decode(id))
+}
+
+// Microseconds from 1970 to 2100.
+type Micros = Int where 0 <= it <= 4_102_444_800_000_000
+
+test "any two times are read as a span, unless it ends before it starts" (
+  start: Micros,
+  end: Micros,
+) {
+  span = Span { from: Moment.epoch() + 1us * start, until: Moment.epoch() + 1us * end }
+  expected: Body = if start <= end { :valid(:bounds(span)) } else { :invalid(:bad_span) }
+  expect body_of("t bounds {span.from} {span.until}") == expected
+}
+
 expect format("t", :ids(Batch { first: 9, last: 10 }))
   == "t ids 0000000000000000009 0000000000000000010\n"
 

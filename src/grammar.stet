@@ -1,0 +1,47 @@
+// README.md's protocol, restated for the claims on `parse` and `format`. It spells out its own
+// words and limits, so that a slip in the code's doesn't change both.
+part of protocol
+
+spec fn is_request(datagram: [u8]) -> Bool {
+  is_utf8(datagram)
+    and datagram.word_list() is [tag, verb, ..]
+    and 1 <= tag.size <= 64
+    and (every byte in tag { '!' <= byte <= '~' })
+    and (verb == "next" or verb == "decode" or verb == "bounds")
+}
+
+// Whether a verb and its arguments mean `body`.
+spec fn means(verb: [u8], arguments: [List<u8>], body: Body) -> Bool {
+  if verb == "next" and arguments is [count] {
+    body
+      == if count_in(count) is some(size) {
+        :valid(:next(size, none))
+      } else {
+        :invalid(:bad_count)
+      }
+  } else if verb == "next" and arguments is [count, keyword, hint] and keyword == "after" {
+    body == match (count_in(count), id_in(hint)) {
+      (some(size), some(id)) => :valid(:next(size, id))
+      (none, _) => :invalid(:bad_count)
+      (_, none) => :invalid(:bad_id)
+    }
+  } else if verb == "decode" and arguments is [word] {
+    body == if id_in(word) is some(id) { :valid(:decode(id)) } else { :invalid(:bad_id) }
+  } else if verb == "bounds" and arguments is [start, end] {
+    body == match (time.parse(start), time.parse(end)) {
+      (some(from), some(until)) if from <= until => :valid(:bounds(Span { from, until }))
+      (some(_), some(_)) => :invalid(:bad_span)
+      else => :invalid(:bad_time)
+    }
+  } else {
+    body == :invalid(:bad_request)
+  }
+}
+
+spec fn count_in(word: [u8]) -> Count? {
+  if word.parse_digits(10) is some(number) and 1 <= number <= 4096 { number } else { none }
+}
+
+spec fn id_in(word: [u8]) -> Id? {
+  if word.parse_digits(10) is some(number) and 0 <= number < (1 << 63) { number } else { none }
+}
