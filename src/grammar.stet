@@ -45,3 +45,18 @@ spec fn count_in(word: [u8]) -> Count? {
 spec fn id_in(word: [u8]) -> Id? {
   if word.parse_digits(10) is some(number) and 0 <= number < (1 << 63) { number } else { none }
 }
+
+// What follows a reply's tag. The helpers that it shares with `format` have claims of their own.
+spec fn wording(reply: Reply) -> [u8] {
+  match reply {
+    :ids(batch) => "ids ".bytes + format_id(batch.first).bytes + " " + format_id(batch.last).bytes
+    :wait(delay, :server) => "wait ".bytes + signed_decimal(whole_ms(delay)) + " server"
+    :wait(delay, :hint) => "wait ".bytes + signed_decimal(whole_ms(delay)) + " hint"
+    :parts(Parts { tick, server, counter }) =>
+      "parts ".bytes + format_time(tick).bytes + " " + decimal(server) + " " + decimal(counter)
+    :range(Bounds { low, high }) =>
+      "range ".bytes + format_id(low).bytes + " " + format_id(high).bytes
+    :empty => "empty"
+    :error(problem) => "error ".bytes + problem.name.bytes
+  }
+}

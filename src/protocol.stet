@@ -83,10 +83,13 @@ fn parse_span(from: Str, until: Str) -> Span {
 fn parse_time(word: Str) -> Moment { time.parse(word) else fail Problem.bad_time }
 
 pub fn format(tag: Tag, reply: Reply) -> Text {
+  // **Writing.** A reply is one line, with the tag and then the words that the grammar gives it.
+  claim result.bytes == tag.bytes + " " + wording(reply) + "\n"
+
   body = match reply {
     :ids(batch) => "ids {format_id(batch.first)} {format_id(batch.last)}"
-    :wait(delay, cause) => "wait {delay.round_up(1ms).ms()} {cause.name}"
-    :parts(parts) => "parts {time.format(ids.start_of(parts.tick))} {parts.server} {parts.counter}"
+    :wait(delay, cause) => "wait {whole_ms(delay)} {cause.name}"
+    :parts(parts) => "parts {format_time(parts.tick)} {parts.server} {parts.counter}"
     :range(bounds) => "range {format_id(bounds.low)} {format_id(bounds.high)}"
     :empty => "empty"
     :error(problem) => "error {problem.name}"
@@ -96,4 +99,21 @@ pub fn format(tag: Tag, reply: Reply) -> Text {
 }
 
 // Identifiers all have the same width, so that they sort as text too.
-fn format_id(id: Id) -> Text { id.zero_pad(id_digits) }
+fn format_id(id: Id) -> Text {
+  claim result.size == 19 and id_in(result) == id
+
+  id.zero_pad(id_digits)
+}
+
+fn format_time(tick: ids.Tick) -> Text {
+  claim time.parse(result) is some(moment) and moment.micros() == (1_546_300_800_000 + tick) * 1000
+
+  time.format(ids.start_of(tick))
+}
+
+// A wait is rounded up, or the caller would come back too soon.
+fn whole_ms(delay: Duration) -> Int {
+  claim 0 <= result * 1000 - delay.micros() < 1000
+
+  delay.micros().ceil_div(1000)
+}

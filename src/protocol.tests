@@ -72,6 +72,24 @@ expect format("t", :ids(Batch { first: 9, last: 10 }))
 expect format("t", :wait(1us, :server)) == "t wait 1 server\n"
 expect format("t", :wait(2ms, :hint)) == "t wait 2 hint\n"
 
+expect format("t", :wait(1us * 1_152_921_504_606_846_001, :hint))
+  == "t wait 1152921504606847 hint\n"
+
+// Callers match these words, so renaming a case would change the protocol.
+expect Problem.all.map(problem => problem.name).join(" ")
+  == "bad_request bad_count bad_id bad_time bad_span exhausted unavailable"
+
+test "identifiers sort as text just as they do as numbers" (a: Id, b: Id) {
+  expect (format_id(a) < format_id(b)) == (a < b)
+}
+
+test "a search from an identifier's decoded time finds it" (id: Id) {
+  decoded = format("t", :parts(ids.unpack(id)))
+  expect decoded.words().list()[..] is ["t", "parts", from, _, _]
+    and body_of("t bounds {from} 2100-01-01T00:00:00Z") is some(:valid(:bounds(span)))
+    and search.bounds(span)?.low == id - id % (1 << 22)
+}
+
 test "no reply can be taken for a request" (reply: Reply) {
   expect parse(format(each("t", "decode"), reply)) is none
 }
