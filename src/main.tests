@@ -5,7 +5,7 @@ import server/scenarios {
   udp_connect_to, wait, write_bytes,
 }
 import ./ids
-import ./issuer { Batch }
+import ./issuer { Batch, Count }
 
 with scenarios
 
@@ -226,6 +226,23 @@ test "while the disk is full no batch is issued, but identifiers are still decod
   })
 }
 
+test "while syncs fail, callers who share a write get no batch, but other requests are answered" {
+  with_server(() => {
+    before = get_batch("ann")
+    wait(1s)
+    set_disk_fault(:error)
+    replies = tasks.map_index(3, i => send("caller-{i}", "t next 1"))
+    expect replies.all(reply => reply == "t error unavailable\n")
+    wait(1m)
+    expect send("ann", "t decode 0") == "t parts 2019-01-01T00:00:00.000Z 0 0\n"
+    expect send("ann", "t bounds 2018-01-01T00:00:00Z 2019-01-01T00:00:00Z") == "t empty\n"
+
+    set_disk_fault(:ok)
+    wait(1m)
+    expect are_in_order([before, get_batch("ann")])
+  })
+}
+
 test "a batch under the saved ceiling doesn't need the disk" {
   with_server(() => {
     before = get_batch("ann")
@@ -320,7 +337,91 @@ test "whatever fails, no identifier is issued twice or out of order" {
   })
 }
 
+// ## Any history
+
+// Milliseconds, on both sides of the ceiling's margin and of the limit.
+type Shift = Int where -1500 <= it <= 1500
+
+type Event =
+  | ask(Count)
+  | ask_after(Count, lead: Shift)
+  | jump(Shift)
+  | crash
+  | lose_power
+  | ask_on_full_disk
+
+type History = List<Event> where it.size <= 16
+
+// Asks for a batch, and checks it as its caller could. Returns none if it was told to try later.
+fn ask_and_check(count: Count, hint: ids.Id, may_fail: Bool = false) -> Batch? {
+  request = "t next {count} after {hint}"
+  var asked_at = server_time(), reply = send("ann", request)
+  if reply.starts_with("t wait ") {
+    wait(wait_in(reply))
+    asked_at = server_time()
+    reply = send("ann", request)
+  }
+
+  if may_fail and reply == "t error unavailable\n" { return none }
+  batch = batch_in(reply) else panic("not a batch: {reply}")
+  expect batch.last - batch.first + 1 == count and batch.first > hint
+  expect ids.unpack(batch.first).server == 7 and ids.unpack(batch.last).server == 7
+  expect asked_at <= ids.time_of(batch.first) and ids.time_of(batch.last) <= asked_at + 1s
+  batch
+}
+
+// The proofs are each about one run. This joins many runs together.
+test "the order and the limit hold through any hints, jumps and crashes" (history: History) {
+  with_server(() => {
+    var batches: List<Batch?> = [get_batch("ann")]
+    for event in history {
+      match event {
+        :ask(count) => batches.push(ask_and_check(count, 0))
+        :ask_after(count, lead) => batches.push(ask_and_check(count, hint_ahead_by(1ms * lead)))
+        :jump(shift) => move_clock(1ms * shift)
+        :crash | :lose_power => {
+          if event is :crash { kill() } else { power_loss() }
+          start([])
+          batches.push(ask_and_check(1, 0))
+        }
+        :ask_on_full_disk => {
+          set_disk_fault(:full, optional: true)
+          batches.push(ask_and_check(1, 0, may_fail: true))
+          set_disk_fault(:ok)
+        }
+      }
+    }
+
+    batches.push(ask_and_check(1, 0))
+    expect are_in_order(batches.filter_map(batch => batch))
+  })
+}
+
 // ## Options
+
+test "the limit is a second unless it's set" {
+  scenarios.run(
+    main,
+    settings: ["--listen", "127.0.0.1:8090", "--server", "7", "--data", "data"],
+    () => {
+      expect send("ann", "t next 1 after {hint_ahead_by(1s)}") == "t wait 1 hint\n"
+      _ = get_batch("ann", "t next 1 after {hint_ahead_by(999ms)}")
+    },
+  )
+}
+
+test "after a restart with a lower limit, callers wait for what was borrowed under the old one" {
+  with_server(max_ahead: "1h", () => {
+    before = get_batch("ann", "t next 1 after {hint_ahead_by(1m)}")
+    kill()
+    start(["--listen", "127.0.0.1:8090", "--server", "7", "--data", "data", "--max-ahead", "1s"])
+    expect send("ann", "t next 1 after {hint_ahead_by(2m)}").ends_with(" hint\n")
+    reply = send("ann", "t next 1 after {hint_ahead_by(30s)}")
+    expect reply.ends_with(" server\n") and 58s < wait_in(reply) < 60s
+    wait(wait_in(reply))
+    expect are_in_order([before, get_batch("ann")])
+  })
+}
 
 test "a folder can't be used by another server" {
   with_server(() => {
