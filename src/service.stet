@@ -84,6 +84,12 @@ fn answer(socket: net.Socket, datagram: Datagram) {
     }
   }
 
+  // The ceiling is only raised for a batch, so a wild hint can't drag the next run ahead either.
+  claim before saved_state.Database.change { Batches.issue returned :issued(_) }
+  claim before reservation.State.raise_to_cover(_, id) {
+    any Batches.issue returned :issued(batch) { id == batch.last }
+  }
+
   // **Sending.** That reply goes to whoever asked. Each request gets one, and other datagrams none.
   claim before Udp.reply(_, receiver, bytes) {
     receiver == datagram.sender and last protocol.format returned line and bytes == line.bytes
