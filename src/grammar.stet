@@ -13,12 +13,10 @@ spec fn is_request(datagram: [u8]) -> Bool {
 // Whether a verb and its arguments mean `body`.
 spec fn means(verb: [u8], arguments: [List<u8>], body: Body) -> Bool {
   if verb == "next" and arguments is [count] {
-    body
-      == if count_in(count) is some(size) {
-        :valid(:next(size, none))
-      } else {
-        :invalid(:bad_count)
-      }
+    body == match count_in(count) {
+      some(size) => :valid(:next(size, none))
+      none => :invalid(:bad_count)
+    }
   } else if verb == "next" and arguments is [count, keyword, hint] and keyword == "after" {
     body == match (count_in(count), id_in(hint)) {
       (some(size), some(id)) => :valid(:next(size, id))
