@@ -13,6 +13,8 @@
 4. I'm only asked to wait when the server can't be sure of those rules yet, and a request that has to wait costs other callers nothing.
 5. An identifier decodes to the time, server and counter that were packed into it.
 6. Search bounds take in every identifier whose time is in my span, and no other.
+7. A data folder belongs to the first server number that used it, for good.
+8. The reply that has my tag is the answer to my request.
 
 ## Other rules
 - Batches are in the order that the server read their requests. Replies to requests that overlap may arrive in another order.
@@ -24,4 +26,5 @@
 - An identifier's time is a whole millisecond. In a span's times, digits finer than a microsecond are ignored.
 - `decode` and `bounds` work while the disk is failing, and so does `next` while it's under the saved ceiling. A batch that was refused as `unavailable` is never sent to anyone.
 - A request that waits over 5 s for the disk gets no reply. A shutdown finishes the requests that the server has read.
-- A data folder belongs to the first server number that used it. With another number, the server exits with 2.
+- Given another server's data folder, the server exits with 2.
+- If a request's count and hint are both wrong, the error is `bad_count`.

@@ -39,15 +39,34 @@ Any other datagram gets no reply. Datagrams can be lost or repeated, so **give e
 - **Listen only on a private network.** There's no sign-in, so any caller can use up the server's identifiers for as long as it keeps asking.
 
 ## What's proved
-These hold for every request, clock reading and hint, within one run of the server:
+These hold for every request, clock reading and hint.
+
+**Batches, within one run of the server**
 - A batch has the size that was asked for, and the server's number. It sorts after the server's earlier batches and after its hint, so no identifier is issued twice.
 - No identifier is further ahead than the limit, by the clock as it was read for that request. None is from an earlier millisecond than the clock's, or borrows more time than it has to.
-- A caller only waits if no batch fits within the limit, and its request then changes nothing. The wait is just long enough, if the clock runs steadily and nobody else gets a batch first.
+- A caller only waits if no batch fits within the limit, and its request then changes nothing, in memory or on disk. The wait is just long enough, if the clock runs steadily and nobody else gets a batch first.
+- A wait blames whichever of the server and the hint is further ahead, and that one would have caused a wait by itself.
+
+**Across a crash**
+- A batch is only sent once the store has shown, or has finished saving, a ceiling at or above it.
+- No change lowers the ceiling, or changes or removes a folder's owner. The store also checks both at each write.
+- A request only raises the ceiling for its own batch, and to no more than 250 ms above it.
+- A run makes just one issuer, the part that chooses batches. It has the number and the limit in the options, and starts from the saved ceiling of the folder that they name, which has to belong to that number.
+
+So every batch sorts after all that earlier runs sent. Each of those steps is proved, but no proof spans two runs, and they take the store's word that what it saved is on disk.
+
+**Decoding and searching**
 - An identifier decodes to the parts that were packed into it.
 - Search bounds take in every identifier whose time is in the span, and no other.
-- A reply has a batch only if it was chosen for that request, and the step that saves the ceiling succeeded. No change lowers the saved ceiling.
+
+**Requests and replies**
+- Every datagram that's received is read as src/grammar.stet says, which restates the protocol above. A valid request is accepted, a wrong one gets the error for what's wrong, and anything else gets no reply.
+- Unless its task panics or is stopped, a request has exactly one reply handed to the socket. That goes to its sender, has its tag, and is the answer to that request. A batch that was chosen is only held back if the store failed to save.
+- A reply's identifiers have 19 digits, and its numbers and times are exact, except that a wait is rounded up to a whole millisecond.
+- Reading a request, choosing a batch, working out bounds and writing a reply never panic.
 
 ## What's only tested
-- That the ceiling reaches the disk and a restart carries on from it, which is what keeps the order through a crash. The tests simulate kills, power failures and bad disks at each write, with the clock then set back, and kill the built server in the middle of bursts.
-- Reading options and requests, passing them and the clock's time to the proved code, and writing replies as text.
-- Shutdown, and refusing a folder that's in use or is another server's.
+- That the ceiling and the owner reach the disk and are there after a restart, and that the steps above add up to one order across runs. The tests simulate kills, power failures and bad disks at each write, with the clock then set back. They also generate histories of hints, clock jumps and crashes, and kill the built server in the middle of bursts.
+- Receiving datagrams, dropping those that are too long, handing each to the proved code once, and that a reply really leaves. It doesn't if its request has taken over 5 s.
+- Reading the command line, and how each error's word is spelled.
+- That a server starts on its own folder, refuses one that's in use and shuts down cleanly, and its exit codes.
