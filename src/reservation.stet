@@ -83,6 +83,9 @@ fn save_ceiling(id: Id) -> Id {
   database.change(rules.no_caller(), (state, _) => {
     claim state.ceiling == result
 
+    // **The margin.** A ceiling that ran away would lock callers out after the next restart.
+    claim result == (old state).ceiling or ids.time_of(result) - ids.time_of(id) <= 250ms
+
     state.raise_to_cover(id)
     state.ceiling
   })
@@ -90,10 +93,6 @@ fn save_ceiling(id: Id) -> Id {
 
 fn State.raise_to_cover(edit self, id: Id) {
   claim @ceiling >= id
-
-  // **The margin.** A restart carries on from the ceiling, so one that ran away would lock callers
-  // out.
-  claim @ceiling == old @ceiling or ids.time_of(@ceiling) - ids.time_of(id) <= 250ms
 
   // Another request may have raised it while this one waited for its turn.
   if @ceiling >= id { return }

@@ -85,8 +85,8 @@ fn answer(socket: net.Socket, datagram: Datagram) {
   }
 
   // The ceiling is only raised for a batch, so a wild hint can't drag the next run ahead either.
-  claim before saved_state.Database.change { Batches.issue returned :issued(_) }
-  claim before reservation.State.raise_to_cover(_, id) {
+  claim never uses saved_state.Database.change except [reservation.save_ceiling]
+  claim before reservation.save_ceiling(id) {
     any Batches.issue returned :issued(batch) { id == batch.last }
   }
 
