@@ -1,4 +1,5 @@
 // These tests run the real main on a simulated network, disk and clock.
+import net
 import tasks
 import server/scenarios {
   checkpoint, kill, move_clock, power_loss, run_command, send_sigterm, set_disk_fault, start,
@@ -334,6 +335,30 @@ test "whatever fails, no identifier is issued twice or out of order" {
     }
 
     expect are_in_order(batches)
+  })
+}
+
+// ## Crowds
+
+// A caller that sends its requests without waiting for their replies.
+fn new_crowd() -> net.Socket {
+  :ok(socket) = Udp.connect("127.0.0.1", 8090) else panic("can't open a socket")
+  socket
+}
+
+// It pauses now and then, so that the server's socket has room for them all.
+fn send_many(crowd: net.Socket, count: Int, request: Str) {
+  for i in 1..=count {
+    _ = Udp.write(crowd, "{i} {request}")
+    if i % 100 == 0 { _ = tasks.sleep(1ms) }
+  }
+}
+
+test "an identifier is decoded while a crowd waits for a disk that hangs" {
+  with_server(() => {
+    set_disk_fault(:slow(1m))
+    send_many(new_crowd(), 12_000, "next 1")
+    expect send("bo", "t decode 0") == "t parts 2019-01-01T00:00:00.000Z 0 0\n"
   })
 }
 
