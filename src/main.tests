@@ -362,6 +362,25 @@ test "an identifier is decoded while a crowd waits for a disk that hangs" {
   })
 }
 
+test "whatever the disk and a crowd do, a request that needs no save is answered at once" {
+  set_time_limit(120s)
+  fault = each(scenarios.DiskFault.slow(3s), :slow(1m), :full, :error)
+  with_server(max_ahead: "1h", () => {
+    request = each("next 4096", "next 1 after {hint_ahead_by(1m)}")
+    crowd = new_crowd()
+    set_disk_fault(fault)
+    for _ in 0..3 {
+      send_many(crowd, 5000, request)
+      asked_at = server_time()
+      expect send("bo", "t decode 0") == "t parts 2019-01-01T00:00:00.000Z 0 0\n"
+      expect send("bo", "t bounds 2018-01-01T00:00:00Z 2019-01-01T00:00:00Z") == "t empty\n"
+      expect send("bo", "t next 0") == "t error bad_count\n"
+      expect send("bo", "t next 1 after {hint_ahead_by(2h)}") == "t wait 3600001 hint\n"
+      expect server_time() - asked_at < 1s
+    }
+  })
+}
+
 // ## Any history
 
 // Milliseconds, on both sides of the ceiling's margin and of the limit.
