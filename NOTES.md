@@ -25,6 +25,7 @@
 - If the server and the hint are both beyond the limit, a wait blames the one that's further ahead, and the server if they're level. So after `wait MS server`, another server may still say `wait MS hint`.
 - An identifier's time is a whole millisecond. In a span's times, digits finer than a microsecond are ignored.
 - `decode` and `bounds` work while the disk is failing, and so does `next` while it's under the saved ceiling. A batch that was refused as `unavailable` is never sent to anyone.
+- Up to 8,000 requests may wait for the disk at once, or 8 for each MiB of the memory limit if that's fewer. Any more that need it get `unavailable` at once.
 - A request that waits over 5 s for the disk gets no reply. A shutdown finishes the requests that the server has read.
 - Given another server's data folder, the server exits with 2.
 - If a request's count and hint are both wrong, the error is `bad_count`.

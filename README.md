@@ -61,12 +61,13 @@ So every batch sorts after all that earlier runs sent. Each of those steps is pr
 
 **Requests and replies**
 - Every datagram that's received is read as src/grammar.stet says, which restates the protocol above. A valid request is accepted, a wrong one gets the error for what's wrong, and anything else gets no reply.
-- Unless its task panics or is stopped, a request has exactly one reply handed to the socket. That goes to its sender, has its tag, and is the answer to that request. A batch that was chosen is only held back if the store failed to save.
+- Unless its task panics or is stopped, a request has exactly one reply handed to the socket. That goes to its sender, has its tag, and is the answer to that request. A batch that was chosen is only held back if the store failed to save, or if there was no room to wait for it.
 - A reply's identifiers have 19 digits, and its numbers and times are exact, except that a wait is rounded up to a whole millisecond.
 - Reading a request, choosing a batch, working out bounds and writing a reply never panic.
 
 ## What's only tested
 - That the ceiling and the owner reach the disk and are there after a restart, and that the steps above add up to one order across runs. The tests simulate kills, power failures and bad disks at each write, with the clock then set back. They also generate histories of hints, clock jumps and crashes, and kill the built server in the middle of bursts.
 - Receiving datagrams, dropping those that are too long, handing each to the proved code once, and that a reply really leaves. It doesn't if its request has taken over 5 s.
+- How many requests may wait for the disk, and that others are answered meanwhile.
 - Reading the command line, and how each error's word is spelled.
 - That a server starts on its own folder, refuses one that's in use and shuts down cleanly, and its exit codes.

@@ -381,6 +381,35 @@ test "whatever the disk and a crowd do, a request that needs no save is answered
   })
 }
 
+// Returns the crowd's replies, once none has come for 5 s.
+fn replies_to(crowd: net.Socket) -> List<Text> {
+  var replies = List<Text>()
+  loop {
+    var bytes = List<u8>()
+    :ok(_, _) = tasks.limit_waits(5s, () => Udp.receive(crowd, edit bytes, 512)) else return replies
+    replies.push(bytes.utf8_lossy())
+  }
+}
+
+test "8,000 requests can wait for the disk, each time, and any more are told to try later" {
+  set_time_limit(120s)
+  with_server(() => {
+    // A simulated socket only has room for 256 replies.
+    crowds = List.filled_by(41, _ => new_crowd())
+    set_disk_fault(:slow(1s))
+    var batches = List<Batch>()
+    for round in 1..=2 {
+      for crowd in crowds { send_many(crowd, 200, "next 1") }
+      replies = crowds.flat_map(crowd => replies_to(crowd))
+      batches.extend(replies.filter_map(reply => batch_in(reply)).sorted_by(batch => batch.first))
+      expect replies.count(reply => reply.ends_with(" error unavailable\n")) == 200
+      expect batches.size == 8000 * round
+    }
+
+    expect are_in_order(batches)
+  })
+}
+
 // ## Any history
 
 // Milliseconds, on both sides of the ceiling's margin and of the limit.

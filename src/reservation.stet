@@ -1,15 +1,22 @@
 // What the server remembers through a crash. It doesn't save each batch. It saves a ceiling that's
 // a little above them, sends no identifier above the saved ceiling, and after a restart carries on
 // from there.
+import error
+import runtime
 import server/config
 import server/rules
 import server/saved_state
+import server/slots
 import server/store
 import ./ids { Id, Server }
 
 // A larger margin means fewer writes, but a restart skips more time, which callers may have to wait
 // out.
 const margin_ticks = 250
+
+// Under a small memory limit, fewer requests may wait, so that their tasks stay well within it.
+const usual_max_waiting = 8000
+const memory_per_waiter = 128 << 10
 
 pub type State { owner: Server? = none, ceiling: Id = 0 }
 pub State is store.Tables
@@ -66,11 +73,25 @@ pub spec fn is_covered(id: Id) -> Bool {
     or any save_ceiling returned ceiling { ceiling >= id }
 }
 
+// Whether the store has failed to save, or too many requests were already waiting for it.
+pub spec fn could_not_save() -> Bool {
+  saved_state.Database.change failed _ or slots.try_run<Id> returned none
+}
+
+// How many requests may wait for the disk at once. Each holds a task until its sync returns, even
+// past a deadline, so a disk that hangs would otherwise take every task that the server has.
+pub fn max_waiting() -> Int {
+  memory = runtime.read(:memory_limit) else return usual_max_waiting
+  min(usual_max_waiting, memory / memory_per_waiter)
+}
+
 // Returns once the ceiling on disk is at or above `id`. If it fails, `id` mustn't be sent.
 pub fn cover(id: Id) {
-  claim if succeeds { is_covered(id) } else { saved_state.Database.change failed _ }
+  claim if succeeds { is_covered(id) } else { could_not_save() }
 
-  if saved_ceiling() < id { _ = save_ceiling(id) }
+  if saved_ceiling() >= id { return }
+  limit = slots.Limit { name: "saves", max_per_key: max_waiting() }
+  _ = slots.try_run(limit, "ceiling", () => save_ceiling(id)) else fail error.unavailable()
 }
 
 // Raises the ceiling to cover `id`. It returns the ceiling that the store saved, since a claim can

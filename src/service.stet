@@ -14,11 +14,15 @@ pub shared port Batches = Issuer { issue }
 // cut it off.
 const request_timeout = 5s
 
+// These are left for other requests, however many are waiting for the disk.
+const spare_tasks = 64
+
 data Datagram { sender: net.Peer, bytes: List<u8> }
 
 // Returns when it's canceled, or if the socket fails.
 pub fn serve(socket: net.Socket) {
   tasks.workers<Datagram>(
+    max_tasks: reservation.max_waiting() + spare_tasks,
     limits: tasks.request_limits,
     () => receive(socket),
     datagram => tasks.uncanceled(request_timeout, () => answer(socket, datagram)),
@@ -49,11 +53,11 @@ spec fn is_reply_to(body: Body, reply: Reply) -> Bool {
   }
 }
 
-// A batch that was chosen is only held back if the store failed to save.
+// A batch that was chosen is only held back if its ceiling couldn't be saved.
 spec fn reports(decision: Decision, reply: Reply) -> Bool {
   match decision {
-    :issued(batch) => reply == :ids(batch)
-      or (reply == :error(:unavailable) and saved_state.Database.change failed _)
+    :issued(batch) =>
+      reply == :ids(batch) or (reply == :error(:unavailable) and reservation.could_not_save())
     :wait(delay, cause) => reply == :wait(delay, cause)
     :exhausted => reply == :error(:exhausted)
   }
