@@ -410,6 +410,18 @@ test "8,000 requests can wait for the disk, each time, and any more are told to 
   })
 }
 
+test "a sync that hangs is logged, but not once for each request that waited for it" {
+  with_server(() => {
+    since = checkpoint()
+    set_disk_fault(:slow(1m))
+    send_many(new_crowd(), 200, "next 1")
+    wait(35s)
+    send_sigterm()
+    expect since.was_logged("Check the disk")
+    expect since.log_lines().size < 10
+  })
+}
+
 // ## Any history
 
 // Milliseconds, on both sides of the ceiling's margin and of the limit.
