@@ -102,6 +102,9 @@ fn answer(socket: net.Socket, datagram: Datagram) {
   claim Udp.reply.calls.size == if protocol.parse(datagram.bytes) is none { 0 } else { 1 }
   claim never uses Udp except [Udp.reply]
 
+  // The store logs its own trouble, and a line for each request would bury that.
+  claim never uses Log except [saved_state.Database.change]
+
   request = protocol.parse(datagram.bytes) else return
   reply = match request.body {
     :valid(command) => run(command)
