@@ -231,9 +231,11 @@ test "while syncs fail, callers who share a write get no batch, but other reques
   with_server(() => {
     before = get_batch("ann")
     wait(1s)
+    since = checkpoint()
     set_disk_fault(:error)
     replies = tasks.map_index(3, i => send("caller-{i}", "t next 1"))
     expect replies.all(reply => reply == "t error unavailable\n")
+    expect since.was_logged("a sync failed")
     wait(1m)
     expect send("ann", "t decode 0") == "t parts 2019-01-01T00:00:00.000Z 0 0\n"
     expect send("ann", "t bounds 2018-01-01T00:00:00Z 2019-01-01T00:00:00Z") == "t empty\n"

@@ -128,12 +128,7 @@ fn run(command: Command) -> Reply {
 fn next_batch(count: Count, hint: Id?) -> Reply {
   match ask_issuer(count, hint) {
     :issued(batch) => {
-      reservation.cover(batch.last) catch e {
-        // The store logs its own refusals, and a line for each request would flood the log.
-        if not e.had_no_effect() { Log.line("can't save the ceiling: {e}") }
-        return :error(:unavailable)
-      }
-
+      reservation.cover(batch.last) catch _ { return :error(:unavailable) }
       :ids(batch)
     }
     :wait(delay, cause) => :wait(delay, cause)
