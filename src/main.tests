@@ -100,6 +100,16 @@ test "a search for a span finds the batch that was issued in it, and not its nei
   })
 }
 
+test "a span's nanoseconds decide whether it has the identifiers just before them" {
+  with_server(() => {
+    second = "2019-01-01T00:00:00"
+    expect send("ann", "t bounds {second}Z {second}.000000001Z")
+      == "t range 0000000000000000000 0000000000004194303\n"
+    expect send("ann", "t bounds {second}.000000999Z {second}.001Z") == "t empty\n"
+    expect send("ann", "t bounds {second}.0000002Z {second}.0000001Z") == "t error bad_span\n"
+  })
+}
+
 test "a datagram that isn't a request, or is too long, gets no reply" {
   with_server(() => {
     expect send("ann", "t error bad_id\n") == ""
