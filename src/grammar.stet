@@ -26,10 +26,11 @@ spec fn means(verb: [u8], arguments: [List<u8>], body: Body) -> Bool {
   } else if verb == "decode" and arguments is [word] {
     body == if id_in(word) is some(id) { :valid(:decode(id)) } else { :invalid(:bad_id) }
   } else if verb == "bounds" and arguments is [start, end] {
-    body == match (time.parse(start), time.parse(end)) {
-      (some(from), some(until)) if from <= until => :valid(:bounds(Span { from, until }))
-      (some(_), some(_)) => :invalid(:bad_span)
-      else => :invalid(:bad_time)
+    match (nanos_in(start), nanos_in(end)) {
+      (some(from), some(until)) if from <= until =>
+        body is :valid(:bounds(span)) and has_same_ids(span, from, until)
+      (some(_), some(_)) => body == :invalid(:bad_span)
+      else => body == :invalid(:bad_time)
     }
   } else {
     body == :invalid(:bad_request)
@@ -42,6 +43,22 @@ spec fn count_in(word: [u8]) -> Count? {
 
 spec fn id_in(word: [u8]) -> Id? {
   if word.parse_digits(10) is some(number) and 0 <= number < (1 << 63) { number } else { none }
+}
+
+// A time as the caller wrote it, in nanoseconds since 1970.
+spec fn nanos_in(word: [u8]) -> i128? {
+  if time.parsed_timestamp(word) is some((seconds, nanos, _)) {
+    i128(seconds) * 1_000_000_000 + nanos
+  } else {
+    none
+  }
+}
+
+// Whether a span has just the identifiers that are between two such times.
+spec fn has_same_ids(span: Span, from: i128, until: i128) -> Bool {
+  every id: Id {
+    (span.from <= ids.time_of(id) < span.until) == (from <= ids.time_of(id).micros() * 1000 < until)
+  }
 }
 
 // What follows a reply's tag. The helpers that it shares with `format` have claims of their own.

@@ -65,6 +65,23 @@ test "any two times are read as a span, unless it ends before it starts" (
   expect body_of("t bounds {span.from} {span.until}") == expected
 }
 
+type Nanos = Int where 0 <= it < 1_000_000
+
+test "a span that's split within a tick leaves that tick on the right side" (
+  tick: ids.Tick,
+  drawn: Nanos,
+) {
+  nanos = each(drawn, 0, 1, 999, 1000, 999_999)
+  split = time.Timestamp.from_nanos(ids.start_of(tick).micros() * 1000 + nanos)
+  (times, should_have_it) = each(
+    ("0000-01-01T00:00:00Z {split}", nanos > 0),
+    ("{split} 9999-12-31T23:59:59.999999999Z", nanos == 0),
+  )
+  expect body_of("t bounds {times}") is some(:valid(:bounds(span)))
+    and (search.bounds(span) is some(found) and found.low <= ids.last_in(tick) <= found.high)
+      == should_have_it
+}
+
 expect format("t", :ids(Batch { first: 9, last: 10 }))
   == "t ids 0000000000000000009 0000000000000000010\n"
 
