@@ -23,7 +23,7 @@
 - A hint can be any identifier, even one that nobody issued. One within the limit moves the server ahead for every caller.
 - A wait is rounded up to a whole millisecond. It has no upper bound, and holds no place in line.
 - If the server and the hint are both beyond the limit, a wait blames the one that's further ahead, and the server if they're level. So after `wait MS server`, another server may still say `wait MS hint`.
-- An identifier's time is a whole millisecond. In a span's times, digits finer than a microsecond are ignored.
+- An identifier's time is a whole millisecond. A span's times have to be in the years 0 to 9999 in UTC, and a leap second is read as the second after it.
 - `decode` and `bounds` work while the disk is failing, and so does `next` while it's under the saved ceiling. A batch that was refused as `unavailable` is never sent to anyone.
 - Up to 8,000 requests may wait for the disk at once, or 8 for each MiB of the memory limit if that's fewer. Any more that need it get `unavailable` at once.
 - A request that waits over 5 s for the disk gets no reply. A shutdown finishes the requests that the server has read.

@@ -26,7 +26,7 @@ A request is one datagram of words, up to 512 bytes. It begins with a tag that y
 | | `TAG wait MS server` | A burst, a restart or a clock that jumped back has put this server at its limit. Ask again in MS milliseconds, or ask another server. |
 | | `TAG wait MS hint` | Your hint is too far ahead of the clock to follow yet. |
 | `TAG decode ID` | `TAG parts TIME SERVER COUNTER` | What's packed in it. That doesn't show that it was ever issued. |
-| `TAG bounds FROM UNTIL` | `TAG range LOW HIGH` | Search with `BETWEEN LOW AND HIGH` for any server's identifiers whose time is at or after FROM, and before UNTIL. Times are in RFC 3339. |
+| `TAG bounds FROM UNTIL` | `TAG range LOW HIGH` | Search with `BETWEEN LOW AND HIGH` for any server's identifiers whose time is at or after FROM, and before UNTIL. Times are in RFC 3339, and are read to the nanosecond. |
 | | `TAG empty` | No identifier could have such a time. |
 | Any of those | `TAG error WORD` | WORD is `bad_request`, `bad_count`, `bad_id`, `bad_time`, `bad_span` (it ends before it starts), `exhausted` (the batch would be past 2088) or `unavailable` (the server can't save, so try later). |
 

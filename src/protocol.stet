@@ -2,7 +2,7 @@
 // tag that the caller chose. README.md lists them.
 must not panic
 
-import time
+import time { Timestamp }
 import ./ids { Id, Parts }
 import ./issuer { Batch, Cause, Count }
 import ./search { Bounds, Span }
@@ -74,13 +74,23 @@ fn parse_id(word: Str) -> Id {
   Id.of(number) else fail Problem.bad_id
 }
 
-fn parse_span(from: Str, until: Str) -> Span {
-  span = Span { from: parse_time(from), until: parse_time(until) }
-  if span.until < span.from { fail Problem.bad_span }
-  span
+fn parse_span(start: Str, end: Str) -> Span {
+  from = parse_time(start)
+  until = parse_time(end)
+  if until < from { fail Problem.bad_span }
+  Span { from: round_up(from), until: round_up(until) }
 }
 
-fn parse_time(word: Str) -> Moment { time.parse(word) else fail Problem.bad_time }
+fn parse_time(word: Str) -> Timestamp {
+  Timestamp.parse(word) catch _ { fail Problem.bad_time }
+}
+
+// A Moment has no nanoseconds. Rounding down would take a time that's just after an identifier's
+// and make them equal, which changes whether the span has it.
+fn round_up(exact: Timestamp) -> Moment {
+  (_, nanos) = exact.to_parts()
+  if nanos % 1000 == 0 { exact.moment() } else { exact.moment() + 1us }
+}
 
 pub fn format(tag: Tag, reply: Reply) -> Text {
   // **Writing.** A reply is one line, with the tag and then the words that the grammar gives it.

@@ -33,6 +33,11 @@ test "a span has two full times, in order" {
   expect body_of("t bounds 2028-01-01T00:00:00Z 2026-01-01T00:00:00Z") == :invalid(:bad_span)
 }
 
+expect body_of("t bounds 2026-01-01T00:00:00Z 9999-12-31T23:59:59-05:00") == :invalid(:bad_time)
+
+expect body_of("t bounds 2026-01-01T00:00:00Z 2026-12-31T23:59:60Z")
+  == body_of("t bounds 2026-01-01T00:00:00Z 2027-01-01T00:00:00Z")
+
 test "a request needs the right number of arguments" {
   expect body_of(each("t decode", "t decode 1 2", "t next", "t next 1 2", "t bounds 1"))
     == :invalid(:bad_request)
