@@ -50,14 +50,14 @@ These hold for every request, clock reading and hint.
 **Across a crash**
 - A batch is only sent once the store has shown, or has finished saving, a ceiling at or above it.
 - No change lowers the ceiling, or changes or removes a folder's owner. The store also checks both at each write.
-- A request only raises the ceiling for its own batch, and to no more than 250 ms above it.
-- A run makes just one issuer, the part that chooses batches. It has the number and the limit in the options, and starts from the saved ceiling of the folder that they name, which has to belong to that number.
+- The ceiling is only raised for a request's own batch, and to no more than 250 ms above it.
+- A run makes just one issuer, the part that chooses batches. It has the number and the limit in the options, and starts from the saved ceiling of the folder that they name, which has to belong to that number. Only requests use it.
 
 So every batch sorts after all that earlier runs sent. Each of those steps is proved, but no proof spans two runs, and they take the store's word that what it saved is on disk.
 
 **Decoding and searching**
 - An identifier decodes to the parts that were packed into it.
-- Search bounds take in every identifier whose time is in the span, and no other.
+- Search bounds take in every identifier whose time is in the span, and no other. LOW is never above HIGH.
 
 **Requests and replies**
 - Every datagram that's received is read as src/grammar.stet says, which restates the protocol above. A valid request is accepted, a wrong one gets the error for what's wrong, and anything else gets no reply.

@@ -37,6 +37,10 @@ claim before saved_state.Database<reservation.State>.open_in(_, folder) {
 // Nothing is sent that the claims on `answer` don't cover.
 claim never uses Udp except [Udp.listen, Udp.receive, service.answer]
 
+// Only a request moves the issuer or the ceiling, so nothing else can make callers wait.
+claim never uses Issuer.issue except [service.answer]
+claim never uses saved_state.Database.change except [reservation.save_first_owner, service.answer]
+
 // The exit code is 2 for a bad option, 3 if the data is in use, 4 if it's damaged, and 1 for any
 // other failure.
 fn main() {

@@ -52,7 +52,7 @@ pub fn take_ownership(server: Server) {
 // Returns the folder's owner, which becomes `server` if there was none.
 fn save_first_owner(server: Server) -> Server {
   database.change(rules.no_caller(), (state, _) => {
-    claim state.owner == result
+    claim state.owner == result and state.ceiling == (old state).ceiling
 
     owner = state.owner else server
     state.owner = owner

@@ -17,6 +17,9 @@ pub fn bounds(span: Span) -> Bounds? {
       == (span.from <= ids.time_of(id) < span.until)
   }
 
+  // Some searches would swap bounds that were the wrong way around.
+  claim if result is some(found) { found.low <= found.high }
+
   // A span may reach beyond the years that identifiers have.
   first_tick = max(first_tick_from(span.from), 0)
   last_tick = min(first_tick_from(span.until), ids.tick_count) - 1
