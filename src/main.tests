@@ -533,6 +533,19 @@ test "a folder can't be used by another server" {
   })
 }
 
+test "with DATA_THERE=1, a mistyped folder is refused, and doesn't start the numbering again" {
+  with_server(() => {
+    before = get_batch("ann", "t next 1 after {hint_ahead_by(900ms)}")
+    kill()
+    since = checkpoint()
+    start(["DATA_THERE=1", "--listen", "127.0.0.1:8090", "--server", "7", "--data", "date"])
+    expect since.exit_codes() == [2]
+
+    start(["DATA_THERE=1", "--listen", "127.0.0.1:8090", "--server", "7", "--data", "data"])
+    expect are_in_order([before, get_batch("ann")])
+  })
+}
+
 test "a missing or impossible option is refused" {
   options = each("", "--server 1024", "--server -1", "--server 7 --max-ahead=-1s")
   scenarios.run(main, autostart: false, () => {
