@@ -2,9 +2,11 @@
 
 ## Open questions about the spec
 - **Should a request that's sent again get the same batch?** Here it gets a new one, and the batch whose reply was lost is never used. The server can't tell a retry from another caller who reuses a port and a tag, and a wrong guess would give both the same identifiers.
-- **What if the clock leaps far ahead, and is then put right?** If a batch was issued meanwhile, later ones can't both follow it and stay near the clock. Here the server keeps both rules and asks callers to wait, for years if need be. The way out is to retire its number, and start with a new number and a new folder.
+- **What if the clock leaps far ahead, and is then put right?** If a batch was issued meanwhile, later ones can't both follow it and stay near the clock. Here the server keeps both rules and asks callers to wait, for years if need be. The way out is to retire its number, and start with a new number and a new folder. Even a batch that was refused as `unavailable` causes the wait, though a restart ends it if nothing was saved. The server could instead refuse to follow a large leap while it runs, but then a real correction would stop it too.
 - **Is a time span about when identifiers were issued, or the time in them?** Here it's the time in them, which can be later than their issue by as much as the limit. To find all that were issued in a span, add the limit to its end.
-- **Who may call?** The spec names no sign-in, so anyone who can reach the port may.
+- **Should a missing data folder be an error by default?** Here the server warns and starts afresh, unless `DATA_THERE=1` is set. After a mistyped path it can then repeat identifiers that the clock hasn't passed yet. The alternative is a flag that the first start has to give.
+- **Who may call, and how much?** The spec names no sign-in or quota, so anyone who can reach the port may. One caller that keeps asking for full batches, or with hints at the limit, makes most other requests wait. The alternative is a share for each address, which would also slow an honest burst.
+- **Is a late reply better than none?** Here a request that has waited over 5 s for the disk gets none, so a disk that's always that slow issues nothing. The alternative is to reply however late, when the caller has probably asked again.
 
 ## Rules that must always hold
 1. Nobody else is given an identifier that I was given, even after a crash, a power failure or a clock that jumps back.
@@ -24,7 +26,7 @@
 - A wait is rounded up to a whole millisecond. It has no upper bound, and holds no place in line.
 - If the server and the hint are both beyond the limit, a wait blames the one that's further ahead, and the server if they're level. So after `wait MS server`, another server may still say `wait MS hint`.
 - An identifier's time is a whole millisecond. A span's times have to be in the years 0 to 9999 in UTC, and a leap second is read as the second after it.
-- `decode` and `bounds` work while the disk is failing, and so does `next` while it's under the saved ceiling. A batch that was refused as `unavailable` is never sent to anyone.
+- `decode` and `bounds` work while the disk is failing, and so does `next` while it's under the saved ceiling. That includes a sync that hangs, but a write that hangs holds up every request. A batch that was refused as `unavailable` is never sent to anyone.
 - Up to 8,000 requests may wait for the disk at once, or 8 for each MiB of the memory limit if that's fewer. Any more that need it get `unavailable` at once.
 - A request that waits over 5 s for the disk gets no reply. A shutdown finishes the requests that the server has read.
 - Given another server's data folder, the server exits with 2.
