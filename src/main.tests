@@ -533,6 +533,18 @@ test "a folder can't be used by another server" {
   })
 }
 
+test "a mistyped folder is refused, and doesn't start the numbering again" {
+  with_server(() => {
+    request = "t next 100 after {hint_ahead_by(900ms)}"
+    before = get_batch("ann", request)
+    kill()
+    since = checkpoint()
+    start(["--listen", "127.0.0.1:8090", "--server", "7", "--data", "dtaa"])
+    expect batch_in(send("bo", request)) != before
+    expect since.exit_codes() == [2]
+  })
+}
+
 test "with DATA_THERE=1, a mistyped folder is refused, and doesn't start the numbering again" {
   with_server(() => {
     before = get_batch("ann", "t next 1 after {hint_ahead_by(900ms)}")
