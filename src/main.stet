@@ -30,6 +30,12 @@ claim before Issuer.new(server, max_ahead, latest) {
     and latest == ceiling
 }
 
+// **Setting up.** It never starts from a folder that it gave to that number itself, since a new
+// folder says nothing about what the number has issued.
+claim before Issuer.new(server, _, _) {
+  reservation.belongs_to(server) and not saved_state.Database.change called
+}
+
 claim before saved_state.Database<reservation.State>.open_in(_, folder) {
   any cli.read<Options> returned options { folder == options.data.path() }
 }

@@ -1,9 +1,10 @@
 // These tests run the real main on a simulated network, disk and clock.
+import io
 import net
 import tasks
 import server/scenarios {
   checkpoint, kill, move_clock, power_loss, run_command, send_sigterm, set_disk_fault, start,
-  udp_connect_to, wait, write_bytes,
+  udp_connect_to, wait, write_bytes, write_file,
 }
 import ./ids
 import ./issuer { Batch, Count }
@@ -542,6 +543,36 @@ test "a mistyped folder is refused, and doesn't start the numbering again" {
     start(["--listen", "127.0.0.1:8090", "--server", "7", "--data", "dtaa"])
     expect batch_in(send("bo", request)) != before
     expect since.exit_codes() == [2]
+  })
+}
+
+// The names in a folder, or none if there's no such folder.
+fn names_in(folder: Path) -> List<Text>? {
+  io.list_names(folder) catch e {
+    expect e.reason is :missing | :not_folder
+    return none
+  }
+}
+
+test "a start on any path that isn't set up is refused, each time, and leaves it as it was" {
+  path = each("missing", "empty", "mounted", "other", "other/notes.txt", "data/below", "no/such")
+  scenarios.run(main, autostart: false, () => {
+    io.make_folders("empty")
+    io.make_folders("mounted/lost+found")
+    write_file("other/notes.txt", "not a store")
+    folder = Path.read(path) else panic("not a path")
+    before = names_in(folder)
+
+    for _ in 0..2 {
+      since = checkpoint()
+      start(["--listen", "127.0.0.1:8090", "--server", "7", "--data", path])
+      expect send("ann", "t next 1") == ""
+      expect since.exit_codes() == [2] and since.output() == ""
+      expect [path, "--init", "the path is wrong", "isn't mounted"].all(
+        text => since.was_logged(text)
+      )
+      expect names_in(folder) == before
+    }
   })
 }
 

@@ -34,6 +34,11 @@ pub State is saved_state.Stored {
 
 pub const database = saved_state.Database<State>.new()
 
+// Whether the store has shown that the folder is this server's.
+pub spec fn belongs_to(server: Server) -> Bool {
+  any saved_state.Database<State>.state returned saved { saved.owner == server }
+}
+
 // Gives a new folder to `server`, and refuses one that's another's. A ceiling says nothing about
 // what a different server has issued, so two whose folders were swapped could repeat themselves.
 pub fn take_ownership(server: Server) {
