@@ -4,7 +4,6 @@
 - **Should a request that's sent again get the same batch?** Here it gets a new one, and the batch whose reply was lost is never used. The server can't tell a retry from another caller who reuses a port and a tag, and a wrong guess would give both the same identifiers.
 - **What if the clock leaps far ahead, and is then put right?** If a batch was issued meanwhile, later ones can't both follow it and stay near the clock. Here the server keeps both rules and asks callers to wait, for years if need be. The way out is to retire its number, and start with a new number and a new folder. Even a batch that was refused as `unavailable` causes the wait, though a restart ends it if nothing was saved. The server could instead refuse to follow a large leap while it runs, but then a real correction would stop it too.
 - **Is a time span about when identifiers were issued, or the time in them?** Here it's the time in them, which can be later than their issue by as much as the limit. To find all that were issued in a span, add the limit to its end.
-- **Should a missing data folder be an error by default?** Here the server warns and starts afresh, unless `DATA_THERE=1` is set. After a mistyped path it can then repeat identifiers that the clock hasn't passed yet. The alternative is a flag that the first start has to give.
 - **Who may call, and how much?** The spec names no sign-in or quota, so anyone who can reach the port may. One caller that keeps asking for full batches, or with hints at the limit, makes most other requests wait. The alternative is a share for each address, which would also slow an honest burst.
 - **Is a late reply better than none?** Here a request that has waited over 5 s for the disk gets none, so a disk that's always that slow issues nothing. The alternative is to reply however late, when the caller has probably asked again.
 
@@ -15,8 +14,10 @@
 4. I'm only asked to wait when the server can't be sure of those rules yet, and a request that has to wait costs other callers nothing.
 5. An identifier decodes to the time, server and counter that were packed into it.
 6. Search bounds take in every identifier whose time is in my span, and no other.
-7. A data folder belongs to the first server number that used it, for good.
+7. A data folder belongs to its first server number, for good.
 8. The reply that has my tag is the answer to my request.
+9. A wrong path or a missing volume never gets me an identifier.
+10. Only `--init` gives a folder its owner, and it never makes a folder forget what was issued.
 
 ## Other rules
 - Batches are in the order that the server read their requests. Replies to requests that overlap may arrive in another order.
@@ -29,5 +30,6 @@
 - `decode` and `bounds` work while the disk is failing, and so does `next` while it's under the saved ceiling. That includes a sync that hangs, but a write that hangs holds up every request. A batch that was refused as `unavailable` is never sent to anyone.
 - Up to 8,000 requests may wait for the disk at once, or 8 for each MiB of the memory limit if that's fewer. Any more that need it get `unavailable` at once.
 - A request that waits over 5 s for the disk gets no reply. A shutdown finishes the requests that the server has read.
-- Given another server's data folder, the server exits with 2.
+- A folder is set up once its store has an owner. `--init` accepts one that holds other files, such as `lost+found`, and a refused start adds nothing to a folder that has no store.
+- `DATA_THERE=1` refuses a folder that has no store, even with `--init`.
 - If a request's count and hint are both wrong, the error is `bad_count`.

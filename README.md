@@ -2,7 +2,8 @@
 A UDP server that issues batches of identifiers that sort by time. They stay unique and in order through bursts, crashes and a clock that jumps back. Servers share nothing, so run as many as you like, each with its own number and folder.
 
     stet build
-    tmp/main --listen 127.0.0.1:7400 --server 7 --data data
+    tmp/main --init --server 7 --data data                     # once, to set up the folder
+    tmp/main --listen 127.0.0.1:7400 --server 7 --data data    # at every start
 
 `--server` is from 0 to 1023. `--max-ahead` is how far an identifier's time may run ahead of the clock, which is 1s by default. To try it from bash:
 
@@ -34,9 +35,17 @@ Any other datagram gets no reply. Datagrams can be lost or repeated, so **give e
 
 ## Running it
 - **Never give two servers the same number.** Nothing can check that for you.
-- **Keep the data folder.** It holds a ceiling, a quarter of a second above the latest batch when it's saved. Nothing above the saved ceiling is sent, and a restart carries on from it. After the first start, set `DATA_THERE=1`, so that a missing folder is an error.
-- **If the folder is lost, or is an old copy,** start with a new number and a new folder. The old number is only safe again once the clock has passed all that it issued.
+- **Run `--init` once for each number, and never from a start script.** It creates the folder if need be, prints `set up server N` and exits. A server only starts on a folder that's set up, so a wrong path or a volume that isn't mounted stops it. If `--init` is killed or its disk fails, run it again, and it either finishes or says whose the folder is. A folder that a server has run on needs no `--init`.
+- **Keep the data folder.** It holds a ceiling, a quarter of a second above the latest batch when it's saved. Nothing above the saved ceiling is sent, and a restart carries on from it.
+- **If the folder is lost, or is an old copy,** set up a new folder with a new number. The server can't recognize an old copy of its folder, or a number that was used before with another folder. The old number is only safe again once the clock has passed all that it issued.
 - **Listen only on a private network.** There's no sign-in, so any caller can use up the server's identifiers for as long as it keeps asking.
+
+| Exit code | Meaning |
+|-|-|
+| 2 | A bad option, a folder that isn't set up or is another server's, or `--init` on one that's already set up |
+| 3 | The folder is in use |
+| 4 | The folder is damaged |
+| 1 | Any other failure |
 
 ## What's proved
 These hold for every request, clock reading and hint.
@@ -51,9 +60,13 @@ These hold for every request, clock reading and hint.
 - A batch is only sent once the store has shown, or has finished saving, a ceiling at or above it.
 - No change lowers the ceiling, or changes or removes a folder's owner. The store also checks both at each write.
 - The ceiling is only raised for a request's own batch, and to no more than 250 ms above it.
-- A run makes just one issuer, the part that chooses batches. It has the number and the limit in the options, and starts from the saved ceiling of the folder that they name, which has to belong to that number. Only requests use it.
+- A run makes just one issuer, the part that chooses batches. It has the number and the limit in the options, and starts from the saved ceiling of the folder that they name, which has to belong to that number already. Only requests use it.
 
 So every batch sorts after all that earlier runs sent. Each of those steps is proved, but no proof spans two runs, and they take the store's word that what it saved is on disk.
+
+**Setting up**
+- Without `--init`, a run never gives a folder an owner, and doesn't open its socket or issue anything until the store has shown that the folder is its own.
+- `--init` gives a folder to the number in the options, if it has no owner, and never changes its ceiling. It only reports success once the store has saved that. It doesn't open the socket or issue anything.
 
 **Decoding and searching**
 - An identifier decodes to the parts that were packed into it.
@@ -70,4 +83,5 @@ So every batch sorts after all that earlier runs sent. Each of those steps is pr
 - Receiving datagrams, dropping those that are too long, handing each to the proved code once, and that a reply really leaves. It doesn't if its request has taken over 5 s.
 - How many requests may wait for the disk, and that others are answered meanwhile.
 - Reading the command line, and how each error's word is spelled.
+- That a refused start leaves a folder with no store as it was. It's proved to look for a store before it opens one, but the look goes by the names of the store's files.
 - That a server starts on its own folder, refuses one that's in use and shuts down cleanly, and its exit codes.

@@ -4,6 +4,7 @@ import error
 import net { LocalPort }
 import serving
 import tasks
+import server/config
 import server/saved_state
 import ./ids { Server }
 import ./issuer { Issuer, MaxAhead }
@@ -12,20 +13,20 @@ import ./service { Batches }
 
 // Issues identifiers that sort by time.
 data Options is cli.Cli {
-  listen: net.Address,       // where callers send their requests
+  init: Bool,                // set up a new folder for this server, and exit
+  listen: net.Address?,      // where callers send their requests (required, except with --init)
   server: Server,            // this server's number, which no other may have
   data: cli.File,            // the folder that it keeps through restarts
   max_ahead: MaxAhead = 1s,  // how far identifiers may run ahead of the clock
 }
 
 // **Restarts.** A run has one issuer. It has the number and the limit that were asked for, and
-// starts from the saved ceiling of a folder that belongs to that number.
+// starts from the saved ceiling.
 claim before Issuer.new(server, max_ahead, latest) {
   not Issuer.new called
     and (any cli.read<Options> returned options {
-      server == options.server and max_ahead == options.max_ahead
+      server == options.server and max_ahead == options.max_ahead and not options.init
     })
-    and reservation.take_ownership(server) returned _
     and last reservation.saved_ceiling returned ceiling
     and latest == ceiling
 }
@@ -36,8 +37,18 @@ claim before Issuer.new(server, _, _) {
   reservation.belongs_to(server) and not saved_state.Database.change called
 }
 
+// Only --init gives a folder its owner, and it never listens.
+claim before reservation.save_first_owner(server) {
+  any cli.read<Options> returned options { options.init and server == options.server }
+}
+
+claim before Udp.listen { Issuer.new called }
+
+// Opening a store creates any that's missing, so only --init may do that without looking first.
 claim before saved_state.Database<reservation.State>.open_in(_, folder) {
-  any cli.read<Options> returned options { folder == options.data.path() }
+  any cli.read<Options> returned options {
+    folder == options.data.path() and (options.init or reservation.has_store(folder) returned true)
+  }
 }
 
 // Nothing is sent that the claims on `answer` don't cover.
@@ -47,16 +58,54 @@ claim never uses Udp except [Udp.listen, Udp.receive, service.answer]
 claim never uses Issuer.issue except [service.answer]
 claim never uses saved_state.Database.change except [reservation.save_first_owner, service.answer]
 
-// The exit code is 2 for a bad option, 3 if the data is in use, 4 if it's damaged, and 1 for any
-// other failure.
+// The exit code is 2 for a bad option or the wrong folder, 3 if the data is in use, 4 if it's
+// damaged, and 1 for any other failure.
 fn main() {
   options = cli.read<Options>("idserver")
-  with saved_state.Store = database.open_in(options.data.path()) {
-    reservation.take_ownership(options.server)
+  if options.init { set_up(options.data.path(), options.server) } else { run_server(options) }
+}
+
+fn set_up(folder: Path, server: Server) {
+  // It only reports success once the store has saved this server as the folder's first owner.
+  claim before Console.line { reservation.save_first_owner(server) returned none }
+  claim if succeeds { reservation.save_first_owner(server) returned none }
+
+  with saved_state.Store = database.open_in(folder) {
+    if reservation.save_first_owner(server) is some(owner) {
+      fail config.exit_error(2, "--data is already set up, and belongs to server {owner}")
+    }
+
+    database.close()
+  }
+
+  Console.line("set up server {server}")
+}
+
+fn run_server(options: Options) {
+  address = options.listen else fail cli.invalid("idserver", "--listen is needed")
+  folder = options.data.path()
+  if not reservation.has_store(folder) { fail not_set_up(folder) }
+  with saved_state.Store = database.open_in(folder) {
+    // A store has no owner if --init was cut short.
+    owner = reservation.saved_owner() else fail not_set_up(folder)
+
+    // A ceiling says nothing about what a different server has issued, so two whose folders were
+    // swapped could repeat themselves.
+    if owner != options.server {
+      fail config.exit_error(2, "--data belongs to server {owner}, and not {options.server}")
+    }
+
     with Batches = Issuer(options.server, options.max_ahead, latest: reservation.saved_ceiling()) {
-      database.upkeep().run(() => serve_until_stopped(options.listen))
+      database.upkeep().run(() => serve_until_stopped(address))
     }
   }
+}
+
+fn not_set_up(folder: Path) -> error.Error {
+  config.exit_error(
+    2,
+    "--data {folder} isn't set up. The path may be wrong, or the volume not mounted. If this server's number has never been used, set the folder up with --init",
+  )
 }
 
 fn serve_until_stopped(address: net.Address) {

@@ -11,10 +11,26 @@ import ./issuer { Batch, Count }
 
 with scenarios
 
+// Runs a scene with no server started, and without the empty folder that a scene begins with.
+fn with_machine(scene: fn()) {
+  scenarios.run(main, autostart: false, () => {
+    expect io.remove_folder_if_empty("data")
+    scene()
+  })
+}
+
+fn set_up_data() {
+  expect run_command("--init --server 7 --data data").exit_code == 0
+}
+
+fn start_on(folder: Str, server: Int = 7) {
+  start(["--listen", "127.0.0.1:8090", "--server", "{server}", "--data", folder])
+}
+
 fn with_server(max_ahead: Str = "1s", scene: fn()) {
-  scenarios.run(
-    main,
-    settings: [
+  with_machine(() => {
+    set_up_data()
+    start([
       "--listen",
       "127.0.0.1:8090",
       "--server",
@@ -23,9 +39,9 @@ fn with_server(max_ahead: Str = "1s", scene: fn()) {
       "data",
       "--max-ahead",
       max_ahead,
-    ],
-    scene,
-  )
+    ])
+    scene()
+  })
 }
 
 // Sends a datagram from the named caller. Returns the reply, which is empty if there wasn't one.
@@ -498,14 +514,12 @@ test "the order and the limit hold through any hints, jumps and crashes" (histor
 // ## Options
 
 test "the limit is a second unless it's set" {
-  scenarios.run(
-    main,
-    settings: ["--listen", "127.0.0.1:8090", "--server", "7", "--data", "data"],
-    () => {
-      expect send("ann", "t next 1 after {hint_ahead_by(1s)}") == "t wait 1 hint\n"
-      _ = get_batch("ann", "t next 1 after {hint_ahead_by(999ms)}")
-    },
-  )
+  with_machine(() => {
+    set_up_data()
+    start_on("data")
+    expect send("ann", "t next 1 after {hint_ahead_by(1s)}") == "t wait 1 hint\n"
+    _ = get_batch("ann", "t next 1 after {hint_ahead_by(999ms)}")
+  })
 }
 
 test "after a restart with a lower limit, callers wait for what was borrowed under the old one" {
@@ -526,10 +540,10 @@ test "a folder can't be used by another server" {
     before = get_batch("ann")
     if each(false, true) { power_loss() } else { send_sigterm() }
     since = checkpoint()
-    start(["--listen", "127.0.0.1:8090", "--server", "8", "--data", "data"])
+    start_on("data", server: 8)
     expect since.exit_codes() == [2] and since.was_logged("belongs to server 7")
 
-    start(["--listen", "127.0.0.1:8090", "--server", "7", "--data", "data"])
+    start_on("data")
     expect are_in_order([before, get_batch("ann")])
   })
 }
@@ -540,7 +554,7 @@ test "a mistyped folder is refused, and doesn't start the numbering again" {
     before = get_batch("ann", request)
     kill()
     since = checkpoint()
-    start(["--listen", "127.0.0.1:8090", "--server", "7", "--data", "dtaa"])
+    start_on("dtaa")
     expect batch_in(send("bo", request)) != before
     expect since.exit_codes() == [2]
   })
@@ -556,7 +570,7 @@ fn names_in(folder: Path) -> List<Text>? {
 
 test "a start on any path that isn't set up is refused, each time, and leaves it as it was" {
   path = each("missing", "empty", "mounted", "other", "other/notes.txt", "data/below", "no/such")
-  scenarios.run(main, autostart: false, () => {
+  with_machine(() => {
     io.make_folders("empty")
     io.make_folders("mounted/lost+found")
     write_file("other/notes.txt", "not a store")
@@ -565,10 +579,10 @@ test "a start on any path that isn't set up is refused, each time, and leaves it
 
     for _ in 0..2 {
       since = checkpoint()
-      start(["--listen", "127.0.0.1:8090", "--server", "7", "--data", path])
+      start_on(path)
       expect send("ann", "t next 1") == ""
       expect since.exit_codes() == [2] and since.output() == ""
-      expect [path, "--init", "the path is wrong", "isn't mounted"].all(
+      expect [path, "--init", "path may be wrong", "not mounted"].all(
         text => since.was_logged(text)
       )
       expect names_in(folder) == before
@@ -591,7 +605,72 @@ test "with DATA_THERE=1, a mistyped folder is refused, and doesn't start the num
 
 test "a missing or impossible option is refused" {
   options = each("", "--server 1024", "--server -1", "--server 7 --max-ahead=-1s")
-  scenarios.run(main, autostart: false, () => {
-    expect run_command("--listen 127.0.0.1:8090 --data data {options}").exit_code == 2
+  with_machine(() => {
+    set_up_data()
+    refused = run_command("--listen 127.0.0.1:8090 --data data {options}")
+    expect refused.exit_code == 2 and not refused.stderr.contains("--data")
+  })
+}
+
+test "a start needs --listen" {
+  with_machine(() => {
+    set_up_data()
+    refused = run_command("--server 7 --data data")
+    expect refused.exit_code == 2 and refused.stderr.contains("--listen is needed")
+  })
+}
+
+// ## Setting up
+
+// Starts a server that has to exit with 2 before it listens, and say that it needs --init.
+fn expect_not_set_up(folder: Str) {
+  since = checkpoint()
+  start_on(folder)
+  expect since.exit_codes() == [2] and since.output() == ""
+  expect since.was_logged(folder) and since.was_logged("--init")
+}
+
+test "a folder is set up once, and then only that folder and that number can be started" {
+  with_machine(() => {
+    for _ in 0..2 {
+      expect_not_set_up("data")
+      expect names_in("data") is none
+    }
+
+    first = run_command("--init --server 7 --data data")
+    expect first.exit_code == 0 and first.stdout == "set up server 7\n"
+    power_loss()
+    start_on("data")
+    hint = hint_ahead_by(900ms)
+    before = get_batch("ann", "a next 100 after {hint}")
+    expect before.first > hint and before.last - before.first == 99
+    expect ids.unpack(before.first).server == 7
+
+    kill()
+    expect_not_set_up("dtaa")
+    expect names_in("dtaa") is none
+    io.make_folders("volume")
+    expect_not_set_up("volume")
+    expect names_in("volume") == []
+
+    for server in [7, 8] {
+      again = run_command("--init --server {server} --data data")
+      expect again.exit_code == 2 and again.stdout == ""
+      expect again.stderr.contains("belongs to server 7")
+    }
+
+    since = checkpoint()
+    start_on("data", server: 8)
+    expect since.exit_codes() == [2] and since.was_logged("belongs to server 7")
+
+    start_on("data")
+    expect server_time() < ids.time_of(hint)  // So only the ceiling can keep the order.
+    expect are_in_order([before, ask_and_check(100, hint) else panic("no batch")])
+    expect run_command("--init --server 7 --data data").exit_code == 3
+
+    other = run_command("--init --listen 127.0.0.1:7401 --server 9 --data volume")
+    expect other.exit_code == 0 and other.stdout == "set up server 9\n"
+    expect run_command("--init --server 1024 --data other").exit_code == 2
+    expect names_in("other") is none
   })
 }

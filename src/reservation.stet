@@ -2,8 +2,8 @@
 // a little above them, sends no identifier above the saved ceiling, and after a restart carries on
 // from there.
 import error
+import io
 import runtime
-import server/config
 import server/rules
 import server/saved_state
 import server/slots
@@ -34,34 +34,37 @@ pub State is saved_state.Stored {
 
 pub const database = saved_state.Database<State>.new()
 
+// Whether there's a store to open in the folder. The library can't be asked without creating one,
+// so this looks for the two files of its journal. If one is missing, the store judges the damage.
+pub fn has_store(folder: Path) -> Bool {
+  io.exists("{folder}/state.0") or io.exists("{folder}/state.1")
+}
+
 // Whether the store has shown that the folder is this server's.
 pub spec fn belongs_to(server: Server) -> Bool {
   any saved_state.Database<State>.state returned saved { saved.owner == server }
 }
 
-// Gives a new folder to `server`, and refuses one that's another's. A ceiling says nothing about
-// what a different server has issued, so two whose folders were swapped could repeat themselves.
-pub fn take_ownership(server: Server) {
-  // **Ownership.** It only returns once the store has said that the folder is this server's.
-  claim if succeeds {
-    (any saved_state.Database<State>.state returned saved { saved.owner == server })
-      or any saved_state.Database<State>.change<Server> returned saved { saved == server }
-  }
+// The server that the folder was set up for, if it has been.
+pub fn saved_owner() -> Server? {
+  claim any saved_state.Database<State>.state returned saved { result == saved.owner }
 
-  owner = database.state().owner else save_first_owner(server)
-  if owner != server {
-    fail config.exit_error(2, "--data belongs to server {owner}, and not {server}")
-  }
+  database.state().owner
 }
 
-// Returns the folder's owner, which becomes `server` if there was none.
-fn save_first_owner(server: Server) -> Server {
-  database.change(rules.no_caller(), (state, _) => {
-    claim state.owner == result and state.ceiling == (old state).ceiling
+// Gives the folder to `server`, unless it has an owner already. Returns that earlier owner.
+pub fn save_first_owner(server: Server) -> Server? {
+  claim if succeeds {
+    any saved_state.Database<State>.change<Server?> returned saved { saved == result }
+  }
 
-    owner = state.owner else server
-    state.owner = owner
-    owner
+  database.change(rules.no_caller(), (state, _) => {
+    claim result == (old state).owner and state.owner == (result else server)
+    claim state.ceiling == (old state).ceiling
+
+    earlier = state.owner
+    state.owner = earlier else server
+    earlier
   })
 }
 
@@ -107,7 +110,7 @@ fn save_ceiling(id: Id) -> Id {
   }
 
   database.change(rules.no_caller(), (state, _) => {
-    claim state.ceiling == result
+    claim state.ceiling == result and state.owner == (old state).owner
 
     // **The margin.** A ceiling that ran away would lock callers out after the next restart.
     claim result == (old state).ceiling or ids.time_of(result) - ids.time_of(id) <= 250ms

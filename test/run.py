@@ -25,6 +25,12 @@ def command(port):
             "--data", "data", "--max-ahead", f"{MAX_AHEAD_MS}ms"]
 
 
+def set_up():
+    done = subprocess.run(command(ADDRESS[1]) + ["--init"], stdout=subprocess.PIPE, text=True,
+                          timeout=30)
+    assert (done.returncode, done.stdout) == (0, f"set up server {SERVER}\n"), done
+
+
 def start_server():
     server = subprocess.Popen(command(ADDRESS[1]), stdout=subprocess.PIPE, text=True)
     assert server.stdout.readline().startswith("listening on "), "the server didn't start"
@@ -116,6 +122,7 @@ def check_extremes():
 
 
 def main():
+    set_up()
     check_order([batch for _ in range(4) for batch in burst_and_kill()])
 
     server = start_server()
