@@ -3,8 +3,8 @@ import io
 import net
 import tasks
 import server/scenarios {
-  checkpoint, kill, move_clock, power_loss, run_command, send_sigterm, set_disk_fault, start,
-  udp_connect_to, wait, write_bytes, write_file,
+  check_concurrent, checkpoint, kill, move_clock, power_loss, remove_file, run_command,
+  send_sigterm, set_disk_fault, start, udp_connect_to, wait, write_bytes, write_file,
 }
 import ./ids
 import ./issuer { Batch, Count }
@@ -672,5 +672,132 @@ test "a folder is set up once, and then only that folder and that number can be 
     expect other.exit_code == 0 and other.stdout == "set up server 9\n"
     expect run_command("--init --server 1024 --data other").exit_code == 2
     expect names_in("other") is none
+  })
+}
+
+// This runs many times, with a kill, a power loss, a full disk or a failed sync at each write.
+test "whatever cuts --init short, the folder is set up, or running it again does that" {
+  set_time_limit(120s)
+  with_machine(() => {
+    first = simulate(() => run_command("--init --server 7 --data data"))
+    expect first.exit_code != 0 or first.stdout == "set up server 7\n"
+    if each(false, true) { power_loss() }
+
+    since = checkpoint()
+    start_on("data")
+    was_set_up = since.exit_codes().is_empty()
+    if was_set_up {
+      kill()
+    } else {
+      expect since.exit_codes() == [2] and since.was_logged("--init")
+    }
+
+    expect was_set_up or first.stdout == ""
+
+    second = run_command("--init --server 7 --data data")
+    expect second.exit_code == if was_set_up { 2 } else { 0 }
+
+    var batches = List<Batch>()
+    for _ in 0..2 {
+      power_loss()
+      start_on("data")
+      batches.push(ask_and_check(1, 0) else panic("no batch"))
+      move_clock(-1m)
+    }
+
+    expect are_in_order(batches)
+  })
+}
+
+test "whatever cut the first --init short, what the second one says outlasts a power failure" {
+  with_machine(() => {
+    _ = simulate(() => run_command("--init --server 7 --data data"))
+    second = run_command("--init --server 7 --data data")
+    expect (second.exit_code == 0 and second.stdout == "set up server 7\n")
+      or (second.exit_code == 2 and second.stderr.contains("belongs to server 7"))
+
+    power_loss()
+    start_on("data")
+    _ = get_batch("ann")
+  })
+}
+
+test "a store that was left with no owner is refused, each time, until --init finishes" {
+  with_machine(() => {
+    with saved_state.Store = database.open_in("data") {}
+    for _ in 0..2 { expect_not_set_up("data") }
+    set_up_data()
+    start_on("data")
+    _ = get_batch("ann")
+  })
+}
+
+test "whatever fails, --init on a folder that's set up keeps its owner and its ceiling" {
+  server = each(7, 8)
+  with_server(() => {
+    before = get_batch("ann", "t next 1 after {hint_ahead_by(900ms)}")
+    kill()
+    again = simulate(() => run_command("--init --server {server} --data data"))
+    expect again.exit_code != 0 and again.stdout == ""
+
+    power_loss()
+    move_clock(-1h)
+    start_on("data")
+    expect are_in_order([before, ask_and_check(1, 0) else panic("no batch")])
+  })
+}
+
+test "when two servers set up a folder at once, one gets it, and the other is refused" {
+  with_machine(() => {
+    check_concurrent(
+      "--init --server 7 --data data",
+      "--init --server 8 --data data",
+      reads: ["--init --server 9 --data data"],
+      busy: ["another process"],
+    )
+  })
+}
+
+// Runs a scene on a folder that's set up, once with each of its two journal files in use. The store
+// begins with state.1, and changes to state.0 at the first start.
+fn with_journals(scene: fn(Str, Str)) {
+  with_machine(() => {
+    set_up_data()
+    if each(false, true) { return scene("data/state.1", "data/state.0") }
+    start_on("data")
+    _ = get_batch("ann")
+    send_sigterm()
+    scene("data/state.0", "data/state.1")
+  })
+}
+
+test "a damaged folder can't be started or set up again" {
+  with_journals((in_use, _) => {
+    if each(false, true) { remove_file(in_use) } else { write_file(in_use, "junk".repeat(300)) }
+    for _ in 0..2 {
+      expect run_command("--listen 127.0.0.1:8090 --server 7 --data data").exit_code == 4
+      expect run_command("--init --server 7 --data data").exit_code == 4
+    }
+  })
+}
+
+test "a folder that has lost only its spare journal file is still set up" {
+  with_journals((_, spare) => {
+    remove_file(spare)
+    start_on("data")
+    _ = get_batch("ann")
+  })
+}
+
+test "--init checks the options that it doesn't use, and heeds DATA_THERE=1" {
+  command = each(
+    "--init --server 7 --data data --listen nowhere",
+    "--init --server 7 --data data --max-ahead=-1s",
+    "--init --data data",
+    "DATA_THERE=1 --init --server 7 --data data",
+  )
+  with_machine(() => {
+    expect run_command(command).exit_code == 2
+    expect names_in("data") is none
   })
 }
