@@ -81,7 +81,7 @@ So every batch sorts after all that earlier runs sent. Each of those steps is pr
 ## What's only tested
 - That the ceiling and the owner reach the disk and are there after a restart, and that the steps above add up to one order across runs. The tests simulate kills, power failures and bad disks at each write, with the clock then set back. They also generate histories of hints, clock jumps and crashes, and kill the built server in the middle of bursts.
 - Receiving datagrams, dropping those that are too long, handing each to the proved code once, and that a reply really leaves. It doesn't if its request has taken over 5 s.
-- How many requests may wait for the disk, and that others are answered meanwhile.
+- That no more requests wait for the disk than there's room for, and that others are answered meanwhile. Only the size of that room is proved: 8,000, or 8 for each MiB of the memory limit if that's fewer.
 - Reading the command line, and how each error's word is spelled.
 - That a refused start leaves a folder with no store as it was. It's proved to look for a store before it opens one, but the look goes by the names of the store's files.
 - That a server starts on its own folder, refuses one that's in use and shuts down cleanly, and its exit codes.

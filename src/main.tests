@@ -410,12 +410,13 @@ test "whatever the disk and a crowd do, a request that needs no save is answered
   })
 }
 
-// Returns the crowd's replies, once none has come for 5 s.
-fn replies_to(crowd: net.Socket) -> List<Text> {
+// Returns the crowd's replies, once none has come for the `quiet` time.
+fn replies_to(crowd: net.Socket, quiet: Duration = 5s) -> List<Text> {
   var replies = List<Text>()
   loop {
     var bytes = List<u8>()
-    :ok(_, _) = tasks.limit_waits(5s, () => Udp.receive(crowd, edit bytes, 512)) else return replies
+    :ok(_, _) =
+      tasks.limit_waits(quiet, () => Udp.receive(crowd, edit bytes, 512)) else return replies
     replies.push(bytes.utf8_lossy())
   }
 }
@@ -436,6 +437,37 @@ test "8,000 requests can wait for the disk, each time, and any more are told to 
     }
 
     expect are_in_order(batches)
+  })
+}
+
+// A scene has no memory limit, so this tells the server that it has one.
+data MemoryLimit { bytes: Int }
+
+MemoryLimit is ProcessCounters {
+  forward take, give, keep, count, watch
+
+  fn measure(self, what: net.Metric) -> Int? {
+    if what is :memory_limit { @bytes } else { ProcessCounters.measure(what) }
+  }
+}
+
+fn main_with_64_mib() -> u8 {
+  with ProcessCounters = MemoryLimit { bytes: 64 << 20 } { main() }
+}
+
+test "with 64 MiB of memory, 512 requests can wait for the disk, and the rest are told at once" {
+  scenarios.run(main_with_64_mib, autostart: false, () => {
+    set_up_data()
+    start_on("data")
+    crowds = List.filled_by(3, _ => new_crowd())
+    set_disk_fault(:slow(1s))
+    for crowd in crowds { send_many(crowd, 200, "next 1") }
+
+    at_once = crowds.flat_map(crowd => replies_to(crowd, quiet: 100ms))
+    expect at_once.size == 88 and at_once.all(reply => reply.ends_with(" error unavailable\n"))
+    later = crowds.flat_map(crowd => replies_to(crowd))
+    batches = later.filter_map(reply => batch_in(reply)).sorted_by(batch => batch.first)
+    expect later.size == 512 and batches.size == 512 and are_in_order(batches)
   })
 }
 

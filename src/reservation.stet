@@ -89,6 +89,12 @@ pub spec fn could_not_save() -> Bool {
 // How many requests may wait for the disk at once. Each holds a task until its sync returns, even
 // past a deadline, so a disk that hangs would otherwise take every task that the server has.
 pub fn max_waiting() -> Int {
+  // It's 8,000, or 8 for each MiB of the memory limit if that's fewer.
+  claim any ProcessCounters.measure(metric) returned limit {
+    metric is :memory_limit
+      and result == if limit is some(bytes) { min(8000, 8 * bytes / (1 << 20)) } else { 8000 }
+  }
+
   memory = runtime.read(:memory_limit) else return usual_max_waiting
   min(usual_max_waiting, memory / memory_per_waiter)
 }
