@@ -9,6 +9,7 @@ import os
 import random
 import socket
 import subprocess
+import tarfile
 import time
 from concurrent.futures import ThreadPoolExecutor
 
@@ -19,10 +20,15 @@ MAX_AHEAD_MS = 400
 MAX_COUNT = 4096
 CALLERS = 8
 
+# The last build without --init wrote this folder, as server 7, and was killed. Its one batch ended
+# at OLD_LAST, in 2086, so only the saved ceiling can put a new batch after it.
+OLD_FOLDER = os.path.join(os.path.dirname(__file__), "fixtures", "before_init.tar.gz")
+OLD_LAST = 9000000000003960931
 
-def command(port):
-    return [os.environ["PROGRAM"], "--listen", f"127.0.0.1:{port}", "--server", str(SERVER),
-            "--data", "data", "--max-ahead", f"{MAX_AHEAD_MS}ms"]
+
+def command(port, number=SERVER, folder="data", max_ahead=f"{MAX_AHEAD_MS}ms"):
+    return [os.environ["PROGRAM"], "--listen", f"127.0.0.1:{port}", "--server", str(number),
+            "--data", folder, "--max-ahead", max_ahead]
 
 
 def set_up():
@@ -31,8 +37,8 @@ def set_up():
     assert (done.returncode, done.stdout) == (0, f"set up server {SERVER}\n"), done
 
 
-def start_server():
-    server = subprocess.Popen(command(ADDRESS[1]), stdout=subprocess.PIPE, text=True)
+def start_server(**options):
+    server = subprocess.Popen(command(ADDRESS[1], **options), stdout=subprocess.PIPE, text=True)
     assert server.stdout.readline().startswith("listening on "), "the server didn't start"
     return server
 
@@ -121,7 +127,21 @@ def check_extremes():
         assert caller.recv(1024).startswith(b"small parts ")
 
 
+def check_old_folder():
+    with tarfile.open(OLD_FOLDER) as archive:
+        archive.extractall()
+
+    server = start_server(number=7, folder="old", max_ahead="876000h")
+    try:
+        reply = ask("t next 100").split()
+        assert reply[1] == "ids" and int(reply[2]) > OLD_LAST, reply
+    finally:
+        server.kill()
+        server.wait()
+
+
 def main():
+    check_old_folder()
     set_up()
     check_order([batch for _ in range(4) for batch in burst_and_kill()])
 
