@@ -1,4 +1,5 @@
 // These tests run the real main on a simulated network, disk and clock.
+import file_details
 import io
 import net
 import tasks
@@ -751,6 +752,21 @@ test "whatever cut the first --init short, what the second one says outlasts a p
     power_loss()
     start_on("data")
     _ = get_batch("ann")
+  })
+}
+
+test "a path that can't be read is refused too, with the reason" {
+  (folder, reason) = if each(false, true) {
+    ("x".repeat(300), "invalid")
+  } else {
+    ("locked", "denied")
+  }
+
+  with_machine(() => {
+    file_details.make_folder("locked", mode: 0)
+    since = checkpoint()
+    expect_not_set_up(folder)
+    expect since.was_logged(reason)
   })
 }
 
