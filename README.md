@@ -42,7 +42,7 @@ Any other datagram gets no reply. Datagrams can be lost or repeated, so **give e
 
 | Exit code | Meaning |
 |-|-|
-| 2 | A bad option, a folder that isn't set up or is another server's, or `--init` on one that's already set up |
+| 2 | A bad option, a folder that isn't set up, can't be read or is another server's, or `--init` on one that's already set up |
 | 3 | The folder is in use |
 | 4 | The folder is damaged |
 | 1 | Any other failure |

@@ -84,10 +84,15 @@ fn set_up(folder: Path, server: Server) {
 fn run_server(options: Options) {
   address = options.listen else fail cli.invalid("idserver", "--listen is needed")
   folder = options.data.path()
-  if not reservation.has_store(folder) { fail not_set_up(folder) }
+  has_store = reservation.has_store(folder) catch e {
+    fail wrong_folder(folder, "can't be read ({e})")
+  }
+
+  if not has_store { fail wrong_folder(folder) }
+
   with saved_state.Store = database.open_in(folder) {
     // A store has no owner if --init was cut short.
-    owner = reservation.saved_owner() else fail not_set_up(folder)
+    owner = reservation.saved_owner() else fail wrong_folder(folder)
 
     // A ceiling says nothing about what a different server has issued, so two whose folders were
     // swapped could repeat themselves.
@@ -101,10 +106,10 @@ fn run_server(options: Options) {
   }
 }
 
-fn not_set_up(folder: Path) -> error.Error {
+fn wrong_folder(folder: Path, problem: LogLine = "isn't set up") -> error.Error {
   config.exit_error(
     2,
-    "--data {folder} isn't set up. The path may be wrong, or the volume not mounted. If this server's number has never been used, set the folder up with --init",
+    "--data {folder} {problem}. The path may be wrong, or the volume not mounted. If this server's number has never been used, set the folder up with --init",
   )
 }
 
