@@ -1,11 +1,7 @@
 # Notes
 
 ## Open questions about the spec
-- **Should a request that's sent again get the same batch?** Here it gets a new one, and the batch whose reply was lost is never used. The server can't tell a retry from another caller who reuses a port and a tag, and a wrong guess would give both the same identifiers.
-- **What if the clock leaps far ahead, and is then put right?** If a batch was issued meanwhile, later ones can't both follow it and stay near the clock. Here the server keeps both rules and asks callers to wait, for years if need be. The way out is to retire its number, and start with a new number and a new folder. Even a batch that was refused as `unavailable` causes the wait, though a restart ends it if nothing was saved. The server could instead refuse to follow a large leap while it runs, but then a real correction would stop it too.
-- **Is a time span about when identifiers were issued, or the time in them?** Here it's the time in them, which can be later than their issue by as much as the limit. To find all that were issued in a span, add the limit to its end.
-- **Who may call, and how much?** The spec names no sign-in or quota, so anyone who can reach the port may. One caller that keeps asking for full batches, or with hints at the limit, makes most other requests wait. The alternative is a share for each address, which would also slow an honest burst.
-- **Is a late reply better than none?** Here a request that has waited over 5 s for the disk gets none, so a disk that's always that slow issues nothing. The alternative is to reply however late, when the caller has probably asked again.
+None.
 
 ## Rules that must always hold
 1. Nobody else is given an identifier that I was given, even after a crash, a power failure or a clock that jumps back.
@@ -21,15 +17,19 @@
 
 ## Other rules
 - Batches are in the order that the server read their requests. Replies to requests that overlap may arrive in another order.
+- A request that's sent again gets a new batch, and one whose reply was lost is never used. The server can't tell a retry from another caller who reuses a port and a tag.
 - A batch never spans two milliseconds. If it doesn't fit in what's left of one, the rest of that one is skipped.
 - A restart skips up to 251 ms of identifiers. If that puts the server past its limit, callers wait out the difference.
+- If a batch was chosen while the clock was far ahead, callers wait after it's put right, for years if need be. That's so even if the batch was refused as `unavailable`, though a restart then ends the wait if nothing was saved.
+- There's no sign-in or quota. One caller that keeps asking for full batches, or with hints at the limit, makes most other requests wait.
 - A hint can be any identifier, even one that nobody issued. One within the limit moves the server ahead for every caller.
 - A wait is rounded up to a whole millisecond. It has no upper bound, and holds no place in line.
 - If the server and the hint are both beyond the limit, a wait blames the one that's further ahead, and the server if they're level. So after `wait MS server`, another server may still say `wait MS hint`.
+- A span is about the time in identifiers, and not when they were issued.
 - An identifier's time is a whole millisecond. A span's times have to be in the years 0 to 9999 in UTC, and a leap second is read as the second after it.
 - `decode` and `bounds` work while the disk is failing, and so does `next` while it's under the saved ceiling. That includes a sync that hangs, but a write that hangs holds up every request. A batch that was refused as `unavailable` is never sent to anyone.
 - Up to 8,000 requests may wait for the disk at once, or 8 for each MiB of the memory limit if that's fewer. Any more that need it get `unavailable` at once.
-- A request that waits over 5 s for the disk gets no reply. A shutdown finishes the requests that the server has read.
+- A request that waits over 5 s for the disk gets no reply, so a disk that's always that slow issues nothing. A shutdown finishes the requests that the server has read.
 - A folder is set up once its store has an owner. `--init` accepts one that holds other files, such as `lost+found`, and a refused start adds nothing to a folder that has no store.
 - `DATA_THERE=1` refuses a folder that has no store, even with `--init`.
 - If a request's count and hint are both wrong, the error is `bad_count`.

@@ -31,6 +31,8 @@ A request is one datagram of words, up to 512 bytes. It begins with a tag that y
 | | `TAG empty` | No identifier could have such a time. |
 | Any of those | `TAG error WORD` | WORD is `bad_request`, `bad_count`, `bad_id`, `bad_time`, `bad_span` (it ends before it starts), `exhausted` (the batch would be past 2088) or `unavailable` (the server can't save, so try later). |
 
+A span is about the time in identifiers, which can be later than their issue by as much as `--max-ahead`. To find all that were issued in a span, add that limit to its end.
+
 Any other datagram gets no reply. Datagrams can be lost or repeated, so **give each request a new tag, and use only the first reply that has it.** If none comes, ask again, and you'll get a new batch.
 
 ## Running it
@@ -38,7 +40,8 @@ Any other datagram gets no reply. Datagrams can be lost or repeated, so **give e
 - **Run `--init` once for each number, and never from a start script.** It creates the folder if need be, prints `set up server N` and exits. A server only starts on a folder that's set up, so a wrong path or a volume that isn't mounted stops it. If `--init` is killed or its disk fails, run it again, and it either finishes or says whose the folder is. A folder that a server has run on needs no `--init`.
 - **Keep the data folder.** It holds a ceiling, a quarter of a second above the latest batch when it's saved. Nothing above the saved ceiling is sent, and a restart carries on from it.
 - **If the folder is lost, or is an old copy,** set up a new folder with a new number. The server can't recognize an old copy of its folder, or a number that was used before with another folder. The old number is only safe again once the clock has passed all that it issued.
-- **Listen only on a private network.** There's no sign-in, so any caller can use up the server's identifiers for as long as it keeps asking.
+- **If a batch was chosen while the clock was far ahead,** callers are told to wait after the clock is put right, until it nears that batch. The way out is to retire that number, and set up a new folder with a new number. Its identifiers will sort before those that were far ahead.
+- **Listen only on a private network.** There's no sign-in or quota, so any caller can use up the server's identifiers for as long as it keeps asking.
 
 | Exit code | Meaning |
 |-|-|
