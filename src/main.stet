@@ -61,14 +61,20 @@ claim never uses saved_state.Database.change except [reservation.save_first_owne
 // The exit code is 2 for a bad option or the wrong folder, 3 if the data is in use, 4 if it's
 // damaged, and 1 for any other failure.
 fn main() {
+  // --init only succeeds once the store has saved the folder's first owner.
+  claim if succeeds {
+    after cli.read<Options> returned options {
+      if options.init { reservation.save_first_owner(options.server) returned none }
+    }
+  }
+
   options = cli.read<Options>("idserver")
   if options.init { set_up(options.data.path(), options.server) } else { run_server(options) }
 }
 
 fn set_up(folder: Path, server: Server) {
-  // It only reports success once the store has saved this server as the folder's first owner.
+  // It prints nothing until the store has saved this server as the folder's first owner.
   claim before Console.line { reservation.save_first_owner(server) returned none }
-  claim if succeeds { reservation.save_first_owner(server) returned none }
 
   with saved_state.Store = database.open_in(folder) {
     if reservation.save_first_owner(server) is some(owner) {
