@@ -37,7 +37,7 @@ Any other datagram gets no reply. Datagrams can be lost or repeated, so **give e
 
 ## Running it
 - **Never give two servers the same number.** Nothing can check that for you.
-- **Run `--init` once for each number, and never from a start script.** It creates the folder if need be, prints `set up server N` and exits. A server only starts on a folder that's set up, so a wrong path or a volume that isn't mounted stops it. If `--init` is killed or its disk fails, run it again, and it either finishes or says whose the folder is. A folder that a server has run on needs no `--init`.
+- **Run `--init` once for each number, and never from a start script.** It creates the folder if need be, prints `set up server N` and exits. The store's warning that it has no data is normal then. A server only starts on a folder that's set up, so a wrong path or a volume that isn't mounted stops it. If `--init` is killed or its disk fails, run it again, and it either finishes or says whose the folder is. A folder that a server has run on needs no `--init`.
 - **Keep the data folder.** It holds a ceiling, a quarter of a second above the latest batch when it's saved. Nothing above the saved ceiling is sent, and a restart carries on from it.
 - **If the folder is lost, or is an old copy,** set up a new folder with a new number. The server can't recognize an old copy of its folder, or a number that was used before with another folder. The old number is only safe again once the clock has passed all that it issued.
 - **If a batch was chosen while the clock was far ahead,** callers are told to wait after the clock is put right, until it nears that batch. The way out is to retire that number, and set up a new folder with a new number. Its identifiers will sort before those that were far ahead.
@@ -70,6 +70,7 @@ So every batch sorts after all that earlier runs sent. Each of those steps is pr
 **Setting up**
 - Without `--init`, a run never gives a folder an owner, and doesn't open its socket or issue anything until the store has shown that the folder is its own.
 - `--init` gives a folder to the number in the options, if it has no owner, and never changes its ceiling. It only reports success once the store has saved that. It doesn't open the socket or issue anything.
+- Nothing but the store writes or removes a file.
 
 **Decoding and searching**
 - An identifier decodes to the parts that were packed into it.

@@ -51,6 +51,14 @@ claim before saved_state.Database<reservation.State>.open_in(_, folder) {
   }
 }
 
+// Only the store writes files, so nothing can clear a folder behind its rules.
+claim never uses files except [
+  files.read,
+  saved_state.Database.open_in,
+  saved_state.Database.attend,
+  saved_state.Store,
+]
+
 // Nothing is sent that the claims on `answer` don't cover.
 claim never uses Udp except [Udp.listen, Udp.receive, service.answer]
 
