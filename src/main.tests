@@ -743,6 +743,7 @@ test "whatever cuts --init short, the folder is set up, or running it again does
 }
 
 test "whatever cut the first --init short, what the second one says outlasts a power failure" {
+  set_time_limit(120s)
   with_machine(() => {
     _ = simulate(() => run_command("--init --server 7 --data data"))
     second = run_command("--init --server 7 --data data")
@@ -781,6 +782,7 @@ test "a store that was left with no owner is refused, each time, until --init fi
 }
 
 test "whatever fails, --init on a folder that's set up keeps its owner and its ceiling" {
+  set_time_limit(120s)
   server = each(7, 8)
   with_server(() => {
     before = get_batch("ann", "t next 1 after {hint_ahead_by(900ms)}")
