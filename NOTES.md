@@ -4,8 +4,8 @@
 None.
 
 ## Rules that must always hold
-1. Nobody else is given an identifier that I was given, even after a crash, a power failure or a clock that jumps back.
-2. My batch sorts after every earlier batch from that server, and after the identifier that I asked it to follow.
+1. Nobody else is given an identifier that I was given, even after a crash, a power failure or a clock that jumps back. Whoever sends my key counts as me.
+2. My new batch sorts after every earlier batch from that server, and after the identifier that I asked it to follow.
 3. Nobody's hint, however wild, puts an identifier further ahead of the clock than the configured limit.
 4. I'm only asked to wait when the server can't be sure of those rules yet, and a request that has to wait costs other callers nothing.
 5. An identifier decodes to the time, server and counter that were packed into it.
@@ -14,10 +14,13 @@ None.
 8. The reply that has my tag is the answer to my request.
 9. A wrong path or a missing volume never gets me an identifier.
 10. Only `--init` gives a folder its owner, and it never makes a folder forget what was issued.
+11. While my key is held, every batch that I'm sent for it is the same one, through retries, races, crashes and power failures.
+12. No request with another key, or with none, is given any of my key's identifiers.
+13. My key isn't forgotten before the clock reaches its end.
 
 ## Other rules
 - Batches are in the order that the server read their requests. Replies to requests that overlap may arrive in another order.
-- A request that's sent again gets a new batch, and one whose reply was lost is never used. The server can't tell a retry from another caller who reuses a port and a tag.
+- A `next` that's sent again gets a new batch, and one whose reply was lost is never used. The server can't tell a retry from another caller who reuses a port and a tag.
 - A batch never spans two milliseconds. If it doesn't fit in what's left of one, the rest of that one is skipped.
 - A restart skips up to 251 ms of identifiers. If that puts the server past its limit, callers wait out the difference.
 - If a batch was chosen while the clock was far ahead, callers wait after it's put right, for years if need be. That's so even if the batch was refused as `unavailable`, though a restart then ends the wait if nothing was saved.
@@ -27,9 +30,14 @@ None.
 - If the server and the hint are both beyond the limit, a wait blames the one that's further ahead, and the server if they're level. So after `wait MS server`, another server may still say `wait MS hint`.
 - A span is about the time in identifiers, and not when they were issued.
 - An identifier's time is a whole millisecond. A span's times have to be in the years 0 to 9999 in UTC, and a leap second is read as the second after it.
-- `decode` and `bounds` work while the disk is failing, and so does `next` while it's under the saved ceiling. That includes a sync that hangs, but a write that hangs holds up every request. A batch that was refused as `unavailable` is never sent to anyone.
+- `decode`, `bounds`, `find` and a `once` whose key is held work while the disk is failing, and so does `next` while it's under the saved ceiling. That includes a sync that hangs, but a write that hangs holds up every request. A batch that `next` was refused as `unavailable` is never sent to anyone, and one that `once` was refused is only ever sent for its key.
 - Up to 8,000 requests may wait for the disk at once, or 8 for each MiB of the memory limit if that's fewer. Any more that need it get `unavailable` at once.
 - A request that waits over 5 s for the disk gets no reply, so a disk that's always that slow issues nothing. A shutdown finishes the requests that the server has read.
 - A folder is set up once its store has an owner. `--init` accepts one that holds other files, such as `lost+found`, and a refused start adds nothing to a folder that has no store.
 - `DATA_THERE=1` refuses a folder that has no store, even with `--init`.
-- If a request's count and hint are both wrong, the error is `bad_count`.
+- Errors rank in this order: `bad_request`, `bad_key`, `bad_count`, `bad_id`, then `conflict` or `full`, and only then a wait or `exhausted`.
+- A key that isn't even UTF-8 gets `bad_key`. A `next`, `decode` or `bounds` that isn't UTF-8 gets no reply.
+- A key's end is fixed when its batch is chosen. If the clock jumps back, a lapsed key may be held again until it's cleared, but only with its latest batch.
+- While a key is being saved, `find` says `unknown`, and the key counts toward `--max-keys`. That goes on after `unavailable`, until the store knows whether it was saved.
+- A `once` whose key is being saved waits for the disk too, even if it then gets `conflict`.
+- Requests with one key that overlap never get different batches. So a key that lapses while it's being saved isn't treated as new until they've all been answered.
