@@ -1,6 +1,6 @@
 // What the server remembers through a crash. It doesn't save each batch. It saves a ceiling that's
 // a little above them, sends no identifier above the saved ceiling, and after a restart carries on
-// from there.
+// from there. It does save a batch that has a key, along with a ceiling that covers it.
 import error
 import io
 import runtime
@@ -9,6 +9,7 @@ import server/saved_state
 import server/slots
 import server/store
 import ./ids { Id, Server }
+import ./keys { Entry, Key }
 
 // A larger margin means fewer writes, but a restart skips more time, which callers may have to wait
 // out.
@@ -18,7 +19,7 @@ const margin_ticks = 250
 const usual_max_waiting = 8000
 const memory_per_waiter = 128 << 10
 
-pub type State { owner: Server? = none, ceiling: Id = 0 }
+pub type State { owner: Server? = none, ceiling: Id = 0, entries: keys.Table = store.Table() }
 pub State is store.Tables
 
 pub State is saved_state.Stored {
@@ -29,6 +30,20 @@ pub State is saved_state.Stored {
     is_same_owner = before.owner is none or after.owner == before.owner
     keeps_owner = tx.keeps_rule("a folder's owner never changes", is_same_owner)
     proved require keeps_owner
+
+    are_covered = after.entries.all_changes(before.entries, (_, _, entry) => {
+      entry is not some(saved) or saved.batch.last <= after.ceiling
+    })
+
+    covers_keys = tx.keeps_rule("the ceiling covers each key's batch", are_covered)
+    proved require covers_keys
+
+    are_later = after.entries.all_changes(before.entries, (_, earlier, later) => {
+      earlier is not some(was) or later is not some(now) or now.batch.first > was.batch.last
+    })
+
+    keeps_latest = tx.keeps_rule("a key's batch only gives way to a later one", are_later)
+    proved require keeps_latest
   }
 }
 
@@ -133,4 +148,17 @@ fn State.raise_to_cover(edit self, id: Id) {
   if @ceiling >= id { return }
   last_tick = ids.tick_count - 1
   @ceiling = ids.last_in(min(ids.unpack(id).tick + margin_ticks, last_tick))
+}
+
+// Gives a key its entry, unless it has one that's held or is no older. Returns the one that it has
+// afterward.
+fn State.hold(edit self, now: Moment, key: Key, entry: Entry) -> Entry {
+  if @entries.get(key) is some(earlier)
+      and (earlier.is_held(now) or entry.batch.first <= earlier.batch.last) {
+    return earlier
+  }
+
+  @raise_to_cover(entry.batch.last)
+  @entries.put(key, entry)
+  entry
 }

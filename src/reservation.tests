@@ -1,3 +1,5 @@
+import ./issuer { Batch }
+
 test "the ceiling is raised by a margin, and only when it's too low" {
   var state = State {}
   state.raise_to_cover(ids.last_in(1000))
@@ -14,6 +16,30 @@ test "the margin stops at the last identifier" {
   expect state.ceiling == Int.max_value()
 }
 
+// ## Keys
+
+// A batch of one in that tick, whose key is kept for 10 ms.
+fn entry_at(tick: ids.Tick) -> Entry {
+  Entry(Batch { first: ids.last_in(tick), last: ids.last_in(tick) }, none, 10ms)
+}
+
+test "a key is saved along with a ceiling that covers its batch" {
+  var state = State {}
+  expect state.hold(ids.start_of(1000), "a", entry_at(1000)) == entry_at(1000)
+  expect state.entries.get("a") == entry_at(1000) and state.ceiling == ids.last_in(1250)
+}
+
+test "a key keeps its entry until its end, and then only takes a later one" {
+  var state = State {}
+  end = ids.start_of(1010)
+  _ = state.hold(ids.start_of(1000), "a", entry_at(1000))
+  expect state.hold(end - 1us, "a", entry_at(2000)) == entry_at(1000)
+  expect state.hold(end, "a", entry_at(999)) == entry_at(1000)
+  expect state.ceiling == ids.last_in(1250)
+  expect state.hold(end, "a", entry_at(2000)) == entry_at(2000)
+  expect state.entries.get("a") == entry_at(2000)
+}
+
 // ## The store's rules
 
 fn is_allowed(before: State, after: State) -> Bool {
@@ -25,13 +51,22 @@ fn is_allowed(before: State, after: State) -> Bool {
 test "a folder gets an owner once, which can't be changed or removed" {
   owned = State { owner: each(0, 7) }
   expect is_allowed(State {}, owned)
-  expect is_allowed(owned, State { ..owned, ceiling: 1 })
+  expect is_allowed(owned, State { ..copy owned, ceiling: 1 })
   expect not is_allowed(owned, State { owner: 8 })
   expect not is_allowed(owned, State { owner: none })
 }
 
 test "the ceiling can stay or rise, but can't fall" {
   before = State { owner: 7, ceiling: 100 }
-  expect is_allowed(before, State { ..before, ceiling: each(100, 101) })
-  expect not is_allowed(before, State { ..before, ceiling: 99 })
+  expect is_allowed(before, State { ..copy before, ceiling: each(100, 101) })
+  expect not is_allowed(before, State { ..copy before, ceiling: 99 })
+}
+
+test "a key's batch has to be under the ceiling, and after the one that it replaces" {
+  var before = State { ceiling: ids.last_in(1001) }
+  before.entries.put("a", entry_at(1000))
+  (tick, is_good) = each((999, false), (1001, true), (1002, false))
+  var after = copy before
+  after.entries.put("a", entry_at(tick))
+  expect is_allowed(before, after) == is_good
 }

@@ -1,0 +1,28 @@
+// What's remembered about the keys that callers give their batches, and for how long.
+import server/store
+import ./ids { Id }
+import ./issuer { Batch, Count }
+
+const max_key_size = 64
+
+pub type Key = Text where 1 <= it.size <= max_key_size and it.bytes.all(byte => byte is '!'..='~')
+
+// How long a key is held, from the time in its batch.
+pub type Keep = Duration where it > 0s, "has to be above zero"
+
+// A key's batch, and the hint that it was asked for with.
+pub data Entry { batch: Batch, hint: Id?, end: Moment }
+
+pub fn Entry.new(batch: Batch, hint: Id?, keep: Keep) -> Entry {
+  Entry { batch, hint, end: ids.time_of(batch.first) + keep }
+}
+
+pub fn Entry.is_held(self, now: Moment) -> Bool { now < @end }
+
+// Whether a request for its key is the same one again.
+pub fn Entry.matches(self, count: Count, hint: Id?) -> Bool {
+  @batch.last - @batch.first == count - 1 and @hint == hint
+}
+
+// Each key's latest entry, which may have lapsed.
+pub type Table = store.Table<Key, Entry>
