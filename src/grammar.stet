@@ -3,11 +3,16 @@
 part of protocol
 
 spec fn is_request(datagram: [u8]) -> Bool {
-  is_utf8(datagram)
-    and datagram.word_list() is [tag, verb, ..]
-    and 1 <= tag.size <= 64
-    and (every byte in tag { '!' <= byte <= '~' })
-    and (verb == "next" or verb == "decode" or verb == "bounds")
+  datagram.word_list() is [tag, verb, ..]
+    and is_name(tag)
+    and (verb == "once"
+      or verb == "find"
+      or (is_utf8(datagram) and (verb == "next" or verb == "decode" or verb == "bounds")))
+}
+
+// Whether a word would do as a tag or a key.
+spec fn is_name(word: [u8]) -> Bool {
+  1 <= word.size <= 64 and every byte in word { '!' <= byte <= '~' }
 }
 
 // Whether a verb and its arguments mean `body`.
@@ -23,6 +28,25 @@ spec fn means(verb: [u8], arguments: [List<u8>], body: Body) -> Bool {
       (none, _) => :invalid(:bad_count)
       (_, none) => :invalid(:bad_id)
     }
+  } else if verb == "once" and arguments is [key, count] {
+    match (is_name(key), count_in(count)) {
+      (false, _) => body == :invalid(:bad_key)
+      (_, none) => body == :invalid(:bad_count)
+      (_, some(size)) => is_once(body, key, size, none)
+    }
+  } else if verb == "once" and arguments is [key, count, keyword, hint] and keyword == "after" {
+    match (is_name(key), count_in(count), id_in(hint)) {
+      (false, _, _) => body == :invalid(:bad_key)
+      (_, none, _) => body == :invalid(:bad_count)
+      (_, _, none) => body == :invalid(:bad_id)
+      (_, some(size), some(id)) => is_once(body, key, size, id)
+    }
+  } else if verb == "find" and arguments is [key] {
+    if is_name(key) {
+      body is :valid(:find(named)) and named.bytes == key
+    } else {
+      body == :invalid(:bad_key)
+    }
   } else if verb == "decode" and arguments is [word] {
     body == if id_in(word) is some(id) { :valid(:decode(id)) } else { :invalid(:bad_id) }
   } else if verb == "bounds" and arguments is [start, end] {
@@ -35,6 +59,13 @@ spec fn means(verb: [u8], arguments: [List<u8>], body: Body) -> Bool {
   } else {
     body == :invalid(:bad_request)
   }
+}
+
+spec fn is_once(body: Body, key: [u8], count: Count, hint: Id?) -> Bool {
+  body is :valid(:once(named, size, floor))
+    and named.bytes == key
+    and size == count
+    and floor == hint
 }
 
 spec fn count_in(word: [u8]) -> Count? {
@@ -72,6 +103,7 @@ spec fn wording(reply: Reply) -> [u8] {
     :range(Bounds { low, high }) =>
       "range ".bytes + format_id(low).bytes + " " + format_id(high).bytes
     :empty => "empty"
+    :unknown => "unknown"
     :error(problem) => "error ".bytes + problem.name.bytes
   }
 }

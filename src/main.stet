@@ -8,6 +8,7 @@ import server/config
 import server/saved_state
 import ./ids { Server }
 import ./issuer { Issuer, MaxAhead }
+import ./keys { Keep }
 import ./reservation { database }
 import ./service { Batches }
 
@@ -18,6 +19,7 @@ data Options is cli.Cli {
   server: Server,            // this server's number, which no other may have
   data: cli.File,            // the folder that it keeps through restarts
   max_ahead: MaxAhead = 1s,  // how far identifiers may run ahead of the clock
+  keep: Keep = 24h,          // how long a key is held, from the time in its batch
 }
 
 // **Restarts.** A run has one issuer. It has the number and the limit that were asked for, and
@@ -115,7 +117,7 @@ fn run_server(options: Options) {
     }
 
     with Batches = Issuer(options.server, options.max_ahead, latest: reservation.saved_ceiling()) {
-      database.upkeep().run(() => serve_until_stopped(address))
+      database.upkeep().run(() => serve_until_stopped(address, options.keep))
     }
   }
 }
@@ -127,14 +129,14 @@ fn wrong_folder(folder: Path, problem: LogLine = "isn't set up") -> error.Error 
   )
 }
 
-fn serve_until_stopped(address: net.Address) {
+fn serve_until_stopped(address: net.Address, keep: Keep) {
   _serving = serving.begin()
   socket = net.listen_udp(address.host, address.port)
   port = LocalPort.of_socket(socket) else panic("an open UDP socket has a port")
   Console.line("listening on {address.line_with_port(port)}")
   was_told_to_stop = tasks.cancel_when(
     () => {
-      service.serve(socket)
+      service.serve(socket, keep)
       tasks.is_canceled()
     },
     () => { _ = Signal.wait_for_term() },

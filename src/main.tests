@@ -544,6 +544,119 @@ test "the order and the limit hold through any hints, jumps and crashes" (histor
   })
 }
 
+// ## Keys
+
+fn start_with(options: Str) {
+  start("--listen 127.0.0.1:8090 --server 7 --data data {options}".words().map(word => copy word))
+}
+
+const half_past_nine = Moment.from_seconds(1_799_400_600)  // on 2027-01-08, in UTC
+
+fn set_clock(elapsed: Duration) { move_clock(half_past_nine + elapsed - server_time()) }
+
+fn with_keys(options: Str = "", scene: fn()) {
+  with_machine(() => {
+    set_clock(0s)
+    set_up_data()
+    start_with(options)
+    scene()
+  })
+}
+
+// Sends a request with the clock set to that time. Returns the reply without its tag.
+fn ask_at(elapsed: Duration, request: Str, caller: Str = "ann") -> Text {
+  set_clock(elapsed)
+  send(caller, "{caller} {request}").trim_prefix("{caller} ").trim_suffix("\n")
+}
+
+// The reply for a batch at 09:30:00.000, given the last three digits of its ends.
+fn early_ids(first: Int, last: Int) -> Text { "ids 1061577503539228{first} 1061577503539228{last}" }
+
+// The ticket's first three cases.
+fn number_two_applications() {
+  expect ask_at(0s, "find app-1") == "unknown"
+  expect ask_at(0s, "once app-1 3") == early_ids(672, 674)
+  expect ask_at(0s, "next 1") == early_ids(675, 675)
+  expect ask_at(0s, "once app-1 003", "bo") == early_ids(672, 674)
+  expect ask_at(0s, "find app-1", "cy") == early_ids(672, 674)
+  expect ask_at(0s, "once APP-1 1") == early_ids(676, 676)
+
+  expect ask_at(0s, "once app-1 4") == "error conflict"
+  expect ask_at(0s, "once app-1 3 after 0") == "error conflict"
+  expect ask_at(0s, "once app-1 0") == "error bad_count"
+  expect ask_at(0s, "once {"k".repeat(65)} 0") == "error bad_key"
+  expect ask_at(0s, "find {"k".repeat(65)}") == "error bad_key"
+  expect ask_at(0s, "once app-1") == "error bad_request"
+  expect ask_at(0s, "find") == "error bad_request"
+  expect ask_at(0s, "next 1") == early_ids(677, 677)
+
+  expect ask_at(0s, "once app-2 1 after 1061577524510720000") == "wait 4000 hint"
+  expect ask_at(0s, "find app-2") == "unknown"
+  expect ask_at(0s, "once app-2 2") == early_ids(678, 679)
+}
+
+test "a key keeps its batch through a power failure, a clock that's set back and a full disk" {
+  with_keys(() => {
+    number_two_applications()
+    power_loss()
+    set_clock(-1h)
+    start([])
+    expect ask_at(-1h, "next 1") == "wait 3599251 server"
+    expect ask_at(-1h, "once app-3 1") == "wait 3599251 server"
+    for fault in [scenarios.DiskFault.ok, :full] {
+      set_disk_fault(fault, optional: true)
+      expect ask_at(-1h, "once app-1 3") == early_ids(672, 674)
+      expect ask_at(-1h, "find app-2") == early_ids(678, 679)
+    }
+
+    expect ask_at(1s, "once app-3 1") == "error unavailable"
+    expect ask_at(1s, "once app-1 3") == early_ids(672, 674)
+  })
+}
+
+test "a hint is compared as a number, and a conflict comes before a wait or the end of time" {
+  with_keys(() => {
+    expect ask_at(0s, "once a 1 after 7") == early_ids(672, 672)
+    expect ask_at(0s, "once a 1 after 007") == early_ids(672, 672)
+    for hint in ["", "after 8", "after 2000000000000000000", "after {Int.max_value()}"] {
+      expect ask_at(0s, "once a 1 {hint}") == "error conflict"
+    }
+
+    expect ask_at(0s, "once b 1 after {Int.max_value()}") == "error exhausted"
+    expect ask_at(0s, "once b 1") == early_ids(673, 673)
+  })
+}
+
+test "a key ends just as long after the time in its batch as was set, which is a day unless it is" {
+  (options, keep) = each(("", 24h), ("--keep 1500us", 1500us), ("--keep 876000h", 876_000h))
+  with_keys(options, () => {
+    request = "once a 1 after {ids.last_in(ids.tick_at(half_past_nine + 499ms))}"
+    batch = ask_at(0s, request)
+    expect batch_in("t {batch}") is some(ahead)
+      and ids.time_of(ahead.first) == half_past_nine + 500ms
+    kill()
+    start_with("--keep 1h")
+    end = 500ms + Duration.from_ms(keep.micros().ceil_div(1000))
+    expect ask_at(end - 1ms, each(request, "find a")) == batch
+    expect ask_at(end, "find a") == "unknown"
+  })
+}
+
+test "a key that lapsed is new, and only has its latest batch if the clock is then set back" {
+  with_keys("--keep 10s", () => {
+    expect ask_at(0s, "once a 1") == early_ids(672, 672)
+    latest = ask_at(10s, "once a 2")
+    expect latest == "ids 1061577545482268672 1061577545482268673"
+    if each(false, true) {
+      power_loss()
+      start([])
+    }
+
+    expect ask_at(0s, "find a") == latest and ask_at(0s, "once a 2") == latest
+    expect ask_at(0s, "once a 1") == "error conflict"
+  })
+}
+
 // ## Options
 
 test "the limit is a second unless it's set" {
@@ -637,7 +750,14 @@ test "with DATA_THERE=1, a mistyped folder is refused, and doesn't start the num
 }
 
 test "a missing or impossible option is refused" {
-  options = each("", "--server 1024", "--server -1", "--server 7 --max-ahead=-1s")
+  options = each(
+    "",
+    "--server 1024",
+    "--server -1",
+    "--server 7 --max-ahead=-1s",
+    "--server 7 --keep 0s",
+    "--server 7 --keep=-1s",
+  )
   with_machine(() => {
     set_up_data()
     refused = run_command("--listen 127.0.0.1:8090 --data data {options}")
@@ -843,6 +963,7 @@ test "--init checks the options that it doesn't use, and heeds DATA_THERE=1" {
   command = each(
     "--init --server 7 --data data --listen nowhere",
     "--init --server 7 --data data --max-ahead=-1s",
+    "--init --server 7 --data data --keep 0s",
     "--init --data data",
     "DATA_THERE=1 --init --server 7 --data data",
   )

@@ -5,6 +5,7 @@ must not panic
 import time { Timestamp }
 import ./ids { Id, Parts }
 import ./issuer { Batch, Cause, Count }
+import ./keys { Key }
 import ./search { Bounds, Span }
 
 part grammar
@@ -15,9 +16,23 @@ const id_digits = 19
 
 pub type Tag = Text where 1 <= it.size <= max_tag_size and it.bytes.all(byte => byte is '!'..='~')
 
-pub type Command = next(count: Count, hint: Id?) | decode(Id) | bounds(Span)
+pub type Command =
+  | next(count: Count, hint: Id?)
+  | once(key: Key, count: Count, hint: Id?)
+  | find(Key)
+  | decode(Id)
+  | bounds(Span)
 
-pub type Problem = bad_request | bad_count | bad_id | bad_time | bad_span | exhausted | unavailable
+pub type Problem =
+  | bad_request
+  | bad_key
+  | bad_count
+  | bad_id
+  | bad_time
+  | bad_span
+  | conflict
+  | exhausted
+  | unavailable
 
 // A request whose arguments are wrong still gets a reply, which says what's wrong with them.
 pub data Request { tag: Tag, body: Body }
@@ -25,7 +40,7 @@ pub type Body = valid(Command) | invalid(Problem)
 
 // No reply may begin with a request's verb. If one did, a forged datagram could set two servers
 // answering each other forever.
-type Verb = next | decode | bounds
+type Verb = next | once | find | decode | bounds
 
 pub type Reply =
   | ids(Batch)
@@ -33,6 +48,7 @@ pub type Reply =
   | parts(Parts)
   | range(Bounds)
   | empty
+  | unknown
   | error(Problem)
 
 // Returns none for a datagram that doesn't begin with a tag and a verb, which gets no reply.
@@ -44,9 +60,12 @@ pub fn parse(datagram: [u8]) -> Request? {
     request.tag.bytes == said[0] and means(said[1], said[2..], request.body)
   }
 
-  words = (try datagram.utf8()).words().list()
-  tag = try Tag.of(try words.get(0))
-  verb = try Verb.from_name(try words.get(1))
+  words = datagram.words().list()
+  tag = try Tag.of(try (try words.get(0)).utf8())
+  verb = try Verb.from_name(try (try words.get(1)).utf8())
+
+  // A key is often made from a caller's own data, so it's told of a bad one in any encoding.
+  if verb is not (:once | :find) and datagram.utf8() is none { return none }
   command = parse_command(verb, words[2..]) catch problem {
     return Request { tag, body: :invalid(problem) }
   }
@@ -54,35 +73,45 @@ pub fn parse(datagram: [u8]) -> Request? {
   Request { tag, body: :valid(command) }
 }
 
-fn parse_command(verb: Verb, arguments: [Str]) -> Command {
+fn parse_command(verb: Verb, arguments: [[u8]]) -> Command {
   match (verb, arguments) {
     (:next, [count]) => :next(parse_count(count), none)
     (:next, [count, "after", hint]) => :next(parse_count(count), parse_id(hint))
+    (:once, [key, count]) => :once(parse_key(key), parse_count(count), none)
+    (:once, [key, count, "after", hint]) =>
+      :once(parse_key(key), parse_count(count), parse_id(hint))
+    (:find, [key]) => :find(parse_key(key))
     (:decode, [id]) => :decode(parse_id(id))
     (:bounds, [from, until]) => :bounds(parse_span(from, until))
     else => fail Problem.bad_request
   }
 }
 
-fn parse_count(word: Str) -> Count {
+fn parse_key(word: [u8]) -> Key {
+  text = word.utf8() else fail Problem.bad_key
+  Key.of(text) else fail Problem.bad_key
+}
+
+fn parse_count(word: [u8]) -> Count {
   number = word.parse_digits(10) else fail Problem.bad_count
   Count.of(number) else fail Problem.bad_count
 }
 
-fn parse_id(word: Str) -> Id {
+fn parse_id(word: [u8]) -> Id {
   number = word.parse_digits(10) else fail Problem.bad_id
   Id.of(number) else fail Problem.bad_id
 }
 
-fn parse_span(start: Str, end: Str) -> Span {
+fn parse_span(start: [u8], end: [u8]) -> Span {
   from = parse_time(start)
   until = parse_time(end)
   if until < from { fail Problem.bad_span }
   Span { from: round_up(from), until: round_up(until) }
 }
 
-fn parse_time(word: Str) -> Timestamp {
-  Timestamp.parse(word) catch _ { fail Problem.bad_time }
+fn parse_time(word: [u8]) -> Timestamp {
+  text = word.utf8() else fail Problem.bad_time
+  Timestamp.parse(text) catch _ { fail Problem.bad_time }
 }
 
 // A Moment has no nanoseconds. Rounding down would take a time that's just after an identifier's
@@ -102,6 +131,7 @@ pub fn format(tag: Tag, reply: Reply) -> Text {
     :parts(parts) => "parts {format_time(parts.tick)} {parts.server} {parts.counter}"
     :range(bounds) => "range {format_id(bounds.low)} {format_id(bounds.high)}"
     :empty => "empty"
+    :unknown => "unknown"
     :error(problem) => "error {problem.name}"
   }
 

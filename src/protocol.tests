@@ -23,6 +23,30 @@ test "a count is from 1 to 4096" {
     == :invalid(:bad_count)
 }
 
+expect body_of("t once App-1 003") == :valid(:once("App-1", 3, none))
+expect body_of("t once after 1 after 0") == :valid(:once("after", 1, 0))
+expect body_of("t find {"~".repeat(64)}") == :valid(:find("~".repeat(64)))
+
+test "a key is up to 64 printable ASCII characters" {
+  key = each("k".repeat(65), "é", "a\0", "a\u{7f}")
+  expect body_of(each("t find {key}", "t once {key} 1")) == :invalid(:bad_key)
+}
+
+test "a key that isn't UTF-8 is a bad key, though other such datagrams aren't requests" {
+  expect parse(concat(["t once m", [0xfc], "ller 1"]))?.body == :invalid(:bad_key)
+  expect parse(concat(["t find m", [0xfc], "ller"]))?.body == :invalid(:bad_key)
+  expect parse(concat([each("t next ", "t decode ", "t bounds "), [0xfc]])) is none
+}
+
+test "a request's shape is judged first, and then its key, its count and its hint" {
+  expect body_of(
+    each("t once é", "t once é 0 after", "t once é 0 before x", "t find", "t find é é")
+  ) == :invalid(:bad_request)
+  expect body_of("t once é 0 after x") == :invalid(:bad_key)
+  expect body_of("t once k 0 after x") == :invalid(:bad_count)
+  expect body_of("t once k 1 after x") == :invalid(:bad_id)
+}
+
 expect body_of("t bounds 1970-01-01T00:00:01Z 1970-01-01T02:00:02.5+02:00")
   == :valid(:bounds(Span { from: Moment.from_ms(1000), until: Moment.from_ms(2500) }))
 
@@ -99,7 +123,7 @@ expect format("t", :wait(1us * 1_152_921_504_606_846_001, :hint))
 
 // Callers match these words, so renaming a case would change the protocol.
 expect Problem.all.map(problem => problem.name).join(" ")
-  == "bad_request bad_count bad_id bad_time bad_span exhausted unavailable"
+  == "bad_request bad_key bad_count bad_id bad_time bad_span conflict exhausted unavailable"
 
 test "identifiers sort as text just as they do as numbers" (a: Id, b: Id) {
   expect (format_id(a) < format_id(b)) == (a < b)

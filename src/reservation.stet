@@ -19,7 +19,12 @@ const margin_ticks = 250
 const usual_max_waiting = 8000
 const memory_per_waiter = 128 << 10
 
-pub type State { owner: Server? = none, ceiling: Id = 0, entries: keys.Table = store.Table() }
+pub type State {
+  owner: Server? = none,
+  ceiling: Id = 0,
+  pub readonly entries: keys.Table = store.Table(),
+}
+
 pub State is store.Tables
 
 pub State is saved_state.Stored {
@@ -114,13 +119,14 @@ pub fn max_waiting() -> Int {
   min(usual_max_waiting, memory / memory_per_waiter)
 }
 
+fn waiting_room() -> slots.Limit { slots.Limit { name: "saves", max_per_key: max_waiting() } }
+
 // Returns once the ceiling on disk is at or above `id`. If it fails, `id` mustn't be sent.
 pub fn cover(id: Id) {
   claim if succeeds { is_covered(id) } else { could_not_save() }
 
   if saved_ceiling() >= id { return }
-  limit = slots.Limit { name: "saves", max_per_key: max_waiting() }
-  _ = slots.try_run(limit, "ceiling", () => save_ceiling(id)) else fail error.unavailable()
+  _ = slots.try_run(waiting_room(), "disk", () => save_ceiling(id)) else fail error.unavailable()
 }
 
 // Raises the ceiling to cover `id`. It returns the ceiling that the store saved, since a claim can
@@ -148,6 +154,17 @@ fn State.raise_to_cover(edit self, id: Id) {
   if @ceiling >= id { return }
   last_tick = ids.tick_count - 1
   @ceiling = ids.last_in(min(ids.unpack(id).tick + margin_ticks, last_tick))
+}
+
+// Returns once the key is on disk, with the entry that it has there. That's another if the key
+// turns out to be held already. If it fails, the entry may have been saved all the same.
+pub fn remember(key: Key, entry: Entry) -> Entry {
+  slots.try_run(waiting_room(), "disk", () => save_entry(key, entry)) else fail error.unavailable()
+}
+
+// This reads the clock, since `tx.now` stays ahead of one that has just been set back.
+fn save_entry(key: Key, entry: Entry) -> Entry {
+  database.change(rules.no_caller(), (state, _) => state.hold(Clock.now(), key, entry))
 }
 
 // Gives a key its entry, unless it has one that's held or is no older. Returns the one that it has

@@ -4,8 +4,9 @@ import tasks
 import server/saved_state
 import ./ids { Id }
 import ./issuer { Count, Decision, Issuer }
+import ./keys { Entry, Keep, Key }
 import ./protocol { Body, Command, Reply }
-import ./reservation
+import ./reservation { database }
 import ./search
 
 pub shared port Batches = Issuer { issue }
@@ -20,12 +21,12 @@ const spare_tasks = 64
 data Datagram { sender: net.Peer, bytes: List<u8> }
 
 // Returns when it's canceled, or if the socket fails.
-pub fn serve(socket: net.Socket) {
+pub fn serve(socket: net.Socket, keep: Keep) {
   tasks.workers<Datagram>(
     max_tasks: reservation.max_waiting() + spare_tasks,
     limits: tasks.request_limits,
     () => receive(socket),
-    datagram => tasks.uncanceled(request_timeout, () => answer(socket, datagram)),
+    datagram => tasks.uncanceled(request_timeout, () => answer(socket, keep, datagram)),
   )
 }
 
@@ -44,6 +45,7 @@ fn receive(socket: net.Socket) -> tasks.Next<Datagram> {
 spec fn is_reply_to(body: Body, reply: Reply) -> Bool {
   match body {
     :valid(:next(_, _)) => last Batches.issue returned decision and reports(decision, reply)
+    :valid(:once(_, _, _) | :find(_)) => true
     :valid(:decode(id)) => reply == :parts(ids.unpack(id))
     :valid(:bounds(span)) => match search.bounds(span) {
       some(bounds) => reply == :range(bounds)
@@ -63,10 +65,13 @@ spec fn reports(decision: Decision, reply: Reply) -> Bool {
   }
 }
 
-fn answer(socket: net.Socket, datagram: Datagram) {
+fn answer(socket: net.Socket, keep: Keep, datagram: Datagram) {
   // **Asking.** The issuer is asked at most once, with the request's own count and hint.
   claim before Batches.issue(_, count, hint) {
-    protocol.parse(datagram.bytes)?.body == :valid(:next(count, hint)) and not Batches.issue called
+    protocol.parse(datagram.bytes)?.body is some(:valid(:next(size, floor) | :once(_, size, floor)))
+      and count == size
+      and hint == floor
+      and not Batches.issue called
   }
 
   claim never uses Batches except [ask_issuer]
@@ -78,10 +83,11 @@ fn answer(socket: net.Socket, datagram: Datagram) {
       and is_reply_to(asked.body, sent)
   }
 
-  // **Saving.** A reply only has a batch that the issuer chose for this request, and only once the
-  // saved ceiling covers it.
+  // **Saving.** Without a key, a reply only has a batch that the issuer chose for this request, and
+  // only once the saved ceiling covers it.
   claim before protocol.format(_, sent) {
-    if sent is :ids(batch) {
+    if sent is :ids(batch)
+        and protocol.parse(datagram.bytes)?.body is not some(:valid(:once(_, _, _) | :find(_))) {
       last Batches.issue returned decision
         and decision == :issued(batch)
         and reservation.is_covered(batch.last)
@@ -89,7 +95,10 @@ fn answer(socket: net.Socket, datagram: Datagram) {
   }
 
   // The ceiling is only raised for a batch, so a wild hint can't drag the next run ahead either.
-  claim never uses saved_state.Database.change except [reservation.save_ceiling]
+  claim never uses saved_state.Database.change except [
+    reservation.save_ceiling,
+    reservation.save_entry,
+  ]
   claim before reservation.save_ceiling(id) {
     any Batches.issue returned :issued(batch) { id == batch.last }
   }
@@ -107,7 +116,7 @@ fn answer(socket: net.Socket, datagram: Datagram) {
 
   request = protocol.parse(datagram.bytes) else return
   reply = match request.body {
-    :valid(command) => run(command)
+    :valid(command) => run(command, keep)
     :invalid(problem) => Reply.error(problem)
   }
 
@@ -115,9 +124,11 @@ fn answer(socket: net.Socket, datagram: Datagram) {
   _ = Udp.reply(socket, datagram.sender, protocol.format(request.tag, reply))
 }
 
-fn run(command: Command) -> Reply {
+fn run(command: Command, keep: Keep) -> Reply {
   match command {
     :next(count, hint) => next_batch(count, hint)
+    :once(key, count, hint) => batch_once(key, count, hint, keep)
+    :find(key) => :ids(held_entry(key)?.batch else return :unknown)
     :decode(id) => :parts(ids.unpack(id))
     :bounds(span) => :range(search.bounds(span) else return :empty)
   }
@@ -134,6 +145,23 @@ fn next_batch(count: Count, hint: Id?) -> Reply {
     :wait(delay, cause) => :wait(delay, cause)
     :exhausted => :error(:exhausted)
   }
+}
+
+fn batch_once(key: Key, count: Count, hint: Id?, keep: Keep) -> Reply {
+  entry = held_entry(key) else match ask_issuer(count, hint) {
+    :issued(batch) => reservation.remember(key, Entry(batch, hint, keep)) catch _ {
+      return :error(:unavailable)
+    }
+    :wait(delay, cause) => return :wait(delay, cause)
+    :exhausted => return :error(:exhausted)
+  }
+
+  if entry.matches(count, hint) { :ids(entry.batch) } else { :error(:conflict) }
+}
+
+fn held_entry(key: Key) -> Entry? {
+  entry = try database.state().entries.get(key)
+  if entry.is_held(Clock.now()) { entry } else { none }
 }
 
 // It has no way to wait, so the time can't go stale before the issuer gets it.
