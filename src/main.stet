@@ -9,8 +9,9 @@ import server/saved_state
 import ./ids { Server }
 import ./issuer { Issuer, MaxAhead }
 import ./keys { Keep }
+import ./pending { Saves }
 import ./reservation { database }
-import ./service { Batches }
+import ./service { Batches, Pending }
 
 // Issues identifiers that sort by time.
 data Options is cli.Cli {
@@ -116,7 +117,8 @@ fn run_server(options: Options) {
       fail config.exit_error(2, "--data belongs to server {owner}, and not {options.server}")
     }
 
-    with Batches = Issuer(options.server, options.max_ahead, latest: reservation.saved_ceiling()) {
+    with Batches = Issuer(options.server, options.max_ahead, latest: reservation.saved_ceiling()),
+        Pending = Saves() {
       database.upkeep().run(() => serve_until_stopped(address, options.keep))
     }
   }

@@ -5,11 +5,13 @@ import server/saved_state
 import ./ids { Id }
 import ./issuer { Count, Decision, Issuer }
 import ./keys { Entry, Keep, Key }
+import ./pending { Outcome, Saves, Standing }
 import ./protocol { Body, Command, Reply }
 import ./reservation { database }
 import ./search
 
 pub shared port Batches = Issuer { issue }
+pub shared port Pending = Saves { standing, begin, finish }
 
 // A request that waits longer than this for the disk gets no reply. Until then, a shutdown doesn't
 // cut it off.
@@ -128,7 +130,7 @@ fn run(command: Command, keep: Keep) -> Reply {
   match command {
     :next(count, hint) => next_batch(count, hint)
     :once(key, count, hint) => batch_once(key, count, hint, keep)
-    :find(key) => :ids(held_entry(key)?.batch else return :unknown)
+    :find(key) => find(key)
     :decode(id) => :parts(ids.unpack(id))
     :bounds(span) => :range(search.bounds(span) else return :empty)
   }
@@ -147,21 +149,54 @@ fn next_batch(count: Count, hint: Id?) -> Reply {
   }
 }
 
+// There's no wait between looking for the key and noting its save, so only one request at a time
+// can find that it's new.
 fn batch_once(key: Key, count: Count, hint: Id?, keep: Keep) -> Reply {
-  entry = held_entry(key) else match ask_issuer(count, hint) {
-    :issued(batch) => reservation.remember(key, Entry(batch, hint, keep)) catch _ {
-      return :error(:unavailable)
+  entry = match standing_of(key, Clock.now()) {
+    :saved(found) => return reply_with(found, count, hint)
+    :saving(found) => found
+    :new => match ask_issuer(count, hint) {
+      :issued(batch) => Entry(batch, hint, keep)
+      :wait(delay, cause) => return :wait(delay, cause)
+      :exhausted => return :error(:exhausted)
     }
-    :wait(delay, cause) => return :wait(delay, cause)
-    :exhausted => return :error(:exhausted)
   }
 
+  reply_with(save(key, entry) else return :error(:unavailable), count, hint)
+}
+
+fn reply_with(entry: Entry, count: Count, hint: Id?) -> Reply {
   if entry.matches(count, hint) { :ids(entry.batch) } else { :error(:conflict) }
 }
 
-fn held_entry(key: Key) -> Entry? {
-  entry = try database.state().entries.get(key)
-  if entry.is_held(Clock.now()) { entry } else { none }
+fn find(key: Key) -> Reply {
+  now = Clock.now()
+  if standing_of(key, now) is :saved(entry) and entry.is_held(now) {
+    :ids(entry.batch)
+  } else {
+    :unknown
+  }
+}
+
+fn standing_of(key: Key, now: Moment) -> Standing {
+  Pending.standing(now, key, database.state().entries.get(key))
+}
+
+// Ends a request's part in a save if its task is stopped.
+unique type Attempt { key: Key } cleanup Pending.finish(key, :unknown)
+
+// Returns the entry that the key has on disk, or none if that can't be told yet. Each request for
+// the key tries the same save, so none of them depends on another's task.
+fn save(key: Key, entry: Entry) -> Entry? {
+  Pending.begin(key, entry)
+  attempt = Attempt { key }
+  outcome = Outcome.saved(reservation.remember(key, entry)) catch e {
+    if e.had_no_effect() { :refused } else { :unknown }
+  }
+
+  attempt.cancel_cleanup()
+  Pending.finish(key, outcome)
+  if outcome is :saved(saved) { saved } else { none }
 }
 
 // It has no way to wait, so the time can't go stale before the issuer gets it.

@@ -1,0 +1,56 @@
+// Keeps track of the keys that are on their way to the disk. The store only shows what it has
+// synced, so without this a request couldn't tell that its key has just been given a batch.
+must only panic explicitly
+
+import ./keys { Entry, Key }
+
+// What a request finds for its key. Only an entry that's `saved` may be shown to anyone.
+pub type Standing = saved(Entry) | saving(Entry) | new
+
+// How a request's wait for the disk ended. After `unknown`, the store may yet save its entry.
+pub type Outcome = saved(Entry) | refused | unknown
+
+type Stage = unsaved | in_doubt | saved
+
+// It lasts while any requests wait for it, and after that for as long as it's in doubt.
+data Save { entry: Entry, requests: Int = 0, stage: Stage = :unsaved }
+
+pub type Saves { by_key: Map<Key, Save> = Map() }
+
+pub fn Saves.new() -> Saves { Saves {} }
+
+// `saved` is the entry that the store shows for the key.
+pub fn Saves.standing(self, now: Moment, key: Key, saved: Entry?) -> Standing {
+  save = @by_key.get(key) else {
+    return if saved is some(entry) and entry.is_held(now) { :saved(entry) } else { :new }
+  }
+
+  // Requests that overlap share a batch, even if it lapses meanwhile. An older entry is ignored,
+  // since it's about to be replaced, though a clock that's set back would make it look held.
+  if save.requests == 0 and not save.entry.is_held(now) { return :new }
+  if saved == save.entry { :saved(save.entry) } else { :saving(save.entry) }
+}
+
+// Notes that a request is waiting for that entry to be saved.
+pub fn Saves.begin(edit self, key: Key, entry: Entry) {
+  edit save = @by_key.get_or_insert(key, Save { entry })
+  save.entry = entry
+  save.requests += 1
+}
+
+pub fn Saves.finish(edit self, key: Key, outcome: Outcome) {
+  edit save = @by_key.get(key) else panic("a save lasts until its requests have finished")
+  save.requests -= 1
+  match outcome {
+    :saved(entry) => {
+      save.entry = entry
+      save.stage = :saved
+    }
+    :unknown => if save.stage is :unsaved { save.stage = :in_doubt }
+    :refused => {}
+  }
+
+  if save.is_over() { _ = @by_key.swap_remove(key) }
+}
+
+fn Save.is_over(self) -> Bool { @requests == 0 and @stage is not :in_doubt }

@@ -1,0 +1,44 @@
+import ./ids
+import ./issuer { Batch }
+
+// A batch of one in that tick, whose key is kept for 10 ms.
+fn entry_at(tick: ids.Tick) -> Entry {
+  Entry(Batch { first: ids.last_in(tick), last: ids.last_in(tick) }, none, 10ms)
+}
+
+fn at(tick: ids.Tick) -> Moment { ids.start_of(tick) }
+
+test "a key that isn't being saved is held until its end" {
+  expect Saves().standing(at(100), "a", none) == :new
+  expect Saves().standing(at(110) - 1us, "a", entry_at(100)) == :saved(entry_at(100))
+  expect Saves().standing(at(110), "a", entry_at(100)) == :new
+}
+
+test "an entry is shared until its last request finishes, even once it has lapsed" {
+  var saves = Saves()
+  entry = entry_at(100)
+  for _ in 0..2 { saves.begin("a", entry) }
+  expect saves.standing(at(each(100, 200)), "a", none) == :saving(entry)
+  expect saves.standing(at(100), "b", none) == :new
+  saves.finish("a", :saved(entry))
+  expect saves.standing(at(200), "a", entry) == :saved(entry)
+  saves.finish("a", each(Outcome.saved(entry), :refused, :unknown))
+  expect saves.standing(at(200), "a", entry) == :new and saves.by_key.is_empty()
+}
+
+test "an entry is only dropped unsaved if the store refused it every time" {
+  var saves = Saves()
+  outcomes = [each(Outcome.refused, :unknown), each(Outcome.refused, :unknown)]
+  for _ in outcomes { saves.begin("a", entry_at(100)) }
+  for outcome in outcomes { saves.finish("a", outcome) }
+  expected: Standing = if outcomes.has(:unknown) { :saving(entry_at(100)) } else { :new }
+  expect saves.standing(at(100), "a", none) == expected
+  expect saves.standing(at(110), "a", none) == :new
+}
+
+test "an entry that's in doubt hides the one before it from a clock that's set back" {
+  var saves = Saves()
+  saves.begin("a", entry_at(200))
+  saves.finish("a", :unknown)
+  expect saves.standing(at(100), "a", entry_at(100)) == :saving(entry_at(200))
+}
