@@ -10,6 +10,10 @@ pub type Key = Text where 1 <= it.size <= max_key_size and it.bytes.all(byte => 
 // How long a key is held, from the time in its batch.
 pub type Keep = Duration where it > 0s, "has to be above zero"
 
+pub type MaxKeys = Int where 1 <= it <= 1_000_000
+
+pub data Limits { keep: Keep, max_keys: MaxKeys }
+
 // A key's batch, and the hint that it was asked for with.
 pub data Entry { batch: Batch, hint: Id?, end: Moment }
 
@@ -25,4 +29,15 @@ pub fn Entry.matches(self, count: Count, hint: Id?) -> Bool {
 }
 
 // Each key's latest entry, which may have lapsed.
-pub type Table = store.Table<Key, Entry>
+pub type Table = store.Table<Key, Entry, store.InMemory, Indexes>
+
+pub data Indexes { end: store.Index<Moment> }
+
+pub Indexes is store.Indexes<Key, Entry> {
+  fn add_keys(edit self, _key: Key, entry: Entry) { @end.add(entry.end) }
+}
+
+// The index counts them without visiting each one.
+pub fn count_held(entries: Table, now: Moment) -> Size {
+  entries.all_by(it => it.end).after(now).count()
+}

@@ -8,19 +8,20 @@ import server/config
 import server/saved_state
 import ./ids { Server }
 import ./issuer { Issuer, MaxAhead }
-import ./keys { Keep }
+import ./keys { Keep, Limits, MaxKeys }
 import ./pending { Saves }
 import ./reservation { database }
 import ./service { Batches, Pending }
 
 // Issues identifiers that sort by time.
 data Options is cli.Cli {
-  init: Bool,                // set up a new folder for this server, and exit
-  listen: net.Address?,      // where callers send their requests (required, except with --init)
-  server: Server,            // this server's number, which no other may have
-  data: cli.File,            // the folder that it keeps through restarts
-  max_ahead: MaxAhead = 1s,  // how far identifiers may run ahead of the clock
-  keep: Keep = 24h,          // how long a key is held, from the time in its batch
+  init: Bool,                   // set up a new folder for this server, and exit
+  listen: net.Address?,         // where callers send their requests (required, except with --init)
+  server: Server,               // this server's number, which no other may have
+  data: cli.File,               // the folder that it keeps through restarts
+  max_ahead: MaxAhead = 1s,     // how far identifiers may run ahead of the clock
+  keep: Keep = 24h,             // how long a key is held, from the time in its batch
+  max_keys: MaxKeys = 100_000,  // how many keys may be held at once
 }
 
 // **Restarts.** A run has one issuer. It has the number and the limit that were asked for, and
@@ -119,7 +120,8 @@ fn run_server(options: Options) {
 
     with Batches = Issuer(options.server, options.max_ahead, latest: reservation.saved_ceiling()),
         Pending = Saves() {
-      database.upkeep().run(() => serve_until_stopped(address, options.keep))
+      limits = Limits { keep: options.keep, max_keys: options.max_keys }
+      database.upkeep().run(() => serve_until_stopped(address, limits))
     }
   }
 }
@@ -131,14 +133,14 @@ fn wrong_folder(folder: Path, problem: LogLine = "isn't set up") -> error.Error 
   )
 }
 
-fn serve_until_stopped(address: net.Address, keep: Keep) {
+fn serve_until_stopped(address: net.Address, limits: Limits) {
   _serving = serving.begin()
   socket = net.listen_udp(address.host, address.port)
   port = LocalPort.of_socket(socket) else panic("an open UDP socket has a port")
   Console.line("listening on {address.line_with_port(port)}")
   was_told_to_stop = tasks.cancel_when(
     () => {
-      service.serve(socket, keep)
+      service.serve(socket, limits)
       tasks.is_canceled()
     },
     () => { _ = Signal.wait_for_term() },

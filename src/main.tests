@@ -826,6 +826,63 @@ test "requests with keys and without share the room to wait for the disk" {
   })
 }
 
+// ## The limit on keys
+
+test "only keys that are held count toward the limit, and a lower one drops none of them" {
+  with_keys("--keep 10s --max-keys 2", () => {
+    y = "ids 1061577524510748672 1061577524510748672"
+    second_x = "ids 1061577545482268672 1061577545482268676"
+    expect ask_at(0s, "once x 1") == early_ids(672, 672)
+    expect ask_at(5s, "once y 1") == y
+    expect ask_at(5s, "once z 1") == "error full"
+    expect ask_at(5s, "next 1") == "ids 1061577524510748673 1061577524510748673"
+    expect ask_at(9999ms, "once x 1") == early_ids(672, 672)
+    expect ask_at(10s, "find x") == "unknown"
+    expect ask_at(10s, "once x 5") == second_x
+    expect ask_at(10s, "once z 1") == "error full"
+
+    if each(false, true) { power_loss() } else { send_sigterm() }
+    start_with("--keep 1s --max-keys 1")
+    expect ask_at(14s, "find y") == y and ask_at(14s, "find x") == second_x
+    expect ask_at(15s, "find y") == "unknown"
+    expect ask_at(15s, "once z 1") == "error full"
+    expect ask_at(20s, "once z 1").starts_with("ids ")
+  })
+}
+
+test "being full comes after a bad request or a conflict, and before a wait or the end of time" {
+  with_keys("--max-keys 1", () => {
+    expect ask_at(0s, "once a 1") == early_ids(672, 672)
+    expect ask_at(0s, "once a 2") == "error conflict"
+    expect ask_at(0s, "once b 1 after x") == "error bad_id"
+    expect ask_at(0s, "once b 1 after {each(2000000000000000000, Int.max_value())}") == "error full"
+  })
+}
+
+test "callers who ask at the same time fill the limit exactly" {
+  set_time_limit(120s)
+  max_keys = each(3, 4)
+  with_keys("--max-keys {max_keys}", () => {
+    set_disk_fault(:slow(10ms))
+    replies = simulate(only: [], () => tasks.map_index(4, i => {
+      wait(10ms * (i / 2))
+      send("caller-{i}", "t once key-{i} 1")
+    }))
+
+    expect replies.count(reply => batch_in(reply) is not none) == max_keys
+    expect replies.count(reply => reply == "t error full\n") == 4 - max_keys
+  })
+}
+
+test "a key that a full disk refused takes up no room" {
+  with_keys("--max-keys 1", () => {
+    set_disk_fault(:full)
+    for key in ["a", "b"] { expect ask_at(0s, "once {key} 1") == "error unavailable" }
+    set_disk_fault(:ok)
+    expect ask_at(0s, "once c 1").starts_with("ids ")
+  })
+}
+
 // ## Options
 
 test "the limit is a second unless it's set" {
@@ -926,6 +983,8 @@ test "a missing or impossible option is refused" {
     "--server 7 --max-ahead=-1s",
     "--server 7 --keep 0s",
     "--server 7 --keep=-1s",
+    "--server 7 --max-keys 0",
+    "--server 7 --max-keys 1000001",
   )
   with_machine(() => {
     set_up_data()
@@ -1133,6 +1192,7 @@ test "--init checks the options that it doesn't use, and heeds DATA_THERE=1" {
     "--init --server 7 --data data --listen nowhere",
     "--init --server 7 --data data --max-ahead=-1s",
     "--init --server 7 --data data --keep 0s",
+    "--init --server 7 --data data --max-keys 1000001",
     "--init --data data",
     "DATA_THERE=1 --init --server 7 --data data",
   )

@@ -2,7 +2,7 @@
 // synced, so without this a request couldn't tell that its key has just been given a batch.
 must only panic explicitly
 
-import ./keys { Entry, Key }
+import ./keys { Entry, Key, MaxKeys }
 
 // What a request finds for its key. Only an entry that's `saved` may be shown to anyone.
 pub type Standing = saved(Entry) | saving(Entry) | new
@@ -15,7 +15,11 @@ type Stage = unsaved | in_doubt | saved
 // It lasts while any requests wait for it, and after that for as long as it's in doubt.
 data Save { entry: Entry, requests: Int = 0, stage: Stage = :unsaved }
 
-pub type Saves { by_key: Map<Key, Save> = Map() }
+pub type Saves {
+  by_key: Map<Key, Save> = Map(),
+  // how far the store's table had got when these were last compared with it
+  edits_seen: Int? = none,
+}
 
 pub fn Saves.new() -> Saves { Saves {} }
 
@@ -29,6 +33,32 @@ pub fn Saves.standing(self, now: Moment, key: Key, saved: Entry?) -> Standing {
   // since it's about to be replaced, though a clock that's set back would make it look held.
   if save.requests == 0 and not save.entry.is_held(now) { return :new }
   if saved == save.entry { :saved(save.entry) } else { :saving(save.entry) }
+}
+
+// Whether another key may be held. Those that are being saved count too, or a burst could go past
+// the limit. `edits` has to change whenever `saved` does.
+pub fn Saves.has_room(
+  edit self,
+  now: Moment,
+  max_keys: MaxKeys,
+  saved: keys.Table,
+  edits: Int,
+) -> Bool {
+  room = max_keys - keys.count_held(saved, now)
+  if room <= 0 { return false }
+  if @by_key.size < room { return true }
+  if @edits_seen != edits { @catch_up(saved) }
+  @edits_seen = edits
+  @by_key.count((_, save) => save.stage is not :saved and save.entry.is_held(now)) < room
+}
+
+// The store shows an entry before its requests hear that it's saved, and it mustn't count twice.
+fn Saves.catch_up(edit self, saved: keys.Table) {
+  for key, edit save in @by_key {
+    if saved.get(key) == save.entry { save.stage = :saved }
+  }
+
+  @by_key.retain((_, save) => not save.is_over())
 }
 
 // Notes that a request is waiting for that entry to be saved.

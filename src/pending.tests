@@ -1,3 +1,4 @@
+import server/store
 import ./ids
 import ./issuer { Batch }
 
@@ -41,4 +42,19 @@ test "an entry that's in doubt hides the one before it from a clock that's set b
   saves.begin("a", entry_at(200))
   saves.finish("a", :unknown)
   expect saves.standing(at(100), "a", entry_at(100)) == :saving(entry_at(200))
+}
+
+test "a key counts once toward the limit, from when its save begins until its end" {
+  var saves = Saves(), saved: keys.Table = store.Table()
+  saves.begin("a", entry_at(100))
+  for edits in 0..3 {
+    if edits == 1 { saved.put("a", entry_at(100)) }
+    if edits == 2 {
+      saves.finish("a", each(Outcome.saved(entry_at(100)), :unknown))
+    }
+
+    expect not saves.has_room(at(110) - 1us, 1, saved, edits)
+    expect saves.has_room(at(110) - 1us, 2, saved, edits)
+    expect saves.has_room(at(110), 1, saved, edits)
+  }
 }

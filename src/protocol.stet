@@ -31,6 +31,7 @@ pub type Problem =
   | bad_time
   | bad_span
   | conflict
+  | full
   | exhausted
   | unavailable
 

@@ -123,7 +123,7 @@ expect format("t", :wait(1us * 1_152_921_504_606_846_001, :hint))
 
 // Callers match these words, so renaming a case would change the protocol.
 expect Problem.all.map(problem => problem.name).join(" ")
-  == "bad_request bad_key bad_count bad_id bad_time bad_span conflict exhausted unavailable"
+  == "bad_request bad_key bad_count bad_id bad_time bad_span conflict full exhausted unavailable"
 
 test "identifiers sort as text just as they do as numbers" (a: Id, b: Id) {
   expect (format_id(a) < format_id(b)) == (a < b)

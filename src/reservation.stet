@@ -22,7 +22,8 @@ const memory_per_waiter = 128 << 10
 pub type State {
   owner: Server? = none,
   ceiling: Id = 0,
-  pub readonly entries: keys.Table = store.Table(),
+  // so that its synced edits are counted
+  pub readonly entries: keys.Table = store.Table(max_history: 1),
 }
 
 pub State is store.Tables

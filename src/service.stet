@@ -4,14 +4,14 @@ import tasks
 import server/saved_state
 import ./ids { Id }
 import ./issuer { Count, Decision, Issuer }
-import ./keys { Entry, Keep, Key }
+import ./keys { Entry, Key, Limits, MaxKeys }
 import ./pending { Outcome, Saves, Standing }
 import ./protocol { Body, Command, Reply }
 import ./reservation { database }
 import ./search
 
 pub shared port Batches = Issuer { issue }
-pub shared port Pending = Saves { standing, begin, finish }
+pub shared port Pending = Saves { standing, has_room, begin, finish }
 
 // A request that waits longer than this for the disk gets no reply. Until then, a shutdown doesn't
 // cut it off.
@@ -23,12 +23,12 @@ const spare_tasks = 64
 data Datagram { sender: net.Peer, bytes: List<u8> }
 
 // Returns when it's canceled, or if the socket fails.
-pub fn serve(socket: net.Socket, keep: Keep) {
+pub fn serve(socket: net.Socket, limits: Limits) {
   tasks.workers<Datagram>(
     max_tasks: reservation.max_waiting() + spare_tasks,
     limits: tasks.request_limits,
     () => receive(socket),
-    datagram => tasks.uncanceled(request_timeout, () => answer(socket, keep, datagram)),
+    datagram => tasks.uncanceled(request_timeout, () => answer(socket, limits, datagram)),
   )
 }
 
@@ -67,7 +67,7 @@ spec fn reports(decision: Decision, reply: Reply) -> Bool {
   }
 }
 
-fn answer(socket: net.Socket, keep: Keep, datagram: Datagram) {
+fn answer(socket: net.Socket, limits: Limits, datagram: Datagram) {
   // **Asking.** The issuer is asked at most once, with the request's own count and hint.
   claim before Batches.issue(_, count, hint) {
     protocol.parse(datagram.bytes)?.body is some(:valid(:next(size, floor) | :once(_, size, floor)))
@@ -118,7 +118,7 @@ fn answer(socket: net.Socket, keep: Keep, datagram: Datagram) {
 
   request = protocol.parse(datagram.bytes) else return
   reply = match request.body {
-    :valid(command) => run(command, keep)
+    :valid(command) => run(command, limits)
     :invalid(problem) => Reply.error(problem)
   }
 
@@ -126,10 +126,10 @@ fn answer(socket: net.Socket, keep: Keep, datagram: Datagram) {
   _ = Udp.reply(socket, datagram.sender, protocol.format(request.tag, reply))
 }
 
-fn run(command: Command, keep: Keep) -> Reply {
+fn run(command: Command, limits: Limits) -> Reply {
   match command {
     :next(count, hint) => next_batch(count, hint)
-    :once(key, count, hint) => batch_once(key, count, hint, keep)
+    :once(key, count, hint) => batch_once(key, count, hint, limits)
     :find(key) => find(key)
     :decode(id) => :parts(ids.unpack(id))
     :bounds(span) => :range(search.bounds(span) else return :empty)
@@ -151,12 +151,14 @@ fn next_batch(count: Count, hint: Id?) -> Reply {
 
 // There's no wait between looking for the key and noting its save, so only one request at a time
 // can find that it's new.
-fn batch_once(key: Key, count: Count, hint: Id?, keep: Keep) -> Reply {
-  entry = match standing_of(key, Clock.now()) {
+fn batch_once(key: Key, count: Count, hint: Id?, limits: Limits) -> Reply {
+  now = Clock.now()
+  entry = match standing_of(key, now) {
     :saved(found) => return reply_with(found, count, hint)
     :saving(found) => found
+    :new if not has_room(now, limits.max_keys) => return :error(:full)
     :new => match ask_issuer(count, hint) {
-      :issued(batch) => Entry(batch, hint, keep)
+      :issued(batch) => Entry(batch, hint, limits.keep)
       :wait(delay, cause) => return :wait(delay, cause)
       :exhausted => return :error(:exhausted)
     }
@@ -180,6 +182,11 @@ fn find(key: Key) -> Reply {
 
 fn standing_of(key: Key, now: Moment) -> Standing {
   Pending.standing(now, key, database.state().entries.get(key))
+}
+
+fn has_room(now: Moment, max_keys: MaxKeys) -> Bool {
+  saved = database.state()
+  Pending.has_room(now, max_keys, saved.entries, saved.entries.watch_position())
 }
 
 // Ends a request's part in a save if its task is stopped.
