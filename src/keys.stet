@@ -41,3 +41,8 @@ pub Indexes is store.Indexes<Key, Entry> {
 pub fn count_held(entries: Table, now: Moment) -> Size {
   entries.all_by(it => it.end).after(now).count()
 }
+
+// Up to `limit` of the keys that have lapsed, oldest first.
+pub fn lapsed(entries: Table, now: Moment, limit: Size) -> List<Key> {
+  entries.all_by(it => it.end).through(now).limit(limit).keys()
+}

@@ -12,6 +12,7 @@ import ./keys { Keep, Limits, MaxKeys }
 import ./pending { Saves }
 import ./reservation { database }
 import ./service { Batches, Pending }
+import ./tidying
 
 // Issues identifiers that sort by time.
 data Options is cli.Cli {
@@ -68,7 +69,12 @@ claim never uses Udp except [Udp.listen, Udp.receive, service.answer]
 
 // Only a request moves the issuer or the ceiling, so nothing else can make callers wait.
 claim never uses Issuer.issue except [service.answer]
-claim never uses saved_state.Database.change except [reservation.save_first_owner, service.answer]
+
+claim never uses saved_state.Database.change except [
+  reservation.save_first_owner,
+  reservation.clear_lapsed,
+  service.answer,
+]
 
 // The exit code is 2 for a bad option or the wrong folder, 3 if the data is in use, 4 if it's
 // damaged, and 1 for any other failure.
@@ -140,7 +146,7 @@ fn serve_until_stopped(address: net.Address, limits: Limits) {
   Console.line("listening on {address.line_with_port(port)}")
   was_told_to_stop = tasks.cancel_when(
     () => {
-      service.serve(socket, limits)
+      tasks.cancel_when(() => service.serve(socket, limits), tidying.run)
       tasks.is_canceled()
     },
     () => { _ = Signal.wait_for_term() },

@@ -4,8 +4,9 @@ import io
 import net
 import tasks
 import server/scenarios {
-  check_concurrent, checkpoint, kill, move_clock, power_loss, remove_file, run_command,
-  send_sigterm, set_disk_fault, start, udp_connect_to, wait, write_bytes, write_file,
+  becomes_true, check_concurrent, checkpoint, kill, move_clock, power_loss, remove_file,
+  run_command, send_sigterm, set_disk_fault, start, stored_rows, udp_connect_to, wait, write_bytes,
+  write_file,
 }
 import ./ids
 import ./issuer { Batch, Count }
@@ -880,6 +881,96 @@ test "a key that a full disk refused takes up no room" {
     for key in ["a", "b"] { expect ask_at(0s, "once {key} 1") == "error unavailable" }
     set_disk_fault(:ok)
     expect ask_at(0s, "once c 1").starts_with("ids ")
+  })
+}
+
+// ## Clearing lapsed keys
+
+fn count_stored() -> Int { stored_rows("entries").size }
+
+// Holds that many keys, which lapse together.
+fn hold_many(count: Int) {
+  crowd = new_crowd()
+  for i in 1..=count {
+    _ = Udp.write(crowd, "{i} once key-{i} 1")
+    if i % 100 == 0 { expect replies_to(crowd, quiet: 10ms).size == 100 }
+  }
+}
+
+test "lapsed keys leave the disk with no request's help, and held ones stay" {
+  with_keys("--keep 1h", () => {
+    hold_many(1000)
+    kept = ask_at(30m, "once kept 1")
+    if each(false, true) {
+      kill()
+      start([])
+    }
+
+    wait(2s)
+    expect count_stored() == 1001
+    set_clock(61m)
+    wait(2s)
+    expect count_stored() == 1 and ask_at(61m, "find kept") == kept
+  })
+}
+
+test "clearing waits out a bad disk quietly, and holds up no request that needs no save" {
+  fault = each(scenarios.DiskFault.full, :error, :slow(30s))
+  with_keys("--keep 1h", () => {
+    hold_many(300)
+    kept = ask_at(30m, "once kept 1")
+    since = checkpoint()
+    set_disk_fault(fault)
+    set_clock(61m)
+    wait(20s)
+    expect ask_at(62m, "once kept 1") == kept and ask_at(62m, "find key-1") == "unknown"
+    expect since.log_lines().size < 10
+    set_disk_fault(:ok)
+    expect becomes_true(1m, () => count_stored() == 1)
+  })
+}
+
+test "a shutdown lets a clearing finish" {
+  with_keys("--keep 1s", () => {
+    expect ask_at(0s, "once a 1") == early_ids(672, 672)
+    set_disk_fault(:slow(3s))
+    wait(2500ms)
+    since = checkpoint()
+    send_sigterm()
+    expect since.exit_codes() == [0] and count_stored() == 0
+  })
+}
+
+// This runs many times, with a kill, a power loss, a full disk or a failed sync at each write.
+test "whatever fails while keys are cleared and replaced, no key goes back to an older batch" {
+  set_time_limit(120s)
+  with_keys("--keep 1h", () => {
+    for key in ["a", "b"] { expect ask_at(0s, "once {key} 1").starts_with("ids ") }
+    kept = ask_at(30m, "once kept 1")
+    renewed = simulate(() => {
+      reply = ask_at(1h, "once a 2")
+      wait(1500ms)
+      reply
+    })
+
+    for _ in 0..2 {
+      expect ask_at(0s, "find kept", "bo") == kept
+      expect not renewed.starts_with("ids ") or ask_at(0s, "find a", "bo") == renewed
+      power_loss()
+      start([])
+    }
+  })
+}
+
+test "once the disk is back, keys that were in doubt are held or take up no room" {
+  with_keys("--max-keys 3", () => {
+    set_disk_fault(each(scenarios.DiskFault.error, :slow(8s)))
+    for key in ["a", "b", "c"] { expect not ask_at(0s, "once {key} 1").starts_with("ids ") }
+    set_disk_fault(:ok)
+    wait(1m)
+    held = ["a", "b", "c"].count(key => ask_at(1m, "find {key}", "bo") != "unknown")
+    added = ["d", "e", "f"].count(key => ask_at(1m, "once {key} 1", "bo") != "error full")
+    expect held + added == 3
   })
 }
 

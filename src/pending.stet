@@ -17,6 +17,7 @@ data Save { entry: Entry, requests: Int = 0, stage: Stage = :unsaved }
 
 pub type Saves {
   by_key: Map<Key, Save> = Map(),
+  doubts: Int = 0,  // how many outcomes have ever been unknown
   // how far the store's table had got when these were last compared with it
   edits_seen: Int? = none,
 }
@@ -76,11 +77,25 @@ pub fn Saves.finish(edit self, key: Key, outcome: Outcome) {
       save.entry = entry
       save.stage = :saved
     }
-    :unknown => if save.stage is :unsaved { save.stage = :in_doubt }
+    :unknown => {
+      if save.stage is :unsaved { save.stage = :in_doubt }
+      @doubts += 1
+    }
     :refused => {}
   }
 
   if save.is_over() { _ = @by_key.swap_remove(key) }
+}
+
+// If any save is in doubt with no request left to finish it, returns a mark to give `settle`.
+pub fn Saves.unsettled(self) -> Int? {
+  if @by_key.any((_, save) => save.requests == 0) { @doubts } else { none }
+}
+
+// Leaves those saves to the store. Call it once a change that began after `unsettled` has been
+// saved. It does nothing if there's been a new doubt since, which that change may not have seen.
+pub fn Saves.settle(edit self, mark: Int) {
+  if @doubts == mark { @by_key.retain((_, save) => save.requests > 0) }
 }
 
 fn Save.is_over(self) -> Bool { @requests == 0 and @stage is not :in_doubt }

@@ -58,3 +58,19 @@ test "a key counts once toward the limit, from when its save begins until its en
     expect saves.has_room(at(110), 1, saved, edits)
   }
 }
+
+test "a doubt is only settled by a change that began after it" {
+  var saves = Saves()
+  for key in ["a", "b"] { saves.begin(key, entry_at(100)) }
+  expect saves.unsettled() is none
+  saves.finish("a", :unknown)
+  too_early = saves.unsettled() else panic("a is in doubt")
+  saves.begin("a", entry_at(100))
+  saves.finish("a", :unknown)
+  saves.settle(too_early)
+  expect saves.standing(at(100), "a", none) == :saving(entry_at(100))
+
+  saves.settle(saves.unsettled() else panic("a is still in doubt"))
+  expect saves.standing(at(100), "a", none) == :new and saves.unsettled() is none
+  expect saves.standing(at(100), "b", none) == :saving(entry_at(100))
+}

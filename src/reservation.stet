@@ -176,7 +176,21 @@ fn State.hold(edit self, now: Moment, key: Key, entry: Entry) -> Entry {
     return earlier
   }
 
+  // Each new key clears an old one, so they can't come faster than they go, however slow the disk.
+  _ = @clear_lapsed(now, 1)
   @raise_to_cover(entry.batch.last)
   @entries.put(key, entry)
   entry
+}
+
+// Removes up to `limit` lapsed keys from the disk, and returns how many. By then the store shows
+// every earlier change that it will ever save.
+pub fn clear_lapsed(limit: Size) -> Size {
+  database.change(rules.no_caller(), (state, _) => state.clear_lapsed(Clock.now(), limit))
+}
+
+fn State.clear_lapsed(edit self, now: Moment, limit: Size) -> Size {
+  lapsed = keys.lapsed(@entries, now, limit)
+  for key in lapsed { @entries.remove(key) }
+  lapsed.size
 }

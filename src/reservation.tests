@@ -40,6 +40,20 @@ test "a key keeps its entry until its end, and then only takes a later one" {
   expect state.entries.get("a") == entry_at(2000)
 }
 
+test "only lapsed keys are cleared, oldest first, and each new key clears one" {
+  var state = State {}
+  for key, tick in Map.of_pairs([("d", 1000), ("c", 1001), ("b", 1002), ("a", 1003)]) {
+    _ = state.hold(ids.start_of(tick), key, entry_at(tick))
+  }
+
+  expect state.clear_lapsed(ids.start_of(1010) - 1us, 9) == 0
+  expect state.clear_lapsed(ids.start_of(1012), 1) == 1
+  _ = state.hold(ids.start_of(1012), "e", entry_at(1012))
+  expect state.entries.all().keys() == ["a", "b", "e"]
+  expect state.clear_lapsed(ids.start_of(1012), 9) == 1
+  expect state.entries.all().keys() == ["a", "e"]
+}
+
 // ## The store's rules
 
 fn is_allowed(before: State, after: State) -> Bool {

@@ -11,7 +11,7 @@ import ./reservation { database }
 import ./search
 
 pub shared port Batches = Issuer { issue }
-pub shared port Pending = Saves { standing, has_room, begin, finish }
+pub shared port Pending = Saves { standing, has_room, begin, finish, unsettled, settle }
 
 // A request that waits longer than this for the disk gets no reply. Until then, a shutdown doesn't
 // cut it off.
