@@ -974,6 +974,89 @@ test "once the disk is back, keys that were in doubt are held or take up no room
   })
 }
 
+// ## Any history of keys
+
+type KeyNumber = Int where 0 <= it <= 2
+type SmallCount = Int where 1 <= it <= 2
+type Seconds = Int where -4 <= it <= 4
+
+type KeyEvent =
+  | once(KeyNumber, SmallCount)
+  | find(KeyNumber)
+  | next
+  | jump(Seconds)
+  | crash
+  | lose_power
+
+type KeyHistory = List<KeyEvent> where it.size <= 24
+
+// Once the clock has reached a key's end, the server is free to forget it.
+data Told { batch: Batch, end: Moment, has_lapsed: Bool = false }
+
+// The ticket's rules, as a caller who has seen every reply could check them.
+data KeyModel { told: Map<Int, Told> = Map(), issued: List<Batch> = [] }
+
+fn KeyModel.note_clock(edit self) {
+  for _, edit told in @told {
+    told.has_lapsed = told.has_lapsed or server_time() >= told.end
+  }
+}
+
+fn KeyModel.check(edit self, now: Moment, key: Int, count: Int?, reply: Str) {
+  batch = batch_in("t {reply}")
+  if @told.get(key) is some(told) and now < told.end {
+    is_same = count is none or count == told.batch.last - told.batch.first + 1
+    if (if is_same { batch == told.batch } else { reply == "error conflict" }) { return }
+    expect told.has_lapsed
+  }
+
+  size = count else {
+    expect reply == "unknown"
+    return
+  }
+
+  if reply == "error full" {
+    expect @told.count((other, told) => other != key and now < told.end) >= 2
+    return
+  }
+
+  expect @told.count((_, told) => now < told.end and not told.has_lapsed) < 2
+  fresh = batch else panic("not a batch: {reply}")
+  expect fresh.last - fresh.first + 1 == size
+  @told[key] = Told { batch: fresh, end: ids.time_of(fresh.first) + 3s }
+  @issued.push(fresh)
+}
+
+test "keys follow the ticket's rules through any requests, jumps and crashes" (
+  history: KeyHistory,
+) {
+  set_time_limit(120s)
+  with_keys("--keep 3s --max-keys 2 --max-ahead 1h", () => {
+    var model = KeyModel {}, elapsed = 0s
+    for event in history {
+      now = half_past_nine + elapsed
+      match event {
+        :once(key, count) => model.check(now, key, count, ask_at(elapsed, "once k{key} {count}"))
+        :find(key) => model.check(now, key, none, ask_at(elapsed, "find k{key}"))
+        :next => model.issued.push(get_batch("ann"))
+        :jump(seconds) => {
+          elapsed += 1s * seconds
+          set_clock(elapsed)
+          wait(1s)
+        }
+        :crash | :lose_power => {
+          if event is :crash { kill() } else { power_loss() }
+          start([])
+        }
+      }
+
+      model.note_clock()
+    }
+
+    expect are_in_order(model.issued)
+  })
+}
+
 // ## Options
 
 test "the limit is a second unless it's set" {
