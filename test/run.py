@@ -1,5 +1,5 @@
 #!/usr/bin/env python3
-"""Checks the built server on real sockets and a real disk: bursts, kills and the largest requests.
+"""Checks the built server on real sockets and a real disk: bursts, kills, keys and the largest requests.
 
 The test runner sets PROGRAM and PORT. This reads identifiers as README.md says to, and not with
 the server's own code.
@@ -24,6 +24,11 @@ CALLERS = 8
 # at OLD_LAST, in 2086, so only the saved ceiling can put a new batch after it.
 OLD_FOLDER = os.path.join(os.path.dirname(__file__), "fixtures", "before_init.tar.gz")
 OLD_LAST = 9000000000003960931
+
+# The last build without keys wrote this one in the same way, with a batch on 2027-01-08.
+KEYLESS_FOLDER = os.path.join(os.path.dirname(__file__), "fixtures", "before_keys.tar.gz")
+KEYLESS_LAST = 1061619393747775587
+DEFAULT_MAX_KEYS = 100_000
 
 
 def command(port, number=SERVER, folder="data", max_ahead=f"{MAX_AHEAD_MS}ms"):
@@ -140,8 +145,62 @@ def check_old_folder():
         server.wait()
 
 
+def ask_many(requests, window=128):
+    """Returns each request's reply without its tag. It sends a request again if that was lost."""
+    replies = [None] * len(requests)
+    unsent = iter(range(len(requests)))
+    waiting = set()
+    timeouts = 0
+    with new_socket(timeout=1) as caller:
+        while True:
+            for tag in itertools.islice(unsent, window - len(waiting)):
+                waiting.add(tag)
+                caller.send(f"{tag} {requests[tag]}".encode())
+            if not waiting:
+                return replies
+
+            try:
+                tag, reply = caller.recv(1024).decode().rstrip().split(" ", 1)
+            except socket.timeout:
+                timeouts += 1
+                assert timeouts < 30, "the server has stopped answering"
+                for tag in waiting:
+                    caller.send(f"{tag} {requests[tag]}".encode())
+                continue
+
+            assert replies[int(tag)] in (None, reply), f"two answers to {requests[int(tag)]}"
+            replies[int(tag)] = reply
+            waiting.discard(int(tag))
+
+
+def check_most_keys():
+    with tarfile.open(KEYLESS_FOLDER) as archive:
+        archive.extractall("keyless")
+
+    keys = [random.randbytes(32).hex() for _ in range(DEFAULT_MAX_KEYS)]
+    options = dict(number=7, folder="keyless/old", max_ahead="1s")
+    server = start_server(**options)
+    try:
+        replies = ask_many([f"once {key} 1" for key in keys])
+        for reply in replies:
+            word, first, *last = reply.split()
+            assert word == "ids" and last == [first] and int(first) > KEYLESS_LAST, reply
+        assert len(set(replies)) == len(keys), "two keys have the same identifier"
+        assert ask(f"t once {'x' * 64} 1") == "t error full\n"
+
+        server.kill()
+        server.wait()
+        server = start_server(**options)
+        assert ask_many([f"find {key}" for key in keys]) == replies, "a key lost its identifier"
+        assert ask(f"t once {'x' * 64} 1") == "t error full\n"
+    finally:
+        server.kill()
+        server.wait()
+
+
 def main():
     check_old_folder()
+    check_most_keys()
     set_up()
     check_order([batch for _ in range(4) for batch in burst_and_kill()])
 
