@@ -1,5 +1,6 @@
 // What's remembered about the keys that callers give their batches, and for how long.
-import server/store
+must not panic
+
 import ./ids { Id }
 import ./issuer { Batch, Count }
 
@@ -26,23 +27,4 @@ pub fn Entry.is_held(self, now: Moment) -> Bool { now < @end }
 // Whether a request for its key is the same one again.
 pub fn Entry.matches(self, count: Count, hint: Id?) -> Bool {
   @batch.last - @batch.first == count - 1 and @hint == hint
-}
-
-// Each key's latest entry, which may have lapsed.
-pub type Table = store.Table<Key, Entry, store.InMemory, Indexes>
-
-pub data Indexes { end: store.Index<Moment> }
-
-pub Indexes is store.Indexes<Key, Entry> {
-  fn add_keys(edit self, _key: Key, entry: Entry) { @end.add(entry.end) }
-}
-
-// The index counts them without visiting each one.
-pub fn count_held(entries: Table, now: Moment) -> Size {
-  entries.all_by(it => it.end).after(now).count()
-}
-
-// Up to `limit` of the keys that have lapsed, oldest first.
-pub fn lapsed(entries: Table, now: Moment, limit: Size) -> List<Key> {
-  entries.all_by(it => it.end).through(now).limit(limit).keys()
 }

@@ -2,6 +2,7 @@
 // synced, so without this a request couldn't tell that its key has just been given a batch.
 must only panic explicitly
 
+import ./key_table
 import ./keys { Entry, Key, MaxKeys }
 
 // What a request finds for its key. Only an entry that's `saved` may be shown to anyone.
@@ -42,10 +43,10 @@ pub fn Saves.has_room(
   edit self,
   now: Moment,
   max_keys: MaxKeys,
-  saved: keys.Table,
+  saved: key_table.Table,
   edits: Int,
 ) -> Bool {
-  room = max_keys - keys.count_held(saved, now)
+  room = max_keys - key_table.count_held(saved, now)
   if room <= 0 { return false }
   if @by_key.size < room { return true }
   if @edits_seen != edits { @catch_up(saved) }
@@ -54,7 +55,7 @@ pub fn Saves.has_room(
 }
 
 // The store shows an entry before its requests hear that it's saved, and it mustn't count twice.
-fn Saves.catch_up(edit self, saved: keys.Table) {
+fn Saves.catch_up(edit self, saved: key_table.Table) {
   for key, edit save in @by_key {
     if saved.get(key) == save.entry { save.stage = :saved }
   }

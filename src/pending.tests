@@ -45,7 +45,7 @@ test "an entry that's in doubt hides the one before it from a clock that's set b
 }
 
 test "a key counts once toward the limit, from when its save begins until its end" {
-  var saves = Saves(), saved: keys.Table = store.Table()
+  var saves = Saves(), saved: key_table.Table = store.Table()
   saves.begin("a", entry_at(100))
   for edits in 0..3 {
     if edits == 1 { saved.put("a", entry_at(100)) }

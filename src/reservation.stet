@@ -9,6 +9,7 @@ import server/saved_state
 import server/slots
 import server/store
 import ./ids { Id, Server }
+import ./key_table
 import ./keys { Entry, Key }
 
 // A larger margin means fewer writes, but a restart skips more time, which callers may have to wait
@@ -23,7 +24,7 @@ pub type State {
   owner: Server? = none,
   ceiling: Id = 0,
   // so that its synced edits are counted
-  pub readonly entries: keys.Table = store.Table(max_history: 1),
+  pub readonly entries: key_table.Table = store.Table(max_history: 1),
 }
 
 pub State is store.Tables
@@ -190,7 +191,7 @@ pub fn clear_lapsed(limit: Size) -> Size {
 }
 
 fn State.clear_lapsed(edit self, now: Moment, limit: Size) -> Size {
-  lapsed = keys.lapsed(@entries, now, limit)
+  lapsed = key_table.lapsed(@entries, now, limit)
   for key in lapsed { @entries.remove(key) }
   lapsed.size
 }

@@ -1,6 +1,6 @@
 // Clears lapsed keys in the background, and settles the saves that a failing disk left in doubt.
 import tasks
-import ./keys
+import ./key_table
 import ./reservation { database }
 import ./service { Pending }
 
@@ -25,7 +25,7 @@ pub fn run() {
 // Returns how long to pause before the next round.
 fn tidy_some() -> Duration {
   unsettled = Pending.unsettled()
-  if unsettled is none and keys.lapsed(database.state().entries, Clock.now(), 1).is_empty() {
+  if unsettled is none and key_table.lapsed(database.state().entries, Clock.now(), 1).is_empty() {
     return interval
   }
 

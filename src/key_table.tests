@@ -1,3 +1,5 @@
+import ./issuer { Batch }
+
 type Micros = Int where -2000 <= it <= 2000
 
 test "the index counts just the keys that are held, to the microsecond" (
