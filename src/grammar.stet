@@ -78,7 +78,9 @@ spec fn id_in(word: [u8]) -> Id? {
 
 // A time as the caller wrote it, in nanoseconds since 1970.
 spec fn nanos_in(word: [u8]) -> i128? {
-  if time.is_valid_timestamp(word) and time.parsed_timestamp(word) is some((seconds, nanos, _)) {
+  if is_utf8(word)
+      and time.is_valid_timestamp(word)
+      and time.parsed_timestamp(word) is some((seconds, nanos, _)) {
     i128(seconds) * 1_000_000_000 + nanos
   } else {
     none

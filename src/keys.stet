@@ -19,6 +19,10 @@ pub data Limits { keep: Keep, max_keys: MaxKeys }
 pub data Entry { batch: Batch, hint: Id?, end: Moment }
 
 pub fn Entry.new(batch: Batch, hint: Id?, keep: Keep) -> Entry {
+  claim result.batch == batch
+    and result.hint == hint
+    and result.end == ids.time_of(batch.first) + keep
+
   Entry { batch, hint, end: ids.time_of(batch.first) + keep }
 }
 

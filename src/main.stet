@@ -47,6 +47,12 @@ claim before reservation.save_first_owner(server) {
   any cli.read<Options> returned options { options.init and server == options.server }
 }
 
+claim before service.serve(_, limits) {
+  any cli.read<Options> returned options {
+    limits.keep == options.keep and limits.max_keys == options.max_keys
+  }
+}
+
 claim before Udp.listen { Issuer.new called }
 
 // Opening a store creates any that's missing, so only --init may do that without looking first.

@@ -11,10 +11,10 @@ pub type Standing = saved(Entry) | saving(Entry) | new
 // How a request's wait for the disk ended. After `unknown`, the store may yet save its entry.
 pub type Outcome = saved(Entry) | refused | unknown
 
-type Stage = unsaved | in_doubt | saved
+pub type Stage = unsaved | in_doubt | saved
 
 // It lasts while any requests wait for it, and after that for as long as it's in doubt.
-data Save { entry: Entry, requests: Int = 0, stage: Stage = :unsaved }
+pub data Save { entry: Entry, requests: Int = 0, stage: Stage = :unsaved }
 
 pub type Saves {
   by_key: Map<Key, Save> = Map(),
@@ -25,9 +25,25 @@ pub type Saves {
 
 pub fn Saves.new() -> Saves { Saves {} }
 
-// `saved` is the entry that the store shows for the key.
-pub fn Saves.standing(self, now: Moment, key: Key, saved: Entry?) -> Standing {
-  save = @by_key.get(key) else {
+pub fn Saves.save_for(self, key: Key) -> Save? { @by_key.get(key) }
+
+// `saved` is the entry that the store shows for a key, and `ongoing` is its save, if it has one.
+pub fn standing(now: Moment, saved: Entry?, ongoing: Save?) -> Standing {
+  claim if result is :saved(entry) { saved == entry }
+  claim if result is :saving(entry) { ongoing?.entry == entry }
+
+  // **Repeats.** A held key is answered from the store, unless another entry is to replace it.
+  claim if saved is some(entry)
+      and now < entry.end
+      and (ongoing is none or ongoing?.entry == entry) {
+    result == :saved(entry)
+  }
+
+  // A key is new from its end on, but never while a request is still waiting for it.
+  claim if ongoing is none and (saved is not some(entry) or now >= entry.end) { result == :new }
+  claim if ongoing is some(save) and save.requests > 0 { result != :new }
+
+  save = ongoing else {
     return if saved is some(entry) and entry.is_held(now) { :saved(entry) } else { :new }
   }
 

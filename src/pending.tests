@@ -9,6 +9,10 @@ fn entry_at(tick: ids.Tick) -> Entry {
 
 fn at(tick: ids.Tick) -> Moment { ids.start_of(tick) }
 
+fn Saves.standing(self, now: Moment, key: Key, saved: Entry?) -> Standing {
+  standing(now, saved, @save_for(key))
+}
+
 test "a key that isn't being saved is held until its end" {
   expect Saves().standing(at(100), "a", none) == :new
   expect Saves().standing(at(110) - 1us, "a", entry_at(100)) == :saved(entry_at(100))

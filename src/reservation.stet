@@ -9,6 +9,7 @@ import server/saved_state
 import server/slots
 import server/store
 import ./ids { Id, Server }
+import ./issuer { Batch }
 import ./key_table
 import ./keys { Entry, Key }
 
@@ -82,7 +83,7 @@ pub fn save_first_owner(server: Server) -> Server? {
 
   database.change(rules.no_caller(), (state, _) => {
     claim result == (old state).owner and state.owner == (result else server)
-    claim state.ceiling == (old state).ceiling
+    claim state.ceiling == (old state).ceiling and identical(state.entries, (old state).entries)
 
     earlier = state.owner
     state.owner = earlier else server
@@ -105,7 +106,9 @@ pub spec fn is_covered(id: Id) -> Bool {
 
 // Whether the store has failed to save, or too many requests were already waiting for it.
 pub spec fn could_not_save() -> Bool {
-  saved_state.Database.change failed _ or slots.try_run<Id> returned none
+  saved_state.Database.change failed _
+    or slots.try_run<Id> returned none
+    or slots.try_run<Entry> returned none
 }
 
 // How many requests may wait for the disk at once. Each holds a task until its sync returns, even
@@ -140,6 +143,7 @@ fn save_ceiling(id: Id) -> Id {
 
   database.change(rules.no_caller(), (state, _) => {
     claim state.ceiling == result and state.owner == (old state).owner
+    claim identical(state.entries, (old state).entries)
 
     // **The margin.** A ceiling that ran away would lock callers out after the next restart.
     claim result == (old state).ceiling or ids.time_of(result) - ids.time_of(id) <= 250ms
@@ -158,15 +162,57 @@ fn State.raise_to_cover(edit self, id: Id) {
   @ceiling = ids.last_in(min(ids.unpack(id).tick + margin_ticks, last_tick))
 }
 
+// Whether the store has shown that batch under the key, or has finished a change that left it
+// there.
+pub spec fn has_saved(key: Key, batch: Batch) -> Bool {
+  (any saved_state.Database<State>.state returned saved { saved.entries.row(key)?.batch == batch })
+    or any save_entry(named, _) returned entry { named == key and entry.batch == batch }
+}
+
+// Whether every key whose end is still to come has been left as it was.
+spec fn keeps_held_keys(before: State, after: State, now: Moment) -> Bool {
+  every key: Key {
+    if before.entries.row(key) is some(entry) and now < entry.end {
+      after.entries.row(key) == entry
+    }
+  }
+}
+
 // Returns once the key is on disk, with the entry that it has there. That's another if the key
 // turns out to be held already. If it fails, the entry may have been saved all the same.
 pub fn remember(key: Key, entry: Entry) -> Entry {
+  claim if succeeds { has_saved(key, result.batch) } else { could_not_save() }
+
   slots.try_run(waiting_room(), "disk", () => save_entry(key, entry)) else fail error.unavailable()
 }
 
 // This reads the clock, since `tx.now` stays ahead of one that has just been set back.
 fn save_entry(key: Key, entry: Entry) -> Entry {
-  database.change(rules.no_caller(), (state, _) => state.hold(Clock.now(), key, entry))
+  claim if succeeds {
+    any saved_state.Database<State>.change<Entry> returned saved { saved == result }
+  }
+
+  database.change(rules.no_caller(), (state, _) => {
+    // **Holding.** No key is forgotten or given another batch until the clock has reached its end.
+    claim last Clock.now returned now and keeps_held_keys(old state, state, now)
+
+    // It returns what the key has. That's the entry that was offered, unless it had one already.
+    claim state.entries.row(key) == result
+    claim result == entry or (old state).entries.row(key) == result
+
+    // No other key gains a batch.
+    claim every other: Key {
+      other == key
+        or state.entries.row(other) is none
+        or state.entries.row(other) == (old state).entries.row(other)
+    }
+
+    claim state.ceiling == (old state).ceiling
+      or ids.time_of(state.ceiling) - ids.time_of(entry.batch.last) <= 250ms
+    claim state.owner == (old state).owner
+
+    state.hold(Clock.now(), key, entry)
+  })
 }
 
 // Gives a key its entry, unless it has one that's held or is no older. Returns the one that it has
@@ -187,11 +233,27 @@ fn State.hold(edit self, now: Moment, key: Key, entry: Entry) -> Entry {
 // Removes up to `limit` lapsed keys from the disk, and returns how many. By then the store shows
 // every earlier change that it will ever save.
 pub fn clear_lapsed(limit: Size) -> Size {
-  database.change(rules.no_caller(), (state, _) => state.clear_lapsed(Clock.now(), limit))
+  database.change(rules.no_caller(), (state, _) => {
+    claim last Clock.now returned now and keeps_held_keys(old state, state, now)
+    claim every key: Key {
+      state.entries.row(key) is none or state.entries.row(key) == (old state).entries.row(key)
+    }
+
+    claim state.ceiling == (old state).ceiling and state.owner == (old state).owner
+
+    state.clear_lapsed(Clock.now(), limit)
+  })
 }
 
 fn State.clear_lapsed(edit self, now: Moment, limit: Size) -> Size {
   lapsed = key_table.lapsed(@entries, now, limit)
-  for key in lapsed { @entries.remove(key) }
+  for key in lapsed {
+    invariant every other: Key {
+      @entries.row(other) is none or @entries.row(other) == (old @entries).row(other)
+    }
+
+    @entries.remove(key)
+  }
+
   lapsed.size
 }

@@ -1,5 +1,3 @@
-import ./issuer { Batch }
-
 test "the ceiling is raised by a margin, and only when it's too low" {
   var state = State {}
   state.raise_to_cover(ids.last_in(1000))

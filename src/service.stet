@@ -11,7 +11,7 @@ import ./reservation { database }
 import ./search
 
 pub shared port Batches = Issuer { issue }
-pub shared port Pending = Saves { standing, has_room, begin, finish, unsettled, settle }
+pub shared port Pending = Saves { save_for, has_room, begin, finish, unsettled, settle }
 
 // A request that waits longer than this for the disk gets no reply. Until then, a shutdown doesn't
 // cut it off.
@@ -47,7 +47,11 @@ fn receive(socket: net.Socket) -> tasks.Next<Datagram> {
 spec fn is_reply_to(body: Body, reply: Reply) -> Bool {
   match body {
     :valid(:next(_, _)) => last Batches.issue returned decision and reports(decision, reply)
-    :valid(:once(_, _, _) | :find(_)) => true
+    :valid(:once(key, count, hint)) =>
+      last look_up(key) returned (_, standing) and settles(standing, count, hint, reply)
+    :valid(:find(key)) => last look_up(key) returned (now, standing)
+      and reply
+        == if standing is :saved(entry) and now < entry.end { :ids(entry.batch) } else { :unknown }
     :valid(:decode(id)) => reply == :parts(ids.unpack(id))
     :valid(:bounds(span)) => match search.bounds(span) {
       some(bounds) => reply == :range(bounds)
@@ -65,6 +69,54 @@ spec fn reports(decision: Decision, reply: Reply) -> Bool {
     :wait(delay, cause) => reply == :wait(delay, cause)
     :exhausted => reply == :error(:exhausted)
   }
+}
+
+// Whether `reply` is the one for a `once` whose key has that standing.
+spec fn settles(standing: Standing, count: Count, hint: Id?, reply: Reply) -> Bool {
+  match standing {
+    :saved(entry) => repeats(entry, count, hint, reply)
+    :saving(_) => reports_save(count, hint, reply)
+    :new => (last Pending.has_room returned false and reply == :error(:full))
+      or (last Batches.issue returned decision
+        and if decision is :issued(_) {
+          reports_save(count, hint, reply)
+        } else {
+          reports(decision, reply)
+        })
+  }
+}
+
+spec fn reports_save(count: Count, hint: Id?, reply: Reply) -> Bool {
+  (last reservation.remember returned entry and repeats(entry, count, hint, reply))
+    or (reply == :error(:unavailable) and reservation.could_not_save())
+}
+
+spec fn repeats(entry: Entry, count: Count, hint: Id?, reply: Reply) -> Bool {
+  if entry.batch.last - entry.batch.first + 1 == count and entry.hint == hint {
+    reply == :ids(entry.batch)
+  } else {
+    reply == :error(:conflict)
+  }
+}
+
+// The key that a datagram names, if it's a valid request that has one.
+spec fn key_in(datagram: Datagram) -> Key? {
+  if protocol.parse(datagram.bytes)?.body is some(:valid(:once(key, _, _) | :find(key))) {
+    key
+  } else {
+    none
+  }
+}
+
+// Whether an entry is the one that a `once` has joined, or is made from its own new batch.
+spec fn is_own_entry(datagram: Datagram, limits: Limits, key: Key, entry: Entry) -> Bool {
+  protocol.parse(datagram.bytes)?.body is some(:valid(:once(named, _, hint)))
+    and key == named
+    and ((last look_up(key) returned (_, standing) and standing == :saving(entry))
+      or (last Batches.issue returned decision
+        and decision == :issued(entry.batch)
+        and entry.hint == hint
+        and entry.end == ids.time_of(entry.batch.first) + limits.keep))
 }
 
 fn answer(socket: net.Socket, limits: Limits, datagram: Datagram) {
@@ -88,13 +140,33 @@ fn answer(socket: net.Socket, limits: Limits, datagram: Datagram) {
   // **Saving.** Without a key, a reply only has a batch that the issuer chose for this request, and
   // only once the saved ceiling covers it.
   claim before protocol.format(_, sent) {
-    if sent is :ids(batch)
-        and protocol.parse(datagram.bytes)?.body is not some(:valid(:once(_, _, _) | :find(_))) {
+    if sent is :ids(batch) and key_in(datagram) is none {
       last Batches.issue returned decision
         and decision == :issued(batch)
         and reservation.is_covered(batch.last)
     }
   }
+
+  // With a key, it only has a batch that the store has saved under that key.
+  claim before protocol.format(_, sent) {
+    if sent is :ids(batch) and key_in(datagram) is some(key) { reservation.has_saved(key, batch) }
+  }
+
+  // **Keys.** Only a new key that there's room for gets a batch from the issuer.
+  claim never uses Pending except [look_up, has_room, save]
+  claim before Pending.has_room(now, max_keys, _, _) {
+    max_keys == limits.max_keys and last look_up returned (time, _) and now == time
+  }
+
+  claim before Batches.issue {
+    key_in(datagram) is none
+      or (last look_up returned (_, :new) and last Pending.has_room returned true)
+  }
+
+  // What's saved for a key is the batch that was chosen for it, by this request or one that it
+  // joined.
+  claim before reservation.save_entry(key, entry) { is_own_entry(datagram, limits, key, entry) }
+  claim before Pending.begin(key, entry) { is_own_entry(datagram, limits, key, entry) }
 
   // The ceiling is only raised for a batch, so a wild hint can't drag the next run ahead either.
   claim never uses saved_state.Database.change except [
@@ -152,8 +224,8 @@ fn next_batch(count: Count, hint: Id?) -> Reply {
 // There's no wait between looking for the key and noting its save, so only one request at a time
 // can find that it's new.
 fn batch_once(key: Key, count: Count, hint: Id?, limits: Limits) -> Reply {
-  now = Clock.now()
-  entry = match standing_of(key, now) {
+  (now, standing) = look_up(key)
+  entry = match standing {
     :saved(found) => return reply_with(found, count, hint)
     :saving(found) => found
     :new if not has_room(now, limits.max_keys) => return :error(:full)
@@ -172,16 +244,26 @@ fn reply_with(entry: Entry, count: Count, hint: Id?) -> Reply {
 }
 
 fn find(key: Key) -> Reply {
-  now = Clock.now()
-  if standing_of(key, now) is :saved(entry) and entry.is_held(now) {
-    :ids(entry.batch)
-  } else {
-    :unknown
-  }
+  (now, standing) = look_up(key)
+  if standing is :saved(entry) and entry.is_held(now) { :ids(entry.batch) } else { :unknown }
 }
 
-fn standing_of(key: Key, now: Moment) -> Standing {
-  Pending.standing(now, key, database.state().entries.get(key))
+// Returns the time, and the key's standing at that time.
+fn look_up(key: Key) -> (Moment, Standing) {
+  // It goes by the clock's time, just as it was read, and by what's known of that very key.
+  claim before pending.standing(time, entry, ongoing) {
+    last Clock.now returned reading
+      and time == reading
+      and last saved_state.Database<reservation.State>.state returned saved
+      and entry == saved.entries.row(key)
+      and last Pending.save_for(key) returned found
+      and ongoing == found
+  }
+
+  claim last pending.standing(time, _, _) returned standing and result == (time, standing)
+
+  now = Clock.now()
+  (now, pending.standing(now, database.state().entries.get(key), Pending.save_for(key)))
 }
 
 fn has_room(now: Moment, max_keys: MaxKeys) -> Bool {
