@@ -31,9 +31,9 @@ KEYLESS_LAST = 1061619393747775587
 DEFAULT_MAX_KEYS = 100_000
 
 
-def command(port, number=SERVER, folder="data", max_ahead=f"{MAX_AHEAD_MS}ms"):
+def command(port, number=SERVER, folder="data", max_ahead=f"{MAX_AHEAD_MS}ms", more=()):
     return [os.environ["PROGRAM"], "--listen", f"127.0.0.1:{port}", "--server", str(number),
-            "--data", folder, "--max-ahead", max_ahead]
+            "--data", folder, "--max-ahead", max_ahead, *more]
 
 
 def set_up():
@@ -198,6 +198,19 @@ def check_most_keys():
         server.wait()
 
 
+def check_limit_is_exact():
+    """A key mustn't count twice between its sync and its reply. Only real timing reaches that."""
+    for held in range(100, 2100, 100):
+        server = start_server(max_ahead="1h", more=["--max-keys", str(held)])
+        try:
+            replies = ask_many([f"once key-{number} 1" for number in range(held - 100, held)])
+            assert all(reply.startswith("ids ") for reply in replies), replies
+            assert ask("t once another 1") == "t error full\n"
+        finally:
+            server.kill()
+            server.wait()
+
+
 def main():
     check_old_folder()
     check_most_keys()
@@ -213,6 +226,9 @@ def main():
         assert server.wait(timeout=10) == 0, "the server didn't stop cleanly"
     finally:
         server.kill()
+        server.wait()
+
+    check_limit_is_exact()
 
 
 main()
