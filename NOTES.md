@@ -19,12 +19,12 @@ None.
 13. My key isn't forgotten before the clock reaches its end.
 
 ## Other rules
-- Batches are in the order that the server read their requests. Replies to requests that overlap may arrive in another order.
+- New batches are in the order that the server read their requests. Replies to requests that overlap may arrive in another order.
 - A `next` that's sent again gets a new batch, and one whose reply was lost is never used. The server can't tell a retry from another caller who reuses a port and a tag.
 - A batch never spans two milliseconds. If it doesn't fit in what's left of one, the rest of that one is skipped.
 - A restart skips up to 251 ms of identifiers. If that puts the server past its limit, callers wait out the difference.
 - If a batch was chosen while the clock was far ahead, callers wait after it's put right, for years if need be. That's so even if the batch was refused as `unavailable`, though a restart then ends the wait if nothing was saved.
-- There's no sign-in or quota. One caller that keeps asking for full batches, or with hints at the limit, makes most other requests wait.
+- There's no sign-in or quota. One caller that keeps asking for full batches, or with hints at the limit, makes most other requests wait. Callers share one set of keys, and one limit on them.
 - A hint can be any identifier, even one that nobody issued. One within the limit moves the server ahead for every caller.
 - A wait is rounded up to a whole millisecond. It has no upper bound, and holds no place in line.
 - If the server and the hint are both beyond the limit, a wait blames the one that's further ahead, and the server if they're level. So after `wait MS server`, another server may still say `wait MS hint`.
@@ -40,4 +40,5 @@ None.
 - A key's end is fixed when its batch is chosen. If the clock jumps back, a lapsed key may be held again until it's cleared, but only with its latest batch.
 - While a key is being saved, `find` says `unknown`, and the key counts toward `--max-keys`. That goes on after `unavailable`, until the store knows whether it was saved.
 - A `once` whose key is being saved waits for the disk too, even if it then gets `conflict`.
+- Lapsed keys are cleared within about a second, 200 to a write. After a failed write, clearing pauses for 15 s.
 - Requests with one key that overlap never get different batches. So a key that lapses while it's being saved isn't treated as new until they've all been answered.

@@ -5,7 +5,7 @@ A UDP server that issues batches of identifiers that sort by time. They stay uni
     tmp/main --init --server 7 --data data                     # once, to set up the folder
     tmp/main --listen 127.0.0.1:7400 --server 7 --data data    # at every start
 
-`--server` is from 0 to 1023. `--max-ahead` is how far an identifier's time may run ahead of the clock, which is 1s by default. To try it from bash:
+`--server` is from 0 to 1023. `--max-ahead` is how far an identifier's time may run ahead of the clock, which is 1s by default. `--keep` and `--max-keys` are under Keys, below. To try it from bash:
 
     exec 3<> /dev/udp/127.0.0.1/7400
     ask() { echo "$*" >&3; timeout 5 head -n 1 <&3; }
@@ -14,6 +14,9 @@ A UDP server that issues batches of identifiers that sort by time. They stay uni
     ask b next 1 after 2000000000000000000       # b wait MS hint, until the year 2034
     ask c decode 1061577503539228714             # c parts 2027-01-08T09:30:00.000Z 7 42
     ask d bounds 2027-01-08T00:00:00Z 2027-01-09T00:00:00Z
+    ask e once app-1 3                           # e ids FIRST LAST
+    ask f once app-1 3                           # the same batch again
+    ask g find app-1                             # and again
 
 ## Identifiers
 An identifier is a number that fits in a signed 64-bit column. From its highest bits, it has 41 for the milliseconds since 2019-01-01 UTC, 10 for the server and 12 for a counter. That's 4,096 for each server in each millisecond, until September 2088. Replies give it in 19 digits, so it sorts as text too. Keep it as a string in JavaScript, which would round it.
@@ -26,22 +29,45 @@ A request is one datagram of words, up to 512 bytes. It begins with a tag that y
 | `TAG next COUNT` or `TAG next COUNT after ID` | `TAG ids FIRST LAST` | Every number from FIRST to LAST is yours, and sorts after ID, your *hint*. COUNT is from 1 to 4096. |
 | | `TAG wait MS server` | A burst, a restart or a clock that jumped back has put this server at its limit. Ask again in MS milliseconds, or ask another server. |
 | | `TAG wait MS hint` | Your hint is too far ahead of the clock to follow yet. |
+| `TAG once KEY COUNT` or `TAG once KEY COUNT after ID` | As for `next` | A key that isn't held is decided as `next` is, and is then held with its batch. A held key gets that batch again at once, whoever asks, and issues nothing. |
+| | `TAG error conflict` | The key is held with another count or hint. A missing hint differs from 0. |
+| | `TAG error full` | The key isn't held, and `--max-keys` others are. |
+| `TAG find KEY` | `TAG ids FIRST LAST` or `TAG unknown` | The key's batch, if it's held. This changes nothing. |
 | `TAG decode ID` | `TAG parts TIME SERVER COUNTER` | What's packed in it. That doesn't show that it was ever issued. |
 | `TAG bounds FROM UNTIL` | `TAG range LOW HIGH` | Search with `BETWEEN LOW AND HIGH` for any server's identifiers whose time is at or after FROM, and before UNTIL. Times are in RFC 3339, and are read to the nanosecond. |
 | | `TAG empty` | No identifier could have such a time. |
-| Any of those | `TAG error WORD` | WORD is `bad_request`, `bad_count`, `bad_id`, `bad_time`, `bad_span` (it ends before it starts), `exhausted` (the batch would be past 2088) or `unavailable` (the server can't save, so try later). |
+| Any of those | `TAG error WORD` | WORD is `bad_request`, `bad_key`, `bad_count`, `bad_id`, `bad_time`, `bad_span` (it ends before it starts), `exhausted` (the batch would be past 2088) or `unavailable` (the server can't save, so try later). |
 
 A span is about the time in identifiers, which can be later than their issue by as much as `--max-ahead`. To find all that were issued in a span, add that limit to its end.
 
-Any other datagram gets no reply. Datagrams can be lost or repeated, so **give each request a new tag, and use only the first reply that has it.** If none comes, ask again, and you'll get a new batch.
+Any other datagram gets no reply. Datagrams can be lost or repeated, so **give each request a new tag, and use only the first reply that has it.** If none comes, ask again. `next` then gets a new batch, and `once` gets its key's.
+
+## Keys
+A key names what you're numbering, so that a retry or a job that's redone gets the same identifiers. It's 1 to 64 printable ASCII characters, and case matters. A key and its batch are on disk before anyone is shown the batch. After `unavailable`, or no reply, the key may be held or not, and sending the same `once` again settles it.
+
+- **`--keep TIME`** is 24h by default. A key is held until the clock reaches the time in its batch plus that, and is treated as new from then on. Neither asking again nor a restart with another `--keep` moves that end.
+- **`--max-keys N`** is from 1 to 1,000,000, and 100,000 by default. No key is dropped to make room, even on a restart with a lower number. Lapsed keys don't count, and are cleared in the background.
+
+Their limits:
+- **A key belongs to one server, so always send it to the same one, even after a wait.** Another server would give it another batch.
+- **Keys are lost with the folder.**
+- **A clock that leaps ahead can end keys early,** and putting it right may not bring them back.
+
+| Keys of 64 characters | The server's memory | Its folder | A start takes |
+|-|-|-|-|
+| None | 6 MB | 1.3 MB | |
+| 100,000 | 30 MB | 14 MB | 0.3 s |
+| 1,000,000 | 210 MB | 130 MB | 3 s |
+
+Those were measured on one machine. The folder is a journal that's rewritten now and then, so give it five times that room, or twelve if keys come and go without a pause. A new key gets `unavailable` once three quarters of the memory limit is in use. A folder from before keys opens with none, but a build from before them refuses a folder that has any.
 
 ## Running it
 - **Never give two servers the same number.** Nothing can check that for you.
 - **Run `--init` once for each number, and never from a start script.** It creates the folder if need be, prints `set up server N` and exits. The store's warning that it has no data is normal then. A server only starts on a folder that's set up, so a wrong path or a volume that isn't mounted stops it. If `--init` is killed or its disk fails, run it again, and it either finishes or says whose the folder is. A folder that a server has run on needs no `--init`.
-- **Keep the data folder.** It holds a ceiling, a quarter of a second above the latest batch when it's saved. Nothing above the saved ceiling is sent, and a restart carries on from it.
+- **Keep the data folder.** It holds the keys and a ceiling, a quarter of a second above the latest batch when it's saved. Nothing above the saved ceiling is sent, and a restart carries on from it.
 - **If the folder is lost, or is an old copy,** set up a new folder with a new number. The server can't recognize an old copy of its folder, or a number that was used before with another folder. The old number is only safe again once the clock has passed all that it issued.
 - **If a batch was chosen while the clock was far ahead,** callers are told to wait after the clock is put right, until it nears that batch. The way out is to retire that number, and set up a new folder with a new number. Its identifiers will sort before those that were far ahead.
-- **Listen only on a private network.** There's no sign-in or quota, so any caller can use up the server's identifiers for as long as it keeps asking.
+- **Listen only on a private network.** There's no sign-in or quota, so any caller can use up the server's identifiers for as long as it keeps asking, fill its room for keys, or find another's key.
 
 | Exit code | Meaning |
 |-|-|
@@ -54,18 +80,26 @@ Any other datagram gets no reply. Datagrams can be lost or repeated, so **give e
 These hold for every request, clock reading and hint.
 
 **Batches, within one run of the server**
-- A batch has the size that was asked for, and the server's number. It sorts after the server's earlier batches and after its hint, so no identifier is issued twice.
+- A new batch has the size that was asked for, and the server's number. It sorts after the server's earlier batches and after its hint, so no identifier is issued twice.
 - No identifier is further ahead than the limit, by the clock as it was read for that request. None is from an earlier millisecond than the clock's, or borrows more time than it has to.
 - A caller only waits if no batch fits within the limit, and its request then changes nothing, in memory or on disk. The wait is just long enough, if the clock runs steadily and nobody else gets a batch first.
 - A wait blames whichever of the server and the hint is further ahead, and that one would have caused a wait by itself.
 
 **Across a crash**
-- A batch is only sent once the store has shown, or has finished saving, a ceiling at or above it.
+- A batch from `next` is only sent once the store has shown, or has finished saving, a ceiling at or above it. A key's batch is only ever saved along with such a ceiling.
 - No change lowers the ceiling, or changes or removes a folder's owner. The store also checks both at each write.
-- The ceiling is only raised for a request's own batch, and to no more than 250 ms above it.
+- The ceiling is only raised for a request's own batch, or the one that's being saved for its key, and to no more than 250 ms above it.
 - A run makes just one issuer, the part that chooses batches. It has the number and the limit in the options, and starts from the saved ceiling of the folder that they name, which has to belong to that number already. Only requests use it.
 
-So every batch sorts after all that earlier runs sent. Each of those steps is proved, but no proof spans two runs, and they take the store's word that what it saved is on disk.
+So every new batch sorts after all that earlier runs sent. Each of those steps is proved, but no proof spans two runs, and they take the store's word that what it saved is on disk.
+
+**Keys**
+- A batch is only sent for a key once the store has shown it under that key, or has finished saving it there.
+- No change removes a key or alters its batch or its end, unless the clock has reached that end as the change runs. A key's batch only gives way to a later one.
+- A key is saved with the batch that was just chosen for its request, its hint, and an end that's `--keep` after the batch's time. The one other thing that a request may save is what the list of keys being saved has for its key.
+- A `once` for a key that the store shows as held, with nothing else being saved for it, asks neither the issuer nor the disk. It gets that batch if its count and hint are the same, and else `conflict`.
+- `find` gives that batch too, and `unknown` for a key that has lapsed or isn't saved. It issues and saves nothing.
+- A key that isn't being saved is new from its end on. A batch is only chosen for a new key, once a check has said that there's room.
 
 **Setting up**
 - Without `--init`, a run never gives a folder an owner, and doesn't open its socket or issue anything until the store has shown that the folder is its own.
@@ -84,6 +118,10 @@ So every batch sorts after all that earlier runs sent. Each of those steps is pr
 
 ## What's only tested
 - That the ceiling and the owner reach the disk and are there after a restart, and that the steps above add up to one order across runs. The tests simulate kills, power failures and bad disks at each write, with the clock then set back. They also generate histories of hints, clock jumps and crashes, and kill the built server in the middle of bursts.
+- That keys are there after a restart, under the same simulated failures, and after the built server is killed with 100,000 of them.
+- The list of keys that are being saved, which is in memory. It's what lets overlapping requests share one batch without issuing another, and it has to keep each batch under its own key for nobody else to be given it.
+- Counting the keys that are held, and so when the reply is `full`.
+- That lapsed keys are cleared. Their effect on memory, disk and other requests' speed was measured by hand.
 - Receiving datagrams, dropping those that are too long, handing each to the proved code once, and that a reply really leaves. It doesn't if its request has taken over 5 s.
 - That no more requests wait for the disk than there's room for, and that others are answered meanwhile. Only the size of that room is proved: 8,000, or 8 for each MiB of the memory limit if that's fewer.
 - Reading the command line, and how each error's word is spelled.
