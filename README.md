@@ -112,7 +112,7 @@ So every new batch sorts after all that earlier runs sent. Each of those steps i
 
 **Requests and replies**
 - Every datagram that's received is read as src/grammar.stet says, which restates the protocol above. A valid request is accepted, a wrong one gets the error for what's wrong, and anything else gets no reply.
-- Unless its task panics or is stopped, a request has exactly one reply handed to the socket. That goes to its sender, has its tag, and is the answer to that request. A batch that was chosen is only held back if the store failed to save, or if there was no room to wait for it.
+- Unless its task panics or is stopped, a request has exactly one reply handed to the socket. That goes to its sender, has its tag, and is the answer to that request. A batch that was chosen is only held back if the store failed to save, if there was no room to wait for it, or if its key turned out to have one that's held or later, as when the clock has just jumped back.
 - A reply's identifiers have 19 digits, and its numbers and times are exact, except that a wait is rounded up to a whole millisecond.
 - Reading a request, choosing a batch, working out bounds and writing a reply never panic.
 

@@ -196,9 +196,13 @@ fn save_entry(key: Key, entry: Entry) -> Entry {
     // **Holding.** No key is forgotten or given another batch until the clock has reached its end.
     claim last Clock.now returned now and keeps_held_keys(old state, state, now)
 
-    // It returns what the key has. That's the entry that was offered, unless it had one already.
+    // It returns what the key has. That's the entry that was offered, unless it had one already
+    // that's held or is no older.
     claim state.entries.row(key) == result
-    claim result == entry or (old state).entries.row(key) == result
+    claim result == entry
+      or ((old state).entries.row(key) == result
+        and last Clock.now returned now
+        and (now < result.end or entry.batch.first <= result.batch.last))
 
     // No other key gains a batch.
     claim every other: Key {
