@@ -1,7 +1,7 @@
 # Notes
 
 ## Open questions about the spec
-None.
+- Should `renew` ever shorten a key? The ticket doesn't say what happens when the key's end is already further off than SECONDS. It keeps that end, and the reply gives it. Otherwise any caller could cut short a key or a renewal that another relies on, against rules 13 and 14.
 
 ## Rules that must always hold
 1. Nobody else is given an identifier that I was given, even after a crash, a power failure or a clock that jumps back. Whoever sends my key counts as me.
@@ -17,6 +17,8 @@ None.
 11. While my key is held, every batch that I'm sent for it is the same one, through retries, races, crashes and power failures.
 12. No request with another key, or with none, is given any of my key's identifiers.
 13. My key isn't forgotten before the clock reaches its end.
+14. A renewal that I've been told of survives a crash or a power failure.
+15. Renewing never issues an identifier, and never changes a key's batch.
 
 ## Other rules
 - New batches are in the order that the server read their requests. Replies to requests that overlap may arrive in another order.
@@ -35,10 +37,13 @@ None.
 - A request that waits over 5 s for the disk gets no reply, so a disk that's always that slow issues nothing. A shutdown finishes the requests that the server has read.
 - A folder is set up once its store has an owner. `--init` accepts one that holds other files, such as `lost+found`, and a refused start adds nothing to a folder that has no store.
 - `DATA_THERE=1` refuses a folder that has no store, even with `--init`.
-- Errors rank in this order: `bad_request`, `bad_key`, `bad_count`, `bad_id`, then `conflict` or `full`, and only then a wait or `exhausted`.
+- Errors rank in this order: `bad_request`, `bad_key`, `bad_count` or `bad_seconds`, `bad_id`, then `conflict`, `full` or `unknown`, and only then a wait or `exhausted`.
 - A key that isn't even UTF-8 gets `bad_key`. A `next`, `decode` or `bounds` that isn't UTF-8 gets no reply.
-- A key's end is fixed when its batch is chosen. If the clock jumps back, a lapsed key may be held again until it's cleared, but only with its latest batch.
-- While a key is being saved, `find` says `unknown`, and the key counts toward `--max-keys`. That goes on after `unavailable`, until the store knows whether it was saved.
-- A `once` whose key is being saved waits for the disk too, even if it then gets `conflict`.
+- A key's end is set when its batch is chosen, and only a renewal moves it. If the clock jumps back, a lapsed key may be held again until it's cleared, but only with its latest batch.
+- While a new key is being saved, `find` and `renew` say `unknown`, and the key counts toward `--max-keys`. That goes on after `unavailable`, until the store knows whether it was saved.
+- A `once` whose new key is being saved waits for the disk too, even if it then gets `conflict`.
 - Lapsed keys are cleared within about a second, 200 to a write. After a failed write, clearing pauses for 15 s.
-- Requests with one key that overlap never get different batches. So a key that lapses while it's being saved isn't treated as new until they've all been answered.
+- Requests with one key that overlap never get different batches. So a key that lapses while it or its renewal is being saved isn't treated as new until they've all been answered.
+- A renewal is in time if the key is held when the server reads it. If the old end passes while it's being saved, the key still counts toward `--max-keys`, `find` still gives its batch, and it can be renewed again. A `once` for it then waits until that renewal is on disk. That goes on after `unavailable`, until the store knows whether it was saved.
+- A renewal that leaves the end where it was still waits for the writes before it.
+- If `--keep` left a key's end inside a millisecond, a renewal moves it up to a whole one, so that `until` is exact. An end after the year 9999 is written as that year's last millisecond.
