@@ -11,6 +11,9 @@ pub type Key = Text where 1 <= it.size <= max_key_size and it.bytes.all(byte => 
 // How long a key is held, from the time in its batch.
 pub type Keep = Duration where it > 0s, "has to be above zero"
 
+// How long a renewal asks for, which is up to 30 days.
+pub type Seconds = Int where 1 <= it <= 2_592_000
+
 pub type MaxKeys = Int where 1 <= it <= 1_000_000
 
 pub data Limits { keep: Keep, max_keys: MaxKeys }
@@ -25,6 +28,16 @@ pub fn Entry.new(batch: Batch, hint: Id?, keep: Keep) -> Entry {
 
   Entry { batch, hint, end: ids.time_of(batch.first) + keep }
 }
+
+// The entry, held for at least that long from the clock's current millisecond. Its end is a whole
+// millisecond, since that's all that a reply can say.
+pub fn Entry.renewed(self, now: Moment, seconds: Seconds) -> Entry {
+  end = max(@end.round_up(1ms), now.round_down(1ms) + 1s * seconds)
+  Entry { ..self, end }
+}
+
+// Whether this has the same batch as `other`, and holds it for longer.
+pub fn Entry.outlasts(self, other: Entry) -> Bool { @batch == other.batch and @end > other.end }
 
 pub fn Entry.is_held(self, now: Moment) -> Bool { now < @end }
 

@@ -47,10 +47,13 @@ pub State is saved_state.Stored {
     proved require covers_keys
 
     are_later = after.entries.all_changes(before.entries, (_, earlier, later) => {
-      earlier is not some(was) or later is not some(now) or now.batch.first > was.batch.last
+      earlier is not some(was)
+        or later is not some(now)
+        or now.batch.first > was.batch.last
+        or (now.batch == was.batch and now.hint == was.hint and now.end > was.end)
     })
 
-    keeps_latest = tx.keeps_rule("a key's batch only gives way to a later one", are_later)
+    keeps_latest = tx.keeps_rule("a key only gets a later batch or a later end", are_later)
     proved require keeps_latest
   }
 }
@@ -169,13 +172,18 @@ pub spec fn has_saved(key: Key, batch: Batch) -> Bool {
     or any save_entry(named, _) returned entry { named == key and entry.batch == batch }
 }
 
-// Whether every key whose end is still to come has been left as it was.
+// Whether every key whose end is still to come has kept its batch and its hint, for at least as
+// long.
 spec fn keeps_held_keys(before: State, after: State, now: Moment) -> Bool {
   every key: Key {
     if before.entries.row(key) is some(entry) and now < entry.end {
-      after.entries.row(key) == entry
+      after.entries.row(key) is some(kept) and carries_on(entry, kept)
     }
   }
+}
+
+spec fn carries_on(before: Entry, after: Entry) -> Bool {
+  after.batch == before.batch and after.hint == before.hint and after.end >= before.end
 }
 
 // Returns once the key is on disk, with the entry that it has there. That's another if the key
@@ -196,13 +204,18 @@ fn save_entry(key: Key, entry: Entry) -> Entry {
     // **Holding.** No key is forgotten or given another batch until the clock has reached its end.
     claim last Clock.now returned now and keeps_held_keys(old state, state, now)
 
-    // It returns what the key has. That's the entry that was offered, unless it had one already
-    // that's held or is no older.
+    // It returns what the key has. If it had the batch that was offered, that's with the later of
+    // the two ends. Otherwise it's the entry that was offered, unless it had one already that's
+    // held or is no older.
     claim state.entries.row(key) == result
-    claim result == entry
-      or ((old state).entries.row(key) == result
-        and last Clock.now returned now
-        and (now < result.end or entry.batch.first <= result.batch.last))
+    claim if (old state).entries.row(key) is some(earlier) and earlier.batch == entry.batch {
+      result == Entry { ..earlier, end: max(earlier.end, entry.end) }
+    } else {
+      result == entry
+        or ((old state).entries.row(key) == result
+          and last Clock.now returned now
+          and (now < result.end or entry.batch.first <= result.batch.last))
+    }
 
     // No other key gains a batch.
     claim every other: Key {
@@ -219,12 +232,18 @@ fn save_entry(key: Key, entry: Entry) -> Entry {
   })
 }
 
-// Gives a key its entry, unless it has one that's held or is no older. Returns the one that it has
-// afterward.
+// Gives a key its entry, unless it has one that's held or is no older. If it has that very batch,
+// it takes the later end. Returns the entry that it has afterward.
 fn State.hold(edit self, now: Moment, key: Key, entry: Entry) -> Entry {
-  if @entries.get(key) is some(earlier)
-      and (earlier.is_held(now) or entry.batch.first <= earlier.batch.last) {
-    return earlier
+  if @entries.get(key) is some(earlier) {
+    // The old end may have passed since the renewal was read, but it was in time then.
+    if entry.outlasts(earlier) {
+      renewed = Entry { ..earlier, end: entry.end }
+      @entries.put(key, renewed)
+      return renewed
+    }
+
+    if earlier.is_held(now) or entry.batch.first <= earlier.batch.last { return earlier }
   }
 
   // Each new key clears an old one, so they can't come faster than they go, however slow the disk.

@@ -38,6 +38,26 @@ test "a key keeps its entry until its end, and then only takes a later one" {
   expect state.entries.get("a") == entry_at(2000)
 }
 
+test "a key takes a later end for its batch, even once the old one has passed or been cleared" {
+  var state = State {}
+  _ = state.hold(ids.start_of(1000), "a", entry_at(1000))
+  now = ids.start_of(each(1005, 1020))
+  _ = state.clear_lapsed(now, each(0, 1))
+  renewed = entry_at(1000).renewed(ids.start_of(1005), 1)
+  expect state.hold(now, "a", renewed) == renewed
+  expect state.hold(now, "a", each(entry_at(1000), entry_at(1020))) == renewed
+  expect state.entries.get("a") == renewed and state.ceiling == ids.last_in(1250)
+  expect state.clear_lapsed(renewed.end - 1us, 9) == 0 and state.clear_lapsed(renewed.end, 9) == 1
+}
+
+test "a renewal of a batch that has been replaced changes nothing" {
+  var state = State {}
+  _ = state.hold(ids.start_of(1020), "a", entry_at(1020))
+  stale = entry_at(1000).renewed(ids.start_of(1005), 1)
+  expect state.hold(ids.start_of(each(1025, 1040)), "a", stale) == entry_at(1020)
+  expect state.entries.get("a") == entry_at(1020)
+}
+
 test "only lapsed keys are cleared, oldest first, and each new key clears one" {
   var state = State {}
   for key, tick in Map.of_pairs([("d", 1000), ("c", 1001), ("b", 1002), ("a", 1003)]) {
@@ -80,5 +100,20 @@ test "a key's batch has to be under the ceiling, and after the one that it repla
   (tick, is_good) = each((999, false), (1001, true), (1002, false))
   var after = copy before
   after.entries.put("a", entry_at(tick))
+  expect is_allowed(before, after) == is_good
+}
+
+test "a key that keeps its batch keeps its hint too, and its end only moves later" {
+  was = entry_at(1000)
+  var before = State { ceiling: ids.last_in(1001) }
+  before.entries.put("a", was)
+  (entry, is_good) = each(
+    (Entry { ..was, end: was.end + 1us }, true),
+    (Entry { ..was, end: was.end - 1us }, false),
+    (Entry { ..was, end: was.end + 1us, hint: 0 }, false),
+    (Entry { ..entry_at(999), end: was.end + 1us }, false),
+  )
+  var after = copy before
+  after.entries.put("a", entry)
   expect is_allowed(before, after) == is_good
 }
