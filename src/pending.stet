@@ -1,12 +1,19 @@
 // Keeps track of the keys that are on their way to the disk. The store only shows what it has
-// synced, so without this a request couldn't tell that its key has just been given a batch.
+// synced, so without this a request couldn't tell that its key has just been given a batch, or a
+// later end.
 must only panic explicitly
 
 import ./key_table
 import ./keys { Entry, Key, MaxKeys }
 
-// What a request finds for its key. Only an entry that's `saved` may be shown to anyone.
-pub type Standing = saved(Entry) | saving(Entry) | new
+// What a request finds for its key. Nobody may be shown the batch of one that's `saving`. If it's
+// `renewing`, its batch is on disk, but with an end that has passed, and a later one is on its way.
+pub type Standing = saved(Entry) | renewing(Entry) | saving(Entry) | new
+
+// The key's entry, if it's held and its batch may be shown.
+pub fn Standing.held(self, now: Moment) -> Entry? {
+  if self is :saved(entry) | :renewing(entry) and entry.is_held(now) { entry } else { none }
+}
 
 // How a request's wait for the disk ended. After `unknown`, the store may yet save its entry.
 pub type Outcome = saved(Entry) | refused | unknown
@@ -14,7 +21,12 @@ pub type Outcome = saved(Entry) | refused | unknown
 pub type Stage = unsaved | in_doubt | saved
 
 // It lasts while any requests wait for it, and after that for as long as it's in doubt.
-pub data Save { entry: Entry, requests: Int = 0, stage: Stage = :unsaved }
+pub data Save {
+  entry: Entry,
+  shown: Entry? = none,  // what the store had for its key, when they were last compared
+  requests: Int = 0,
+  stage: Stage = :unsaved,
+}
 
 pub type Saves {
   by_key: Map<Key, Save> = Map(),
@@ -30,13 +42,22 @@ pub fn Saves.save_for(self, key: Key) -> Save? { @by_key.get(key) }
 // `saved` is the entry that the store shows for a key, and `ongoing` is its save, if it has one.
 pub fn standing(now: Moment, saved: Entry?, ongoing: Save?) -> Standing {
   claim if result is :saved(entry) { saved == entry }
+  claim if result is :renewing(entry) { ongoing?.entry == entry and saved?.batch == entry.batch }
   claim if result is :saving(entry) { ongoing?.entry == entry }
 
-  // **Repeats.** A held key is answered from the store, unless another entry is to replace it.
+  // **Repeats.** A held key is answered from the store, unless another batch is to replace it.
   claim if saved is some(entry)
       and now < entry.end
-      and (ongoing is none or ongoing?.entry == entry) {
+      and (ongoing is not some(save) or save.entry.batch == entry.batch) {
     result == :saved(entry)
+  }
+
+  // **Renewals.** A key doesn't lapse while a later end is on its way to the disk.
+  claim if saved is some(entry)
+      and ongoing is some(save)
+      and save.entry.batch == entry.batch
+      and entry.end <= now < save.entry.end {
+    result == :renewing(save.entry)
   }
 
   // A key is new from its end on, but never while a request is still waiting for it.
@@ -47,10 +68,14 @@ pub fn standing(now: Moment, saved: Entry?, ongoing: Save?) -> Standing {
     return if saved is some(entry) and entry.is_held(now) { :saved(entry) } else { :new }
   }
 
+  has_batch = saved?.batch == save.entry.batch
+  if has_batch and saved is some(entry) and entry.is_held(now) { return :saved(entry) }
+
   // Requests that overlap share a batch, even if it lapses meanwhile. An older entry is ignored,
   // since it's about to be replaced, though a clock that's set back would make it look held.
   if save.requests == 0 and not save.entry.is_held(now) { return :new }
-  if saved == save.entry { :saved(save.entry) } else { :saving(save.entry) }
+  if saved == save.entry { return :saved(save.entry) }
+  if has_batch { :renewing(save.entry) } else { :saving(save.entry) }
 }
 
 // Whether another key may be held. Those that are being saved count too, or a burst could go past
@@ -67,22 +92,32 @@ pub fn Saves.has_room(
   if @by_key.size < room { return true }
   if @edits_seen != edits { @catch_up(saved) }
   @edits_seen = edits
-  @by_key.count((_, save) => save.stage is not :saved and save.entry.is_held(now)) < room
+  @by_key.count((_, save) => save.takes_room(now)) < room
+}
+
+// The store counts a key that's being renewed until its old end, and this counts it from then on.
+fn Save.takes_room(self, now: Moment) -> Bool {
+  is_counted = @stage is :saved or (@shown is some(shown) and shown.is_held(now))
+  @entry.is_held(now) and not is_counted
 }
 
 // The store shows an entry before its requests hear that it's saved, and it mustn't count twice.
 fn Saves.catch_up(edit self, saved: key_table.Table) {
   for key, edit save in @by_key {
-    if saved.get(key) == save.entry { save.stage = :saved }
+    save.shown = saved.get(key)
+    if save.shown == save.entry { save.stage = :saved }
   }
 
   @by_key.retain((_, save) => not save.is_over())
 }
 
-// Notes that a request is waiting for that entry to be saved.
-pub fn Saves.begin(edit self, key: Key, entry: Entry) {
+// Notes that a request is waiting for that entry to be saved, where the store now has `shown`. Of
+// renewals that overlap, it keeps track of the one with the latest end.
+pub fn Saves.begin(edit self, key: Key, entry: Entry, shown: Entry?) {
   edit save = @by_key.get_or_insert(key, Save { entry })
-  save.entry = entry
+  if save.stage is :saved and entry.outlasts(save.entry) { save.stage = :unsaved }
+  if not save.entry.outlasts(entry) { save.entry = entry }
+  save.shown = shown
   save.requests += 1
 }
 
@@ -90,6 +125,7 @@ pub fn Saves.finish(edit self, key: Key, outcome: Outcome) {
   edit save = @by_key.get(key) else panic("a save lasts until its requests have finished")
   save.requests -= 1
   match outcome {
+    :saved(entry) if save.entry.outlasts(entry) => {}  // A later end is still to come.
     :saved(entry) => {
       save.entry = entry
       save.stage = :saved

@@ -51,13 +51,21 @@ spec fn is_reply_to(body: Body, reply: Reply) -> Bool {
       last look_up(key) returned (_, standing) and settles(standing, count, hint, reply)
     :valid(:find(key)) => last look_up(key) returned (now, standing)
       and reply
-        == if standing is :saved(entry) and now < entry.end { :ids(entry.batch) } else { :unknown }
+        == if held_entry(now, standing) is some(entry) { :ids(entry.batch) } else { :unknown }
     :valid(:decode(id)) => reply == :parts(ids.unpack(id))
     :valid(:bounds(span)) => match search.bounds(span) {
       some(bounds) => reply == :range(bounds)
       none => reply == :empty
     }
     :invalid(problem) => reply == :error(problem)
+  }
+}
+
+// What `find` goes by.
+spec fn held_entry(now: Moment, standing: Standing) -> Entry? {
+  match standing {
+    :saved(entry) | :renewing(entry) if now < entry.end => entry
+    else => none
   }
 }
 
@@ -75,7 +83,7 @@ spec fn reports(decision: Decision, reply: Reply) -> Bool {
 spec fn settles(standing: Standing, count: Count, hint: Id?, reply: Reply) -> Bool {
   match standing {
     :saved(entry) => repeats(entry, count, hint, reply)
-    :saving(_) => reports_save(count, hint, reply)
+    :saving(_) | :renewing(_) => reports_save(count, hint, reply)
     :new => (last Pending.has_room returned false and reply == :error(:full))
       or (last Batches.issue returned decision
         and if decision is :issued(_) {
@@ -112,7 +120,8 @@ spec fn key_in(datagram: Datagram) -> Key? {
 spec fn is_own_entry(datagram: Datagram, limits: Limits, key: Key, entry: Entry) -> Bool {
   protocol.parse(datagram.bytes)?.body is some(:valid(:once(named, _, hint)))
     and key == named
-    and ((last look_up(key) returned (_, standing) and standing == :saving(entry))
+    and ((last look_up(key) returned (_, standing)
+        and (standing == :saving(entry) or standing == :renewing(entry)))
       or (last Batches.issue returned decision
         and decision == :issued(entry.batch)
         and entry.hint == hint
@@ -166,7 +175,7 @@ fn answer(socket: net.Socket, limits: Limits, datagram: Datagram) {
   // What's saved for a key is the batch that was chosen for it, by this request or one that it
   // joined.
   claim before reservation.save_entry(key, entry) { is_own_entry(datagram, limits, key, entry) }
-  claim before Pending.begin(key, entry) { is_own_entry(datagram, limits, key, entry) }
+  claim before Pending.begin(key, entry, _) { is_own_entry(datagram, limits, key, entry) }
 
   // The ceiling is only raised for a batch, so a wild hint can't drag the next run ahead either.
   claim never uses saved_state.Database.change except [
@@ -227,7 +236,7 @@ fn batch_once(key: Key, count: Count, hint: Id?, limits: Limits) -> Reply {
   (now, standing) = look_up(key)
   entry = match standing {
     :saved(found) => return reply_with(found, count, hint)
-    :saving(found) => found
+    :saving(found) | :renewing(found) => found
     :new if not has_room(now, limits.max_keys) => return :error(:full)
     :new => match ask_issuer(count, hint) {
       :issued(batch) => Entry(batch, hint, limits.keep)
@@ -245,7 +254,7 @@ fn reply_with(entry: Entry, count: Count, hint: Id?) -> Reply {
 
 fn find(key: Key) -> Reply {
   (now, standing) = look_up(key)
-  if standing is :saved(entry) and entry.is_held(now) { :ids(entry.batch) } else { :unknown }
+  if standing.held(now) is some(entry) { :ids(entry.batch) } else { :unknown }
 }
 
 // Returns the time, and the key's standing at that time.
@@ -277,7 +286,7 @@ unique type Attempt { key: Key } cleanup Pending.finish(key, :unknown)
 // Returns the entry that the key has on disk, or none if that can't be told yet. Each request for
 // the key tries the same save, so none of them depends on another's task.
 fn save(key: Key, entry: Entry) -> Entry? {
-  Pending.begin(key, entry)
+  Pending.begin(key, entry, database.state().entries.get(key))
   attempt = Attempt { key }
   outcome = Outcome.saved(reservation.remember(key, entry)) catch e {
     if e.had_no_effect() { :refused } else { :unknown }
