@@ -7,6 +7,7 @@ spec fn is_request(datagram: [u8]) -> Bool {
     and is_name(tag)
     and (verb == "once"
       or verb == "find"
+      or verb == "renew"
       or (is_utf8(datagram) and (verb == "next" or verb == "decode" or verb == "bounds")))
 }
 
@@ -47,6 +48,13 @@ spec fn means(verb: [u8], arguments: [List<u8>], body: Body) -> Bool {
     } else {
       body == :invalid(:bad_key)
     }
+  } else if verb == "renew" and arguments is [key, seconds] {
+    match (is_name(key), seconds_in(seconds)) {
+      (false, _) => body == :invalid(:bad_key)
+      (_, none) => body == :invalid(:bad_seconds)
+      (_, some(number)) =>
+        body is :valid(:renew(named, asked)) and named.bytes == key and asked == number
+    }
   } else if verb == "decode" and arguments is [word] {
     body == if id_in(word) is some(id) { :valid(:decode(id)) } else { :invalid(:bad_id) }
   } else if verb == "bounds" and arguments is [start, end] {
@@ -70,6 +78,14 @@ spec fn is_once(body: Body, key: [u8], count: Count, hint: Id?) -> Bool {
 
 spec fn count_in(word: [u8]) -> Count? {
   if word.parse_digits(10) is some(number) and 1 <= number <= 4096 { number } else { none }
+}
+
+spec fn seconds_in(word: [u8]) -> Int? {
+  if word.parse_digits(10) is some(number) and 1 <= number <= 30 * 24 * 3600 {
+    number
+  } else {
+    none
+  }
 }
 
 spec fn id_in(word: [u8]) -> Id? {
@@ -100,6 +116,7 @@ spec fn wording(reply: Reply) -> [u8] {
     :ids(batch) => "ids ".bytes + format_id(batch.first).bytes + " " + format_id(batch.last).bytes
     :wait(delay, :server) => "wait ".bytes + signed_decimal(whole_ms(delay)) + " server"
     :wait(delay, :hint) => "wait ".bytes + signed_decimal(whole_ms(delay)) + " hint"
+    :until(end) => "until ".bytes + format_end(end).bytes
     :parts(Parts { tick, server, counter }) =>
       "parts ".bytes + format_time(tick).bytes + " " + decimal(server) + " " + decimal(counter)
     :range(Bounds { low, high }) =>

@@ -5,7 +5,7 @@ must not panic
 import time { Timestamp }
 import ./ids { Id, Parts }
 import ./issuer { Batch, Cause, Count }
-import ./keys { Key }
+import ./keys { Key, Seconds }
 import ./search { Bounds, Span }
 
 part grammar
@@ -20,6 +20,7 @@ pub type Command =
   | next(count: Count, hint: Id?)
   | once(key: Key, count: Count, hint: Id?)
   | find(Key)
+  | renew(key: Key, seconds: Seconds)
   | decode(Id)
   | bounds(Span)
 
@@ -27,6 +28,7 @@ pub type Problem =
   | bad_request
   | bad_key
   | bad_count
+  | bad_seconds
   | bad_id
   | bad_time
   | bad_span
@@ -41,11 +43,12 @@ pub type Body = valid(Command) | invalid(Problem)
 
 // No reply may begin with a request's verb. If one did, a forged datagram could set two servers
 // answering each other forever.
-type Verb = next | once | find | decode | bounds
+type Verb = next | once | find | renew | decode | bounds
 
 pub type Reply =
   | ids(Batch)
   | wait(Duration, Cause)
+  | until(Moment)
   | parts(Parts)
   | range(Bounds)
   | empty
@@ -66,7 +69,7 @@ pub fn parse(datagram: [u8]) -> Request? {
   verb = try Verb.from_name(try (try words.get(1)).utf8())
 
   // A key is often made from a caller's own data, so it's told of a bad one in any encoding.
-  if verb is not (:once | :find) and datagram.utf8() is none { return none }
+  if verb is not (:once | :find | :renew) and datagram.utf8() is none { return none }
   command = parse_command(verb, words[2..]) catch problem {
     return Request { tag, body: :invalid(problem) }
   }
@@ -82,6 +85,7 @@ fn parse_command(verb: Verb, arguments: [[u8]]) -> Command {
     (:once, [key, count, "after", hint]) =>
       :once(parse_key(key), parse_count(count), parse_id(hint))
     (:find, [key]) => :find(parse_key(key))
+    (:renew, [key, seconds]) => :renew(parse_key(key), parse_seconds(seconds))
     (:decode, [id]) => :decode(parse_id(id))
     (:bounds, [from, until]) => :bounds(parse_span(from, until))
     else => fail Problem.bad_request
@@ -96,6 +100,11 @@ fn parse_key(word: [u8]) -> Key {
 fn parse_count(word: [u8]) -> Count {
   number = word.parse_digits(10) else fail Problem.bad_count
   Count.of(number) else fail Problem.bad_count
+}
+
+fn parse_seconds(word: [u8]) -> Seconds {
+  number = word.parse_digits(10) else fail Problem.bad_seconds
+  Seconds.of(number) else fail Problem.bad_seconds
 }
 
 fn parse_id(word: [u8]) -> Id {
@@ -129,6 +138,7 @@ pub fn format(tag: Tag, reply: Reply) -> Text {
   body = match reply {
     :ids(batch) => "ids {format_id(batch.first)} {format_id(batch.last)}"
     :wait(delay, cause) => "wait {whole_ms(delay)} {cause.name}"
+    :until(end) => "until {format_end(end)}"
     :parts(parts) => "parts {format_time(parts.tick)} {parts.server} {parts.counter}"
     :range(bounds) => "range {format_id(bounds.low)} {format_id(bounds.high)}"
     :empty => "empty"
@@ -150,6 +160,17 @@ fn format_time(tick: ids.Tick) -> Text {
   claim time.parse(result) is some(moment) and moment.micros() == (1_546_300_800_000 + tick) * 1000
 
   time.format(ids.start_of(tick))
+}
+
+// A key's end can be later than any identifier's time, so it may have no tick.
+fn format_end(end: Moment) -> Text {
+  // It's exact to the millisecond, in the years 0 to 9999.
+  claim result.size == 24
+  claim if -62_167_219_200_000 <= end.ms() < 253_402_300_800_000 {
+    time.parse(result) is some(moment) and moment.micros() == end.ms() * 1000
+  }
+
+  time.format_ms(end)
 }
 
 // A wait is rounded up, or the caller would come back too soon.

@@ -29,12 +29,13 @@ expect body_of("t find {"~".repeat(64)}") == :valid(:find("~".repeat(64)))
 
 test "a key is up to 64 printable ASCII characters" {
   key = each("k".repeat(65), "é", "a\0", "a\u{7f}")
-  expect body_of(each("t find {key}", "t once {key} 1")) == :invalid(:bad_key)
+  expect body_of(each("t find {key}", "t once {key} 1", "t renew {key} 1")) == :invalid(:bad_key)
 }
 
 test "a key that isn't UTF-8 is a bad key, though other such datagrams aren't requests" {
   expect parse(concat(["t once m", [0xfc], "ller 1"]))?.body == :invalid(:bad_key)
   expect parse(concat(["t find m", [0xfc], "ller"]))?.body == :invalid(:bad_key)
+  expect parse(concat(["t renew m", [0xfc], "ller 1"]))?.body == :invalid(:bad_key)
   expect parse(concat([each("t next ", "t decode ", "t bounds "), [0xfc]])) is none
 }
 
@@ -45,6 +46,20 @@ test "a request's shape is judged first, and then its key, its count and its hin
   expect body_of("t once é 0 after x") == :invalid(:bad_key)
   expect body_of("t once k 0 after x") == :invalid(:bad_count)
   expect body_of("t once k 1 after x") == :invalid(:bad_id)
+}
+
+expect body_of("t renew App-1 001") == :valid(:renew("App-1", 1))
+expect body_of("t renew k 2592000") == :valid(:renew("k", 2_592_000))
+
+test "a renewal's seconds are digits alone, for up to 30 days" {
+  seconds = each("0", "2592001", "-1", "+1", "1.0", "60s", "99999999999999999999", "é")
+  expect body_of("t renew k {seconds}") == :invalid(:bad_seconds)
+  expect parse(concat(["t renew k ", [0xfc]]))?.body == :invalid(:bad_seconds)
+}
+
+test "a renewal's shape is judged first, and then its key" {
+  expect body_of(each("t renew", "t renew é", "t renew é 0 0")) == :invalid(:bad_request)
+  expect body_of("t renew é 0") == :invalid(:bad_key)
 }
 
 expect body_of("t bounds 1970-01-01T00:00:01Z 1970-01-01T02:00:02.5+02:00")
@@ -121,9 +136,13 @@ expect format("t", :wait(2ms, :hint)) == "t wait 2 hint\n"
 expect format("t", :wait(1us * 1_152_921_504_606_846_001, :hint))
   == "t wait 1152921504606847 hint\n"
 
+test "a key's end is written as an identifier's time is" (tick: ids.Tick) {
+  expect format("t", :until(ids.start_of(tick))) == "t until {format_time(tick)}\n"
+}
+
 // Callers match these words, so renaming a case would change the protocol.
 expect Problem.all.map(problem => problem.name).join(" ")
-  == "bad_request bad_key bad_count bad_id bad_time bad_span conflict full exhausted unavailable"
+  == "bad_request bad_key bad_count bad_seconds bad_id bad_time bad_span conflict full exhausted unavailable"
 
 test "identifiers sort as text just as they do as numbers" (a: Id, b: Id) {
   expect (format_id(a) < format_id(b)) == (a < b)

@@ -4,7 +4,7 @@ import tasks
 import server/saved_state
 import ./ids { Id }
 import ./issuer { Count, Decision, Issuer }
-import ./keys { Entry, Key, Limits, MaxKeys }
+import ./keys { Entry, Key, Limits, MaxKeys, Seconds }
 import ./pending { Outcome, Saves, Standing }
 import ./protocol { Body, Command, Reply }
 import ./reservation { database }
@@ -52,6 +52,12 @@ spec fn is_reply_to(body: Body, reply: Reply) -> Bool {
     :valid(:find(key)) => last look_up(key) returned (now, standing)
       and reply
         == if held_entry(now, standing) is some(entry) { :ids(entry.batch) } else { :unknown }
+    :valid(:renew(key, _)) => last look_up(key) returned (now, standing)
+      and if held_entry(now, standing) is some(held) {
+        reports_end(held, reply)
+      } else {
+        reply == :unknown
+      }
     :valid(:decode(id)) => reply == :parts(ids.unpack(id))
     :valid(:bounds(span)) => match search.bounds(span) {
       some(bounds) => reply == :range(bounds)
@@ -61,7 +67,7 @@ spec fn is_reply_to(body: Body, reply: Reply) -> Bool {
   }
 }
 
-// What `find` goes by.
+// What `find` and `renew` go by.
 spec fn held_entry(now: Moment, standing: Standing) -> Entry? {
   match standing {
     :saved(entry) | :renewing(entry) if now < entry.end => entry
@@ -99,6 +105,13 @@ spec fn reports_save(count: Count, hint: Id?, reply: Reply) -> Bool {
     or (reply == :error(:unavailable) and reservation.could_not_save())
 }
 
+// Whether `reply` is the one for a renewal of a key that had that entry.
+spec fn reports_end(held: Entry, reply: Reply) -> Bool {
+  (last reservation.remember returned saved
+      and reply == if saved.batch == held.batch { :until(saved.end) } else { :unknown })
+    or (reply == :error(:unavailable) and reservation.could_not_save())
+}
+
 spec fn repeats(entry: Entry, count: Count, hint: Id?, reply: Reply) -> Bool {
   if entry.batch.last - entry.batch.first + 1 == count and entry.hint == hint {
     reply == :ids(entry.batch)
@@ -109,7 +122,8 @@ spec fn repeats(entry: Entry, count: Count, hint: Id?, reply: Reply) -> Bool {
 
 // The key that a datagram names, if it's a valid request that has one.
 spec fn key_in(datagram: Datagram) -> Key? {
-  if protocol.parse(datagram.bytes)?.body is some(:valid(:once(key, _, _) | :find(key))) {
+  if protocol.parse(datagram.bytes)?.body
+      is some(:valid(:once(key, _, _) | :find(key) | :renew(key, _))) {
     key
   } else {
     none
@@ -126,6 +140,15 @@ spec fn is_own_entry(datagram: Datagram, limits: Limits, key: Key, entry: Entry)
         and decision == :issued(entry.batch)
         and entry.hint == hint
         and entry.end == ids.time_of(entry.batch.first) + limits.keep))
+}
+
+// Whether an entry is the one that a `renew` found held, with only its end changed.
+spec fn is_renewal(datagram: Datagram, key: Key, entry: Entry) -> Bool {
+  protocol.parse(datagram.bytes)?.body is some(:valid(:renew(named, seconds)))
+    and key == named
+    and last look_up(key) returned (now, standing)
+    and held_entry(now, standing) is some(held)
+    and entry == held.renewed(now, seconds)
 }
 
 fn answer(socket: net.Socket, limits: Limits, datagram: Datagram) {
@@ -173,9 +196,14 @@ fn answer(socket: net.Socket, limits: Limits, datagram: Datagram) {
   }
 
   // What's saved for a key is the batch that was chosen for it, by this request or one that it
-  // joined.
-  claim before reservation.save_entry(key, entry) { is_own_entry(datagram, limits, key, entry) }
-  claim before Pending.begin(key, entry, _) { is_own_entry(datagram, limits, key, entry) }
+  // joined, or the one that it's held with.
+  claim before reservation.save_entry(key, entry) {
+    is_own_entry(datagram, limits, key, entry) or is_renewal(datagram, key, entry)
+  }
+
+  claim before Pending.begin(key, entry, _) {
+    is_own_entry(datagram, limits, key, entry) or is_renewal(datagram, key, entry)
+  }
 
   // The ceiling is only raised for a batch, so a wild hint can't drag the next run ahead either.
   claim never uses saved_state.Database.change except [
@@ -212,6 +240,7 @@ fn run(command: Command, limits: Limits) -> Reply {
     :next(count, hint) => next_batch(count, hint)
     :once(key, count, hint) => batch_once(key, count, hint, limits)
     :find(key) => find(key)
+    :renew(key, seconds) => renew(key, seconds)
     :decode(id) => :parts(ids.unpack(id))
     :bounds(span) => :range(search.bounds(span) else return :empty)
   }
@@ -255,6 +284,17 @@ fn reply_with(entry: Entry, count: Count, hint: Id?) -> Reply {
 fn find(key: Key) -> Reply {
   (now, standing) = look_up(key)
   if standing.held(now) is some(entry) { :ids(entry.batch) } else { :unknown }
+}
+
+// Even a renewal that adds no time goes through the store, since a clearing that's still being
+// written may have taken the key, just before the clock was set back.
+fn renew(key: Key, seconds: Seconds) -> Reply {
+  (now, standing) = look_up(key)
+  held = standing.held(now) else return :unknown
+  saved = save(key, held.renewed(now, seconds)) else return :error(:unavailable)
+
+  // If the clock leapt ahead meanwhile, the key may have lapsed and taken another batch.
+  if saved.batch == held.batch { :until(saved.end) } else { :unknown }
 }
 
 // Returns the time, and the key's standing at that time.
