@@ -1283,10 +1283,12 @@ test "renewals share the room to wait for the disk" {
 type KeyNumber = Int where 0 <= it <= 2
 type SmallCount = Int where 1 <= it <= 2
 type Seconds = Int where -4 <= it <= 4
+type Renewal = Int where 1 <= it <= 6
 
 type KeyEvent =
   | once(KeyNumber, SmallCount)
   | find(KeyNumber)
+  | renew(KeyNumber, Renewal)
   | next
   | jump(Seconds)
   | crash
@@ -1297,7 +1299,7 @@ type KeyHistory = List<KeyEvent> where it.size <= 24
 // Once the clock has reached a key's end, the server is free to forget it.
 data Told { batch: Batch, end: Moment, has_lapsed: Bool = false }
 
-// The ticket's rules, as a caller who has seen every reply could check them.
+// The tickets' rules, as a caller who has seen every reply could check them.
 data KeyModel { told: Map<Int, Told> = Map(), issued: List<Batch> = [] }
 
 fn KeyModel.note_clock(edit self) {
@@ -1331,7 +1333,18 @@ fn KeyModel.check(edit self, now: Moment, key: Int, count: Int?, reply: Str) {
   @issued.push(fresh)
 }
 
-test "keys follow the ticket's rules through any requests, jumps and crashes" (
+fn KeyModel.check_renewal(edit self, now: Moment, key: Int, seconds: Int, reply: Str) {
+  if edit @told.get(key) is some(told) and now < told.end {
+    if told.has_lapsed and reply == "unknown" { return }
+    told.end = max(told.end, now + 1s * seconds)
+    told.has_lapsed = false
+    expect reply == "until {told.end}"
+  } else {
+    expect reply == "unknown"
+  }
+}
+
+test "keys follow the tickets' rules through any requests, jumps and crashes" (
   history: KeyHistory,
 ) {
   set_time_limit(120s)
@@ -1342,6 +1355,8 @@ test "keys follow the ticket's rules through any requests, jumps and crashes" (
       match event {
         :once(key, count) => model.check(now, key, count, ask_at(elapsed, "once k{key} {count}"))
         :find(key) => model.check(now, key, none, ask_at(elapsed, "find k{key}"))
+        :renew(key, seconds) =>
+          model.check_renewal(now, key, seconds, ask_at(elapsed, "renew k{key} {seconds}"))
         :next => model.issued.push(get_batch("ann"))
         :jump(seconds) => {
           elapsed += 1s * seconds
