@@ -12,6 +12,7 @@ import subprocess
 import tarfile
 import time
 from concurrent.futures import ThreadPoolExecutor
+from datetime import datetime
 
 ADDRESS = ("127.0.0.1", int(os.environ["PORT"]))
 EPOCH_MS = 1546300800000
@@ -29,6 +30,7 @@ OLD_LAST = 9000000000003960931
 KEYLESS_FOLDER = os.path.join(os.path.dirname(__file__), "fixtures", "before_keys.tar.gz")
 KEYLESS_LAST = 1061619393747775587
 DEFAULT_MAX_KEYS = 100_000
+MAX_SECONDS = 2_592_000
 
 
 def command(port, number=SERVER, folder="data", max_ahead=f"{MAX_AHEAD_MS}ms", more=()):
@@ -145,7 +147,7 @@ def check_old_folder():
         server.wait()
 
 
-def ask_many(requests, window=128):
+def ask_many(requests, window=128, has_one_answer=True):
     """Returns each request's reply without its tag. It sends a request again if that was lost."""
     replies = [None] * len(requests)
     unsent = iter(range(len(requests)))
@@ -168,9 +170,17 @@ def ask_many(requests, window=128):
                     caller.send(f"{tag} {requests[tag]}".encode())
                 continue
 
-            assert replies[int(tag)] in (None, reply), f"two answers to {requests[int(tag)]}"
+            if has_one_answer:
+                assert replies[int(tag)] in (None, reply), f"two answers to {requests[int(tag)]}"
             replies[int(tag)] = reply
             waiting.discard(int(tag))
+
+
+def renew_many(keys, seconds, has_one_answer):
+    """Returns each key's end, as a tick."""
+    replies = ask_many([f"renew {key} {seconds}" for key in keys], has_one_answer=has_one_answer)
+    ends = (datetime.strptime(reply, "until %Y-%m-%dT%H:%M:%S.%f%z") for reply in replies)
+    return [round(end.timestamp() * 1000) - EPOCH_MS for end in ends]
 
 
 def check_most_keys():
@@ -188,10 +198,18 @@ def check_most_keys():
         assert len(set(replies)) == len(keys), "two keys have the same identifier"
         assert ask(f"t once {'x' * 64} 1") == "t error full\n"
 
+        # A renewal that's sent again counts from a later time.
+        earliest = tick_now() + MAX_SECONDS * 1000
+        told = renew_many(keys, MAX_SECONDS, has_one_answer=False)
+        latest = tick_now() + MAX_SECONDS * 1000
+        assert earliest <= min(told) and max(told) <= latest, "a key has the wrong end"
+
         server.kill()
         server.wait()
         server = start_server(**options)
         assert ask_many([f"find {key}" for key in keys]) == replies, "a key lost its identifier"
+        kept = renew_many(keys, 1, has_one_answer=True)
+        assert all(was <= end <= latest for was, end in zip(told, kept)), "a renewal was lost"
         assert ask(f"t once {'x' * 64} 1") == "t error full\n"
     finally:
         server.kill()
@@ -209,6 +227,20 @@ def check_limit_is_exact():
         finally:
             server.kill()
             server.wait()
+
+
+def check_renewals_count_once():
+    """New keys get all the room that's left, while the last check's 2,000 are being renewed."""
+    server = start_server(max_ahead="1h", more=["--max-keys", "4000"])
+    try:
+        requests = [request for number in range(2000)
+                    for request in (f"renew key-{number} {MAX_SECONDS}", f"once new-{number} 1")]
+        words = [reply.split()[0] for reply in ask_many(requests, has_one_answer=False)]
+        assert words == ["until", "ids"] * 2000, set(words)
+        assert ask("t once another 1") == "t error full\n"
+    finally:
+        server.kill()
+        server.wait()
 
 
 def main():
@@ -229,6 +261,7 @@ def main():
         server.wait()
 
     check_limit_is_exact()
+    check_renewals_count_once()
 
 
 main()
