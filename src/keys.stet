@@ -32,8 +32,22 @@ pub fn Entry.new(batch: Batch, hint: Id?, keep: Keep) -> Entry {
 // The entry, held for at least that long from the clock's current millisecond. Its end is a whole
 // millisecond, since that's all that a reply can say.
 pub fn Entry.renewed(self, now: Moment, seconds: Seconds) -> Entry {
+  // **Renewing.** It takes nothing from whoever relies on the key as it was.
+  claim result.batch == @batch and result.hint == @hint and result.end >= @end
+
+  // It gives all the time that was asked for, and no more, unless the key had that already.
+  claim if is_on_calendar(now) and is_on_calendar(@end) {
+    result.end.micros()
+      == 1000 * max(@end.micros().ceil_div(1000), now.micros().floor_div(1000) + 1000 * seconds)
+  }
+
   end = max(@end.round_up(1ms), now.round_down(1ms) + 1s * seconds)
   Entry { ..self, end }
+}
+
+// Whether a time is in the years 0 to 9999.
+pub spec fn is_on_calendar(moment: Moment) -> Bool {
+  -62_167_219_200_000 <= moment.ms() < 253_402_300_800_000
 }
 
 // Whether this has the same batch as `other`, and holds it for longer.

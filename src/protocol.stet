@@ -164,9 +164,8 @@ fn format_time(tick: ids.Tick) -> Text {
 
 // A key's end can be later than any identifier's time, so it may have no tick.
 fn format_end(end: Moment) -> Text {
-  // It's exact to the millisecond, in the years 0 to 9999.
   claim result.size == 24
-  claim if -62_167_219_200_000 <= end.ms() < 253_402_300_800_000 {
+  claim if keys.is_on_calendar(end) {
     time.parse(result) is some(moment) and moment.micros() == end.ms() * 1000
   }
 

@@ -200,6 +200,8 @@ fn save_entry(key: Key, entry: Entry) -> Entry {
     any saved_state.Database<State>.change<Entry> returned saved { saved == result }
   }
 
+  claim if succeeds and result.batch == entry.batch { result.end >= entry.end }
+
   database.change(rules.no_caller(), (state, _) => {
     // **Holding.** No key is forgotten or given another batch until the clock has reached its end.
     claim last Clock.now returned now and keeps_held_keys(old state, state, now)
@@ -237,8 +239,10 @@ fn save_entry(key: Key, entry: Entry) -> Entry {
 fn State.hold(edit self, now: Moment, key: Key, entry: Entry) -> Entry {
   if @entries.get(key) is some(earlier) {
     // The old end may have passed since the renewal was read, but it was in time then.
-    if entry.outlasts(earlier) {
+    if entry.batch == earlier.batch {
+      if entry.end <= earlier.end { return earlier }
       renewed = Entry { ..earlier, end: entry.end }
+      @raise_to_cover(renewed.batch.last)
       @entries.put(key, renewed)
       return renewed
     }

@@ -184,6 +184,21 @@ fn answer(socket: net.Socket, limits: Limits, datagram: Datagram) {
     if sent is :ids(batch) and key_in(datagram) is some(key) { reservation.has_saved(key, batch) }
   }
 
+  // **Renewals.** An end is only told once the store has saved it, with the batch that the key was
+  // held with. It's no nearer than the key's old end, or than what was asked for.
+  claim before protocol.format(_, sent) {
+    if sent is :until(end) {
+      protocol.parse(datagram.bytes)?.body is some(:valid(:renew(key, seconds)))
+        and last look_up(key) returned (now, standing)
+        and held_entry(now, standing) is some(held)
+        and last reservation.save_entry(key, _) returned saved
+        and saved.batch == held.batch
+        and saved.end == end
+        and end >= held.end
+        and end >= now.round_down(1ms) + 1s * seconds
+    }
+  }
+
   // **Keys.** Only a new key that there's room for gets a batch from the issuer.
   claim never uses Pending except [look_up, has_room, save]
   claim before Pending.has_room(now, max_keys, _, _) {
