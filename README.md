@@ -17,6 +17,7 @@ A UDP server that issues batches of identifiers that sort by time. They stay uni
     ask e once app-1 3                           # e ids FIRST LAST
     ask f once app-1 3                           # the same batch again
     ask g find app-1                             # and again
+    ask h renew app-1 604800                     # h until TIME, a week from now
 
 ## Identifiers
 An identifier is a number that fits in a signed 64-bit column. From its highest bits, it has 41 for the milliseconds since 2019-01-01 UTC, 10 for the server and 12 for a counter. That's 4,096 for each server in each millisecond, until September 2088. Replies give it in 19 digits, so it sorts as text too. Keep it as a string in JavaScript, which would round it.
@@ -33,10 +34,12 @@ A request is one datagram of words, up to 512 bytes. It begins with a tag that y
 | | `TAG error conflict` | The key is held with another count or hint. A missing hint differs from 0. |
 | | `TAG error full` | The key isn't held, and `--max-keys` others are. |
 | `TAG find KEY` | `TAG ids FIRST LAST` or `TAG unknown` | The key's batch, if it's held. This changes nothing. |
+| `TAG renew KEY SECONDS` | `TAG until TIME` | The key is now held for at least the next SECONDS, which is from 1 to 2,592,000 (30 days). TIME is its end. |
+| | `TAG unknown` | The key isn't held, and nothing changes. |
 | `TAG decode ID` | `TAG parts TIME SERVER COUNTER` | What's packed in it. That doesn't show that it was ever issued. |
 | `TAG bounds FROM UNTIL` | `TAG range LOW HIGH` | Search with `BETWEEN LOW AND HIGH` for any server's identifiers whose time is at or after FROM, and before UNTIL. Times are in RFC 3339, and are read to the nanosecond. |
 | | `TAG empty` | No identifier could have such a time. |
-| Any of those | `TAG error WORD` | WORD is `bad_request`, `bad_key`, `bad_count`, `bad_id`, `bad_time`, `bad_span` (it ends before it starts), `exhausted` (the batch would be past 2088) or `unavailable` (the server can't save, so try later). |
+| Any of those | `TAG error WORD` | WORD is `bad_request`, `bad_key`, `bad_count`, `bad_seconds`, `bad_id`, `bad_time`, `bad_span` (it ends before it starts), `exhausted` (the batch would be past 2088) or `unavailable` (the server can't save, so try later). |
 
 A span is about the time in identifiers, which can be later than their issue by as much as `--max-ahead`. To find all that were issued in a span, add that limit to its end.
 
@@ -46,6 +49,7 @@ Any other datagram gets no reply. Datagrams can be lost or repeated, so **give e
 A key names what you're numbering, so that a retry or a job that's redone gets the same identifiers. It's 1 to 64 printable ASCII characters, and case matters. A key and its batch are on disk before anyone is shown the batch. After `unavailable`, or no reply, the key may be held or not, and sending the same `once` again settles it.
 
 - **`--keep TIME`** is 24h by default. A key is held until the clock reaches the time in its batch plus that, and is treated as new from then on. Neither asking again nor a restart with another `--keep` moves that end.
+- **`renew`** moves one held key's end later, whatever `--keep` is. It never brings it nearer, so TIME may be further off than you asked for. Anyone may renew a key, as often as they like, even while the server is `full` or `next` has to wait. The end is on disk before you're told it. After `unavailable`, or no reply, the key may be renewed or not, so ask again. A key that has lapsed isn't brought back.
 - **`--max-keys N`** is from 1 to 1,000,000, and 100,000 by default. No key is dropped to make room, even on a restart with a lower number. Lapsed keys don't count, and are cleared in the background.
 
 Their limits:
@@ -59,7 +63,7 @@ Their limits:
 | 100,000 | 30 MB | 14 MB | 0.3 s |
 | 1,000,000 | 210 MB | 130 MB | 3 s |
 
-Those were measured on one machine. The folder is a journal that's rewritten now and then, so give it five times that room, or twelve if keys come and go without a pause. A new key gets `unavailable` once three quarters of the memory limit is in use. A folder from before keys opens with none, but a build from before them refuses a folder that has any.
+Those were measured on one machine. The folder is a journal that's rewritten now and then, so give it five times that room, or twelve if keys come and go, or are renewed, without a pause. A new key gets `unavailable` once three quarters of the memory limit is in use. A folder from before keys opens with none, but a build from before them refuses a folder that has any.
 
 ## Running it
 - **Never give two servers the same number.** Nothing can check that for you.
@@ -67,7 +71,7 @@ Those were measured on one machine. The folder is a journal that's rewritten now
 - **Keep the data folder.** It holds the keys and a ceiling, a quarter of a second above the latest batch when it's saved. Nothing above the saved ceiling is sent, and a restart carries on from it.
 - **If the folder is lost, or is an old copy,** set up a new folder with a new number. The server can't recognize an old copy of its folder, or a number that was used before with another folder. The old number is only safe again once the clock has passed all that it issued.
 - **If a batch was chosen while the clock was far ahead,** callers are told to wait after the clock is put right, until it nears that batch. The way out is to retire that number, and set up a new folder with a new number. Its identifiers will sort before those that were far ahead.
-- **Listen only on a private network.** There's no sign-in or quota, so any caller can use up the server's identifiers for as long as it keeps asking, fill its room for keys, or find another's key.
+- **Listen only on a private network.** There's no sign-in or quota, so any caller can use up the server's identifiers for as long as it keeps asking, fill its room for keys, or find or renew another's key.
 
 | Exit code | Meaning |
 |-|-|
@@ -95,11 +99,16 @@ So every new batch sorts after all that earlier runs sent. Each of those steps i
 
 **Keys**
 - A batch is only sent for a key once the store has shown it under that key, or has finished saving it there.
-- No change removes a key or alters its batch or its end, unless the clock has reached that end as the change runs. A key's batch only gives way to a later one.
-- A key is saved with the batch that was just chosen for its request, its hint, and an end that's `--keep` after the batch's time. The one other thing that a request may save is what the list of keys being saved has for its key.
-- A `once` for a key that the store shows as held, with nothing else being saved for it, asks neither the issuer nor the disk. It gets that batch if its count and hint are the same, and else `conflict`.
-- `find` gives that batch too, and `unknown` for a key that has lapsed or isn't saved. It issues and saves nothing.
+- No change removes a key, alters its batch or its hint, or brings its end nearer, unless the clock has reached that end as the change runs. A key's batch only gives way to a later one.
+- A key is saved with the batch that was just chosen for its request, its hint, and an end that's `--keep` after the batch's time. The one other thing that a `once` may save is what the list of keys being saved has for its key.
+- A `once` for a key that the store shows as held, with no other batch being saved for it, asks neither the issuer nor the disk. It gets that batch if its count and hint are the same, and else `conflict`.
+- `find` gives that batch too, and goes on giving it while the list of keys being saved has a later end for it that's still to come. It gives `unknown` for any other key that has lapsed, or that isn't saved. It issues and saves nothing.
 - A key that isn't being saved is new from its end on. A batch is only chosen for a new key, once a check has said that there's room.
+
+**Renewals**
+- `until` is only sent once the store has finished saving that end under the key, with the batch that the key was found with. The end is no nearer than the key's old one, or than SECONDS from the clock's millisecond.
+- `renew` never asks the issuer. All that it offers the store is the batch and the hint that the key was found with, and the later of those two ends, rounded up to a millisecond. That's exact for times in the years 0 to 9999.
+- Where `find` would say `unknown`, so does `renew`, and it saves nothing. Otherwise it gets `until`, unless the store couldn't save, or had another batch for the key by then.
 
 **Setting up**
 - Without `--init`, a run never gives a folder an owner, and doesn't open its socket or issue anything until the store has shown that the folder is its own.
@@ -113,14 +122,14 @@ So every new batch sorts after all that earlier runs sent. Each of those steps i
 **Requests and replies**
 - Every datagram that's received is read as src/grammar.stet says, which restates the protocol above. A valid request is accepted, a wrong one gets the error for what's wrong, and anything else gets no reply.
 - Unless its task panics or is stopped, a request has exactly one reply handed to the socket. That goes to its sender, has its tag, and is the answer to that request. A batch that was chosen is only held back if the store failed to save, if there was no room to wait for it, or if its key turned out to have one that's held or later, as when the clock has just jumped back.
-- A reply's identifiers have 19 digits, and its numbers and times are exact, except that a wait is rounded up to a whole millisecond.
+- A reply's identifiers have 19 digits, and its numbers and times are exact, except that a wait is rounded up to a whole millisecond, and a key's end is only written to the millisecond, in the years 0 to 9999.
 - Reading a request, choosing a batch, working out bounds and writing a reply never panic.
 
 ## What's only tested
 - That the ceiling and the owner reach the disk and are there after a restart, and that the steps above add up to one order across runs. The tests simulate kills, power failures and bad disks at each write, with the clock then set back. They also generate histories of hints, clock jumps and crashes, and kill the built server in the middle of bursts.
-- That keys are there after a restart, under the same simulated failures, and after the built server is killed with 100,000 of them.
-- The list of keys that are being saved, which is in memory. It's what lets overlapping requests share one batch without issuing another, and it has to keep each batch under its own key for nobody else to be given it.
-- Counting the keys that are held, and so when the reply is `full`.
+- That keys and their renewals are there after a restart, under the same simulated failures, and after the built server is killed with 100,000 of them.
+- The list of keys that are being saved, which is in memory. It's what lets overlapping requests share one batch without issuing another, and it has to keep each batch under its own key for nobody else to be given it. It's also what keeps a key's batch and its room if the old end passes while a renewal is being saved.
+- Counting the keys that are held, once each, and so when the reply is `full`.
 - That lapsed keys are cleared. Their effect on memory, disk and other requests' speed was measured by hand.
 - Receiving datagrams, dropping those that are too long, handing each to the proved code once, and that a reply really leaves. It doesn't if its request has taken over 5 s.
 - That no more requests wait for the disk than there's room for, and that others are answered meanwhile. Only the size of that room is proved: 8,000, or 8 for each MiB of the memory limit if that's fewer.
