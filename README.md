@@ -95,20 +95,23 @@ These hold for every request, clock reading and hint.
 - The ceiling is only raised for a request's own batch, or the one that's being saved for its key, and to no more than 250 ms above it.
 - A run makes just one issuer, the part that chooses batches. It has the number and the limit in the options, and starts from the saved ceiling of the folder that they name, which has to belong to that number already. Only requests use it.
 
-So every new batch sorts after all that earlier runs sent. Each of those steps is proved, but no proof spans two runs, and they take the store's word that what it saved is on disk.
+So every new batch sorts after all that earlier runs sent. Each of those steps is proved, but no proof spans two runs, and they take the store's word that what it saved is still on disk. After a crash, the store may not notice that its file has been cut short (see REVIEWS.md).
 
 **Keys**
-- A batch is only sent for a key once the store has shown it under that key, or has finished saving it there.
-- No change removes a key, alters its batch or its hint, or brings its end nearer, unless the clock has reached that end as the change runs. A key's batch only gives way to a later one.
-- A key is saved with the batch that was just chosen for its request, its hint, and an end that's `--keep` after the batch's time. The one other thing that a `once` may save is what the list of keys being saved has for its key.
-- A `once` for a key that the store shows as held, with no other batch being saved for it, asks neither the issuer nor the disk. It gets that batch if its count and hint are the same, and else `conflict`.
-- `find` gives that batch too, and goes on giving it while the list of keys being saved has a later end for it that's still to come. It gives `unknown` for any other key that has lapsed, or that isn't saved. It issues and saves nothing.
-- A key that isn't being saved is new from its end on. A batch is only chosen for a new key, once a check has said that there's room.
+- A batch is only sent for a key once it's saved under that key.
+- Until the clock reaches a saved key's end, nothing removes the key, changes its batch or its hint, or brings its end nearer. After that, it can be cleared, or its batch replaced by a later one.
+- A `once` for a held key gets its batch if the count and the hint are the same, and `conflict` if they aren't. It issues nothing, and doesn't wait for the disk.
+- `find` gives a held key's batch, and `unknown` for a key that has lapsed or was never saved. It issues and saves nothing.
+- A key counts as new from its end on. Only a new key has a batch chosen for it, and only once a check has said that there's room.
+- A new key is only ever saved with the batch that was chosen for it, its request's hint, and an end that's `--keep` after the batch's time.
 
 **Renewals**
-- `until` is only sent once the store has finished saving that end under the key, with the batch that the key was found with. The end is no nearer than the key's old one, or than SECONDS from the clock's millisecond.
-- `renew` never asks the issuer. All that it offers the store is the batch and the hint that the key was found with, and the later of those two ends, rounded up to a millisecond. That's exact for times in the years 0 to 9999.
-- Where `find` would say `unknown`, so does `renew`, and it saves nothing. Otherwise it gets `until`, unless the store couldn't save, or had another batch for the key by then.
+- `until` is only sent once that end is saved under the key, with the batch that the key already had.
+- That end is never nearer than the old one, or than SECONDS from the clock's millisecond. The renewal adds no more time than that, apart from rounding up to a millisecond.
+- `renew` never issues an identifier.
+- Where `find` would say `unknown`, so does `renew`, and it saves nothing. A held key gets `until`, unless the server can't save, or the key has another batch by then.
+
+While a key or its renewal is being saved, or is in doubt after `unavailable`, the answers for it also depend on a list in memory, which is only tested. If its old end passes meanwhile, it's only proved to stay held until the old entry is cleared from the disk (see REVIEWS.md).
 
 **Setting up**
 - Without `--init`, a run never gives a folder an owner, and doesn't open its socket or issue anything until the store has shown that the folder is its own.
@@ -121,7 +124,8 @@ So every new batch sorts after all that earlier runs sent. Each of those steps i
 
 **Requests and replies**
 - Every datagram that's received is read as src/grammar.stet says, which restates the protocol above. A valid request is accepted, a wrong one gets the error for what's wrong, and anything else gets no reply.
-- Unless its task panics or is stopped, a request has exactly one reply handed to the socket. That goes to its sender, has its tag, and is the answer to that request. A batch that was chosen is only held back if the store failed to save, if there was no room to wait for it, or if its key turned out to have one that's held or later, as when the clock has just jumped back.
+- Unless its task panics or is stopped, a request has exactly one reply handed to the socket. That goes to its sender, has its tag, and is the answer to that request.
+- A batch that was chosen is only held back if the store failed to save, if there was no room to wait for the disk, or if the reply goes by another batch that was saved for the same key.
 - A reply's identifiers have 19 digits, and its numbers and times are exact, except that a wait is rounded up to a whole millisecond, and a key's end is only written to the millisecond, in the years 0 to 9999.
 - Reading a request, choosing a batch, working out bounds and writing a reply never panic.
 
@@ -129,9 +133,10 @@ So every new batch sorts after all that earlier runs sent. Each of those steps i
 - That the ceiling and the owner reach the disk and are there after a restart, and that the steps above add up to one order across runs. The tests simulate kills, power failures and bad disks at each write, with the clock then set back. They also generate histories of hints, clock jumps and crashes, and kill the built server in the middle of bursts.
 - That keys and their renewals are there after a restart, under the same simulated failures, and after the built server is killed with 100,000 of them.
 - The list of keys that are being saved, which is in memory. It's what lets overlapping requests share one batch without issuing another, and it has to keep each batch under its own key for nobody else to be given it. It's also what keeps a key's batch and its room if the old end passes while a renewal is being saved.
+- That a `once` for a lapsed key gets its new batch, and not the old one again.
 - Counting the keys that are held, once each, and so when the reply is `full`.
 - That lapsed keys are cleared. Their effect on memory, disk and other requests' speed was measured by hand.
-- Receiving datagrams, dropping those that are too long, handing each to the proved code once, and that a reply really leaves. It doesn't if its request has taken over 5 s.
+- Receiving datagrams, dropping those that are too long, handing each to the proved code once with the right `--keep` and `--max-keys`, and that a reply really leaves. It doesn't if its request has taken over 5 s.
 - That no more requests wait for the disk than there's room for, and that others are answered meanwhile. Only the size of that room is proved: 8,000, or 8 for each MiB of the memory limit if that's fewer.
 - Reading the command line, and how each error's word is spelled.
 - That a refused start leaves a folder with no store as it was. It's proved to look for a store before it opens one, but the look goes by the names of the store's files.
