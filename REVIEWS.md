@@ -49,3 +49,40 @@ README.md or NOTES.md names each of these, and each was tried. The gaps that the
 - Filling 32 and 64 MiB of memory with keys, renewing them all three times, and restarting.
 - Removing each of the store's files or flipping a bit in it, moving or replacing the folder while in use, and a second server through a link.
 - Two slips in a scratch copy, which `stet prove` passed: a lapsed key that keeps its old batch, and requests that are handed the wrong `--keep`. README.md now lists both jobs as only tested.
+
+## 2027-01-08, at 9d00020 (a second look)
+One new bug, seen on the built server, as server 7. The code hasn't changed since the review above, whose bugs weren't tried again.
+
+### Bug 3. When keys fill its memory limit, the server crashes
+Input, on a new folder with the default options and a healthy disk:
+1. Start the server with `STET_MEMORY=16M` in its environment.
+2. From one caller, send `once KEY 1` with a new key of 64 characters each time, and wait for each reply.
+
+**Right answer:** README.md says "A new key gets `unavailable` once three quarters of the memory limit is in use". So the server should refuse new keys, and go on answering `next`, `find` and the rest.
+
+**What it did:** after about 67,000 keys and a few `unavailable`, a request got no reply, and **the server exited with 101**, which README.md doesn't list. That happened in all four runs. Its log has `task stopped: Memory`, and then `stopped: the long-running work that it started was stopped`. It starts again, but in each of three restarts the same caller crashed it again within 2,000 keys and 6 s.
+
+Larger limits crash too, when the caller keeps many requests in flight and goes on after `unavailable`:
+
+| `STET_MEMORY` | Options | In flight | Syncs, once keys are refused | Runs that exited with 101 |
+|-|-|-|-|-|
+| 24M | The defaults | 1,000 | Normal | 1 of 2 |
+| 32M | `--max-keys 1000000 --keep 40s` | 1,000 | Normal | 2 of 2, as the first keys lapsed |
+| 64M | `--max-keys 1000000`, and `--keep` of 50s to 61s | 1,000 | 200 ms slower, by strace | 2 of 3, as the first keys lapsed |
+| 64M | `--max-keys 1000000 --keep 60s` | 1,000 | Normal | 0 of 2 |
+| 128M | `--max-keys 1000000 --keep 100s` | 2,000 | Normal | 0 of 1 |
+
+It takes a memory limit that's too small for `--max-keys`, which the server accepts at its start. Every key that a caller had been told of was still there after the restarts that were checked.
+
+### For the owner to decide
+README.md or NOTES.md names each of these, and each was tried.
+- **A folder that has lost both journal files is taken for one that was never set up.** With `state.0` and `state.1` removed or emptied, and the store's other files still there, a start exits with 2 and "isn't set up", and not with 4. `--init` then accepts the old number, and `once b` got the identifier that `once a` had been given with the same hint. The message does say to use `--init` only for an unused number. If the files were emptied, the refused start also writes new ones and removes `state.end`, so the damage no longer shows.
+- **A write that hangs holds up every request.** With one write delayed by 3 s, a `decode` took 2.8 s.
+- **Keys that a bad disk refused keep their room after it's well again.** With `--max-keys 1000`, after 10 s of failing syncs, new keys got `full` for another 5 s, though only 325 had been given out.
+
+### What else was tried, with nothing found
+- 55 kills and shutdowns under `once`, `renew` and `next`, of which 21 came while the journal was being rewritten. No identifier was repeated or out of order, and none of the keys and renewals that were checked was lost.
+- Removing either journal file before, during and after a rewrite. Emptying, zeroing or swapping them, and then `--init`. Replacing the journal with its own copy while it's in use.
+- Writes and syncs that fail for 20 to 100 s under load, as a full, broken or read-only disk's would, and a start on a full disk.
+- A second server on the same port, `STET_TAKE_OVER`, other signals, an empty datagram, and callers that leave before their replies.
+- Very long, very short and misspelled `--keep` and `--max-ahead`, through a restart, and spans with odd offsets, dates and leap seconds.
