@@ -1,6 +1,8 @@
 """Starts the built server and calls it, for the scripts. They're given PROGRAM and PORT."""
+import contextlib
 import itertools
 import os
+import random
 import socket
 import subprocess
 
@@ -14,16 +16,35 @@ def command(port, number=SERVER, folder="data", max_ahead=f"{MAX_AHEAD_MS}ms", m
             "--data", folder, "--max-ahead", max_ahead, *more]
 
 
-def set_up():
-    done = subprocess.run(command(ADDRESS[1]) + ["--init"], stdout=subprocess.PIPE, text=True,
-                          timeout=30)
+def set_up(folder="data"):
+    done = subprocess.run(command(ADDRESS[1], folder=folder) + ["--init"], stdout=subprocess.PIPE,
+                          text=True, timeout=30)
     assert (done.returncode, done.stdout) == (0, f"set up server {SERVER}\n"), done
 
 
-def start_server(**options):
-    server = subprocess.Popen(command(ADDRESS[1], **options), stdout=subprocess.PIPE, text=True)
+def start_server(memory=None, **options):
+    env = {**os.environ, "STET_MEMORY": memory} if memory else None
+    server = subprocess.Popen(command(ADDRESS[1], **options), stdout=subprocess.PIPE, text=True,
+                              env=env)
     assert server.stdout.readline().startswith("listening on "), "the server didn't start"
     return server
+
+
+@contextlib.contextmanager
+def running(**options):
+    """Runs a server that has to stay up until the block ends, and then kills it."""
+    server = start_server(**options)
+    try:
+        yield server
+    finally:
+        exit_code = server.poll()
+        server.kill()
+        server.wait()
+        assert exit_code is None, f"the server exited with {exit_code}"
+
+
+def new_key():
+    return random.randbytes(32).hex()
 
 
 def new_socket(timeout):
