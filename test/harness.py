@@ -5,6 +5,7 @@ import os
 import random
 import socket
 import subprocess
+import time
 
 ADDRESS = ("127.0.0.1", int(os.environ["PORT"]))
 SERVER = 1023
@@ -22,10 +23,10 @@ def set_up(folder="data"):
     assert (done.returncode, done.stdout) == (0, f"set up server {SERVER}\n"), done
 
 
-def start_server(memory=None, **options):
+def start_server(memory=None, log=None, **options):
     env = {**os.environ, "STET_MEMORY": memory} if memory else None
     server = subprocess.Popen(command(ADDRESS[1], **options), stdout=subprocess.PIPE, text=True,
-                              env=env)
+                              stderr=log, env=env)
     assert server.stdout.readline().startswith("listening on "), "the server didn't start"
     return server
 
@@ -87,3 +88,23 @@ def ask_many(requests, window=128, has_one_answer=True):
                 assert replies[int(tag)] in (None, reply), f"two answers to {requests[int(tag)]}"
             replies[int(tag)] = reply
             waiting.discard(int(tag))
+
+
+def keep_in_flight(requests, seconds, window=1000):
+    """Yields requests with their replies for that long, and doesn't send a lost one again."""
+    deadline = time.monotonic() + seconds
+    tags = itertools.count()
+    waiting = {}
+    with new_socket(timeout=0.5) as caller:
+        while time.monotonic() < deadline:
+            for tag in itertools.islice(tags, window - len(waiting)):
+                waiting[tag] = next(requests)
+                caller.send(f"{tag} {waiting[tag]}".encode())
+            try:
+                tag, reply = caller.recv(1024).decode().rstrip().split(" ", 1)
+            except socket.timeout:
+                waiting.clear()
+                continue
+
+            if request := waiting.pop(int(tag), None):
+                yield request, reply
