@@ -1,7 +1,7 @@
 # Notes
 
 ## Open questions about the spec
-- Should `renew` ever shorten a key? The ticket doesn't say what happens when the key's end is already further off than SECONDS. It keeps that end, and the reply gives it. Otherwise any caller could cut short a key or a renewal that another relies on, against rules 13 and 14.
+None.
 
 ## Rules that must always hold
 1. Nobody else is given an identifier that I was given, even after a crash, a power failure or a clock that jumps back. Whoever sends my key counts as me.
@@ -19,6 +19,7 @@
 13. My key isn't forgotten before the clock reaches its end.
 14. A renewal that I've been told of survives a crash or a power failure.
 15. Renewing never issues an identifier, and never changes a key's batch.
+16. No number of keys stops the server, or costs me a key that I was given.
 
 ## Other rules
 - New batches are in the order that the server read their requests. Replies to requests that overlap may arrive in another order.
@@ -33,11 +34,11 @@
 - A span is about the time in identifiers, and not when they were issued.
 - An identifier's time is a whole millisecond. A span's times have to be in the years 0 to 9999 in UTC, and a leap second is read as the second after it.
 - `decode`, `bounds`, `find` and a `once` whose key is held work while the disk is failing, and so does `next` while it's under the saved ceiling. That includes a sync that hangs, but a write that hangs holds up every request. A batch that `next` was refused as `unavailable` is never sent to anyone, and one that `once` was refused is only ever sent for its key.
-- Up to 8,000 requests may wait for the disk at once, or 8 for each MiB of the memory limit if that's fewer. Any more that need it get `unavailable` at once.
+- Up to 8,000 requests may wait for the disk at once, or 8 for each MiB of the memory limit if that's fewer. Any more that need it get `unavailable` at once. So does a `once` or a `renew` that needs it while twice that many keys are being saved or are in doubt, or while the memory is all but used up.
 - A request that waits over 5 s for the disk gets no reply, so a disk that's always that slow issues nothing. A shutdown finishes the requests that the server has read.
 - A folder is set up once its store has an owner. `--init` accepts one that holds other files, such as `lost+found`, and a refused start adds nothing to a folder that has no store.
 - `DATA_THERE=1` refuses a folder that has no store, even with `--init`.
-- Errors rank in this order: `bad_request`, `bad_key`, `bad_count` or `bad_seconds`, `bad_id`, then `conflict`, `full` or `unknown`, and only then a wait or `exhausted`.
+- Errors rank in this order: `bad_request`, `bad_key`, `bad_count` or `bad_seconds`, `bad_id`, then `conflict`, `full` or `unknown`, then `unavailable` for want of memory, and only then a wait or `exhausted`.
 - A key that isn't even UTF-8 gets `bad_key`. A `next`, `decode` or `bounds` that isn't UTF-8 gets no reply.
 - A key's end is set when its batch is chosen, and only a renewal moves it. If the clock jumps back, a lapsed key may be held again until it's cleared, but only with its latest batch.
 - While a new key is being saved, `find` and `renew` say `unknown`, and the key counts toward `--max-keys`. That goes on after `unavailable`, until the store knows whether it was saved.

@@ -39,7 +39,7 @@ A request is one datagram of words, up to 512 bytes. It begins with a tag that y
 | `TAG decode ID` | `TAG parts TIME SERVER COUNTER` | What's packed in it. That doesn't show that it was ever issued. |
 | `TAG bounds FROM UNTIL` | `TAG range LOW HIGH` | Search with `BETWEEN LOW AND HIGH` for any server's identifiers whose time is at or after FROM, and before UNTIL. Times are in RFC 3339, and are read to the nanosecond. |
 | | `TAG empty` | No identifier could have such a time. |
-| Any of those | `TAG error WORD` | WORD is `bad_request`, `bad_key`, `bad_count`, `bad_seconds`, `bad_id`, `bad_time`, `bad_span` (it ends before it starts), `exhausted` (the batch would be past 2088) or `unavailable` (the server can't save, so try later). |
+| Any of those | `TAG error WORD` | WORD is `bad_request`, `bad_key`, `bad_count`, `bad_seconds`, `bad_id`, `bad_time`, `bad_span` (it ends before it starts), `exhausted` (the batch would be past 2088) or `unavailable` (the server can't save, or has no memory for a new key, so try later). |
 
 A span is about the time in identifiers, which can be later than their issue by as much as `--max-ahead`. To find all that were issued in a span, add that limit to its end.
 
@@ -63,7 +63,15 @@ Their limits:
 | 100,000 | 30 MB | 14 MB | 0.3 s |
 | 1,000,000 | 210 MB | 130 MB | 3 s |
 
-Those were measured on one machine. The folder is a journal that's rewritten now and then, so give it five times that room, or twelve if keys come and go, or are renewed, without a pause. A new key gets `unavailable` once three quarters of the memory limit is in use. A folder from before keys opens with none, but a build from before them refuses a folder that has any.
+Those were measured on one machine. The folder is a journal that's rewritten now and then, so give it five times that room, or twelve if keys come and go, or are renewed, without a pause. A folder from before keys opens with none, but a build from before them refuses a folder that has any.
+
+**A new key gets `unavailable` once the server has 2,000 keys for each MiB of its memory limit after the first 8.** That's however short the keys are, and counts those that are being saved, or have lapsed and aren't cleared yet. Other requests are answered as usual. The limit is `STET_MEMORY`, or else the container's or the machine's memory.
+
+| `STET_MEMORY` | 16M | 32M | 64M | 512M |
+|-|-|-|-|-|
+| Keys that fit | 16,000 | 48,000 | 112,000 | 1,008,000 |
+
+A folder can have more keys than fit, if it was filled under a higher limit or by an earlier build. None is dropped, and new ones are refused until enough have lapsed. But at around three times as many, they take all the memory. `renew` then gets `unavailable` too, and beyond that requests go unanswered, so start the server with a higher limit.
 
 ## Running it
 - **Never give two servers the same number.** Nothing can check that for you.
@@ -102,7 +110,7 @@ So every new batch sorts after all that earlier runs sent. Each of those steps i
 - Until the clock reaches a saved key's end, nothing removes the key, changes its batch or its hint, or brings its end nearer. After that, it can be cleared, or its batch replaced by a later one.
 - A `once` for a held key gets its batch if the count and the hint are the same, and `conflict` if they aren't. It issues nothing, and doesn't wait for the disk.
 - `find` gives a held key's batch, and `unknown` for a key that has lapsed or was never saved. It issues and saves nothing.
-- A key counts as new from its end on. Only a new key has a batch chosen for it, and only once a check has said that there's room.
+- A key counts as new from its end on. Only a new key has a batch chosen for it, and only once checks have said that there's room and memory for it.
 - A new key is only ever saved with the batch that was chosen for it, its request's hint, and an end that's `--keep` after the batch's time.
 
 **Renewals**
@@ -125,7 +133,7 @@ While a key or its renewal is being saved, or is in doubt after `unavailable`, t
 **Requests and replies**
 - Every datagram that's received is read as src/grammar.stet says, which restates the protocol above. A valid request is accepted, a wrong one gets the error for what's wrong, and anything else gets no reply.
 - Unless its task panics or is stopped, a request has exactly one reply handed to the socket. That goes to its sender, has its tag, and is the answer to that request.
-- A batch that was chosen is only held back if the store failed to save, if there was no room to wait for the disk, or if the reply goes by another batch that was saved for the same key.
+- A batch that was chosen is only held back if the store failed to save, if there was no room to wait for the disk or to keep track of the save, or if the reply goes by another batch that was saved for the same key.
 - A reply's identifiers have 19 digits, and its numbers and times are exact, except that a wait is rounded up to a whole millisecond, and a key's end is only written to the millisecond, in the years 0 to 9999.
 - Reading a request, choosing a batch, working out bounds and writing a reply never panic.
 
@@ -135,6 +143,7 @@ While a key or its renewal is being saved, or is in doubt after `unavailable`, t
 - The list of keys that are being saved, which is in memory. It's what lets overlapping requests share one batch without issuing another, and it has to keep each batch under its own key for nobody else to be given it. It's also what keeps a key's batch and its room if the old end passes while a renewal is being saved.
 - That a `once` for a lapsed key gets its new batch, and not the old one again.
 - Counting the keys that are held, once each, and so when the reply is `full`.
+- That keys can't use up the memory. Only the formula for how many fit is proved. The built server is filled at 16M, and kept under load while its keys lapse. slow/limits.py has longer runs, which the gate leaves out.
 - That lapsed keys are cleared. Their effect on memory, disk and other requests' speed was measured by hand.
 - Receiving datagrams, dropping those that are too long, handing each to the proved code once with the right `--keep` and `--max-keys`, and that a reply really leaves. It doesn't if its request has taken over 5 s.
 - That no more requests wait for the disk than there's room for, and that others are answered meanwhile. Only the size of that room is proved: 8,000, or 8 for each MiB of the memory limit if that's fewer.

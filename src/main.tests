@@ -885,6 +885,37 @@ test "a key that a full disk refused takes up no room" {
   })
 }
 
+// ## Memory for keys
+
+// No real limit is this low, but it only has memory for 2,000 keys.
+fn main_with_9_mib() -> u8 {
+  with ProcessCounters = MemoryLimit { bytes: 9 << 20 } { main() }
+}
+
+test "when keys fill their memory, only new ones are refused, until an old one lapses" {
+  set_time_limit(120s)
+  (max_keys, refusal) = each((2000, "error full"), (2001, "error unavailable"))
+  scenarios.run(main_with_9_mib, autostart: false, () => {
+    set_up_data()
+    start_with("--keep 1h --max-keys {max_keys}")
+    expect ask_at(0s, "once a 1") == early_ids(672, 672)
+    set_clock(1m)
+    hold_many(1950)
+    for i in 0..49 { expect ask_at(2m, "once late-{i} 1").starts_with("ids ") }
+
+    expect ask_at(3m, "once b 1") == refusal
+    expect ask_at(3m, "once b 1 after {Int.max_value()}") == refusal
+    expect ask_at(3m, "next 1") == "ids 1061578258513948672 1061578258513948672"
+    expect ask_at(3m, "once a 1") == early_ids(672, 672)
+    expect ask_at(3m, "renew key-1 7200") == until("11:33:00.000")
+    expect ask_at(1h - 1ms, "once b 1") == refusal
+    set_clock(1h)
+    wait(1s)
+    expect ask_at(1h, "once b 1").starts_with("ids ") and ask_at(1h, "once c 1") == refusal
+    expect count_stored() == 2000
+  })
+}
+
 // ## Clearing lapsed keys
 
 fn count_stored() -> Int { stored_rows("entries").size }
@@ -894,7 +925,7 @@ fn hold_many(count: Int) {
   crowd = new_crowd()
   for i in 1..=count {
     _ = Udp.write(crowd, "{i} once key-{i} 1")
-    if i % 100 == 0 { expect replies_to(crowd, quiet: 10ms).size == 100 }
+    if i % 50 == 0 { expect replies_to(crowd, quiet: 10ms).size == 50 }
   }
 }
 

@@ -39,6 +39,8 @@ pub fn Saves.new() -> Saves { Saves {} }
 
 pub fn Saves.save_for(self, key: Key) -> Save? { @by_key.get(key) }
 
+pub fn Saves.size(self) -> Size { @by_key.size }
+
 // `saved` is the entry that the store shows for a key, and `ongoing` is its save, if it has one.
 pub fn standing(now: Moment, saved: Entry?, ongoing: Save?) -> Standing {
   claim if result is :saved(entry) { saved == entry }

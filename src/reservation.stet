@@ -21,6 +21,11 @@ const margin_ticks = 250
 const usual_max_waiting = 8000
 const memory_per_waiter = 128 << 10
 
+// The longest key takes about 170 bytes, but up to twice that while the journal is rewritten, and
+// the store only works well below three quarters of the limit. The server itself takes the rest.
+const keys_per_mib = 2000
+const mib_without_keys = 8
+
 pub type State {
   owner: Server? = none,
   ceiling: Id = 0,
@@ -125,6 +130,23 @@ pub fn max_waiting() -> Int {
 
   memory = runtime.read(:memory_limit) else return usual_max_waiting
   min(usual_max_waiting, memory / memory_per_waiter)
+}
+
+// How many keys there's memory for, or none if it has no limit. This doesn't go by the memory in
+// use, which can double with no new key, so that there'd be none left to clear the old ones with.
+pub fn keys_that_fit() -> Int? {
+  // It's 2,000 for each whole MiB of the memory limit after the first 8.
+  claim any ProcessCounters.measure(metric) returned limit {
+    metric is :memory_limit
+      and if limit is some(bytes) {
+        result == 2000 * (bytes / (1 << 20) - 8)
+      } else {
+        result is none
+      }
+  }
+
+  memory = try runtime.read(:memory_limit)
+  keys_per_mib * (memory / (1 << 20) - mib_without_keys)
 }
 
 fn waiting_room() -> slots.Limit { slots.Limit { name: "saves", max_per_key: max_waiting() } }

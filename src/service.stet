@@ -1,5 +1,6 @@
 // Receives datagrams, and answers each one in a task of its own.
 import net
+import runtime
 import tasks
 import server/saved_state
 import ./ids { Id }
@@ -11,7 +12,7 @@ import ./reservation { database }
 import ./search
 
 pub shared port Batches = Issuer { issue }
-pub shared port Pending = Saves { save_for, has_room, begin, finish, unsettled, settle }
+pub shared port Pending = Saves { save_for, size, has_room, begin, finish, unsettled, settle }
 
 // A request that waits longer than this for the disk gets no reply. Until then, a shutdown doesn't
 // cut it off.
@@ -19,6 +20,10 @@ const request_timeout = 5s
 
 // These are left for other requests, however many are waiting for the disk.
 const spare_tasks = 64
+
+// At the very end of its memory the store refuses every change, even one that clears keys. A folder
+// that has more keys than fit can come near that, so saves of keys stop this many bytes short.
+const spare_memory = 512 << 10
 
 data Datagram { sender: net.Peer, bytes: List<u8> }
 
@@ -91,6 +96,7 @@ spec fn settles(standing: Standing, count: Count, hint: Id?, reply: Reply) -> Bo
     :saved(entry) => repeats(entry, count, hint, reply)
     :saving(_) | :renewing(_) => reports_save(count, hint, reply)
     :new => (last Pending.has_room returned false and reply == :error(:full))
+      or (last has_memory_for_key returned false and reply == :error(:unavailable))
       or (last Batches.issue returned decision
         and if decision is :issued(_) {
           reports_save(count, hint, reply)
@@ -102,14 +108,18 @@ spec fn settles(standing: Standing, count: Count, hint: Id?, reply: Reply) -> Bo
 
 spec fn reports_save(count: Count, hint: Id?, reply: Reply) -> Bool {
   (last reservation.remember returned entry and repeats(entry, count, hint, reply))
-    or (reply == :error(:unavailable) and reservation.could_not_save())
+    or (reply == :error(:unavailable) and could_not_save_key())
+}
+
+spec fn could_not_save_key() -> Bool {
+  reservation.could_not_save() or last has_memory_for_save returned false
 }
 
 // Whether `reply` is the one for a renewal of a key that had that entry.
 spec fn reports_end(held: Entry, reply: Reply) -> Bool {
   (last reservation.remember returned saved
       and reply == if saved.batch == held.batch { :until(saved.end) } else { :unknown })
-    or (reply == :error(:unavailable) and reservation.could_not_save())
+    or (reply == :error(:unavailable) and could_not_save_key())
 }
 
 spec fn repeats(entry: Entry, count: Count, hint: Id?, reply: Reply) -> Bool {
@@ -199,15 +209,17 @@ fn answer(socket: net.Socket, limits: Limits, datagram: Datagram) {
     }
   }
 
-  // **Keys.** Only a new key that there's room for gets a batch from the issuer.
-  claim never uses Pending except [look_up, has_room, save]
+  // **Keys.** Only a new key that there's room and memory for gets a batch from the issuer.
+  claim never uses Pending except [look_up, has_room, has_memory_for_key, save]
   claim before Pending.has_room(now, max_keys, _, _) {
     max_keys == limits.max_keys and last look_up returned (time, _) and now == time
   }
 
   claim before Batches.issue {
     key_in(datagram) is none
-      or (last look_up returned (_, :new) and last Pending.has_room returned true)
+      or (last look_up returned (_, :new)
+        and last Pending.has_room returned true
+        and last has_memory_for_key returned true)
   }
 
   // What's saved for a key is the batch that was chosen for it, by this request or one that it
@@ -282,6 +294,7 @@ fn batch_once(key: Key, count: Count, hint: Id?, limits: Limits) -> Reply {
     :saved(found) => return reply_with(found, count, hint)
     :saving(found) | :renewing(found) => found
     :new if not has_room(now, limits.max_keys) => return :error(:full)
+    :new if not has_memory_for_key() => return :error(:unavailable)
     :new => match ask_issuer(count, hint) {
       :issued(batch) => Entry(batch, hint, limits.keep)
       :wait(delay, cause) => return :wait(delay, cause)
@@ -335,12 +348,25 @@ fn has_room(now: Moment, max_keys: MaxKeys) -> Bool {
   Pending.has_room(now, max_keys, saved.entries, saved.entries.watch_position())
 }
 
+// A lapsed key takes memory until it's cleared.
+fn has_memory_for_key() -> Bool {
+  fit = reservation.keys_that_fit() else return true
+  database.state().entries.size() + Pending.size() < fit
+}
+
+// Saves that are in doubt outlast their requests, so a disk that keeps failing could leave one for
+// every key. This lets there be as many of them as there may be requests that wait.
+fn has_memory_for_save() -> Bool {
+  Pending.size() < 2 * reservation.max_waiting() and runtime.reserve(spare_memory) is not none
+}
+
 // Ends a request's part in a save if its task is stopped.
 unique type Attempt { key: Key } cleanup Pending.finish(key, :unknown)
 
 // Returns the entry that the key has on disk, or none if that can't be told yet. Each request for
 // the key tries the same save, so none of them depends on another's task.
 fn save(key: Key, entry: Entry) -> Entry? {
+  if not has_memory_for_save() { return none }
   Pending.begin(key, entry, database.state().entries.get(key))
   attempt = Attempt { key }
   outcome = Outcome.saved(reservation.remember(key, entry)) catch e {

@@ -18,18 +18,27 @@ const change_timeout = 5s
 
 // Returns when it's canceled.
 pub fn run() {
-  var pause = interval
-  while tasks.sleep(pause) is :woke { pause = tasks.uncanceled(change_timeout, tidy_some) }
+  var pause = interval, limit: Size = keys_per_change
+  while tasks.sleep(pause) is :woke {
+    limit = min(limit + 1, keys_per_change)
+
+    // Work is stopped when memory runs out, and outside a task of its own, that ends the server.
+    // A change needs memory for each key that it clears, so it then starts again with fewer.
+    pause = tasks.uncanceled(change_timeout, () => tasks.isolated(() => tidy_some(limit))) catch _ {
+      limit = 0
+      interval
+    }
+  }
 }
 
 // Returns how long to pause before the next round.
-fn tidy_some() -> Duration {
+fn tidy_some(limit: Size) -> Duration {
   unsettled = Pending.unsettled()
   if unsettled is none and key_table.lapsed(database.state().entries, Clock.now(), 1).is_empty() {
     return interval
   }
 
-  cleared = reservation.clear_lapsed(keys_per_change) catch _ { return retry_interval }
+  cleared = reservation.clear_lapsed(limit) catch _ { return retry_interval }
   if unsettled is some(mark) { Pending.settle(mark) }
-  if cleared == keys_per_change { 1ms } else { interval }
+  if cleared == limit { 1ms } else { interval }
 }

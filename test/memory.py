@@ -63,7 +63,8 @@ def check_any_load(folder, held_before):
         assert {key: ask(f"t find {key}") for key in kept} == kept
 
 
-check_more_keys_than_fit()
-check_keys_that_fit()
-check_any_load("new", held_before=1)
-check_any_load("overfull", held_before=50_000)
+if __name__ == "__main__":
+    check_more_keys_than_fit()
+    check_keys_that_fit()
+    check_any_load("new", held_before=1)
+    check_any_load("overfull", held_before=35_000)

@@ -1,7 +1,9 @@
 #!/usr/bin/env python3
-"""The longer checks of memory, which take about five minutes and need strace. From an empty folder:
+"""The longer checks of memory, which take about five minutes and need strace.
 
-    PROGRAM=PROJECT/tmp/main PORT=7400 PROJECT/slow/memory.py
+Run `stet build`, and then from an empty folder:
+
+    PROGRAM=PROJECT/tmp/main PORT=7400 PROJECT/slow/limits.py
 """
 import itertools
 import os
@@ -9,8 +11,9 @@ import subprocess
 import sys
 import time
 
-sys.path.append(os.path.join(os.path.dirname(__file__), "..", "test"))
+sys.path.insert(0, os.path.join(os.path.dirname(__file__), "..", "test"))
 from harness import ask_many, keep_in_flight, new_key, running, set_up
+from memory import check_any_load
 
 MOST_KEYS = ["--max-keys", "1000000"]
 
@@ -65,3 +68,6 @@ def check_doubts_fit():
 check_keys_lapse_in_full_memory()
 check_most_keys_fit()
 check_doubts_fit()
+
+# The gate's build has more code, which leaves too little of its 16M for this many.
+check_any_load("overfull", held_before=50_000)
