@@ -5,9 +5,9 @@ import net
 import tasks
 import time
 import server/scenarios {
-  becomes_true, check_concurrent, checkpoint, kill, move_clock, power_loss, remove_file,
-  run_command, send_sigterm, set_disk_fault, start, stored_rows, udp_connect_to, wait, write_bytes,
-  write_file,
+  becomes_true, check_concurrent, checkpoint, kill, move_clock, power_loss, read_file_bytes,
+  remove_file, run_command, send_sigterm, set_disk_fault, start, stored_rows, udp_connect_to, wait,
+  write_bytes, write_file,
 }
 import ./ids
 import ./issuer { Batch, Count }
@@ -1723,5 +1723,48 @@ test "--init checks the options that it doesn't use, and heeds DATA_THERE=1" {
   with_machine(() => {
     expect run_command(command).exit_code == 2
     expect names_in("data") is none
+  })
+}
+
+// ## Damaged folders
+
+const start_data = "--listen 127.0.0.1:8090 --server 7 --data data"
+
+// An identifier that's 900 ms after 09:30, and the batch that follows it.
+const hint_at_900ms = 1061577507314073600
+const ids_at_900ms = "ids 1061577507314102272 1061577507314102272"
+
+fn files_in_data() -> List<(Text, List<u8>?)> {
+  io.list_names("data").sorted().map(name => (copy name, read_file_bytes("data/{name}")))
+}
+
+fn expect_damaged() {
+  before = files_in_data()
+  for command in [start_data, "--init --server 7 --data data", start_data] {
+    refused = run_command(command)
+    expect refused.exit_code == 4 and refused.stdout == "" and refused.stderr.contains("damaged")
+    expect files_in_data() == before
+  }
+}
+
+test "a folder that has lost both of its journal files is damaged, and is left as it is" {
+  with_keys(() => {
+    expect ask_at(0s, "once a 1 after {hint_at_900ms}") == ids_at_900ms
+    if each(false, true) { kill() } else { send_sigterm() }
+    is_emptied = each(false, true)
+    for path in ["data/state.0", "data/state.1"] {
+      if is_emptied { write_file(path, "") } else { remove_file(path) }
+    }
+
+    expect_damaged()
+  })
+}
+
+test "a folder that only has lost+found can be set up" {
+  with_machine(() => {
+    io.make_folders("data/lost+found")
+    set_up_data()
+    start_on("data")
+    _ = get_batch("ann")
   })
 }
