@@ -1768,3 +1768,47 @@ test "a folder that only has lost+found can be set up" {
     _ = get_batch("ann")
   })
 }
+
+type FileSize = Int where 0 <= it <= 700
+
+// A cut at these sizes ends within what the journal in use was begun with.
+type Loss = removed | cut(FileSize) | zeroed(FileSize)
+
+fn lose(path: Str, loss: Loss) {
+  contents = read_file_bytes(path) else panic("no such file")
+  match loss {
+    :removed => remove_file(path)
+    :cut(size) => write_file(path, contents.first_items(size))
+    :zeroed(size) => write_file(path, List.filled(size, u8(0)))
+  }
+}
+
+test "whatever a folder has lost with its journal, any other file of the store shows the damage" (
+  in_use_loss: Loss,
+  spare_loss: Loss?,
+  is_kept: [Bool; 3],
+) {
+  set_time_limit(120s)
+  with_journals((in_use, spare) => {
+    lose(in_use, in_use_loss)
+    if spare_loss is some(loss) { lose(spare, loss) }
+    for i, name in ["state.end", "state.repeats", "state.room"] {
+      if not is_kept[i] { remove_file("data/{name}") }
+    }
+
+    if spare_loss is none or is_kept.has(true) { expect_damaged() }
+  })
+}
+
+// The second --init meets whatever the first one left, and is cut short in turn.
+test "however often --init is cut short, the folder isn't called damaged" {
+  set_time_limit(120s)
+  with_machine(() => {
+    codes =
+      simulate(() => List.filled_by(2, _ => run_command("--init --server 7 --data data").exit_code))
+    power_loss()
+    expect not codes.has(4) and run_command("--init --server 7 --data data").exit_code is 0 | 2
+    start_on("data")
+    _ = get_batch("ann")
+  })
+}
