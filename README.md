@@ -78,6 +78,8 @@ A folder can have more keys than fit, if it was filled under a higher limit or b
 - **Run `--init` once for each number, and never from a start script.** It creates the folder if need be, prints `set up server N` and exits. The store's warning that it has no data is normal then. A server only starts on a folder that's set up, so a wrong path or a volume that isn't mounted stops it. If `--init` is killed or its disk fails, run it again, and it either finishes or says whose the folder is. A folder that a server has run on needs no `--init`.
 - **Keep the data folder.** It holds the keys and a ceiling, a quarter of a second above the latest batch when it's saved. Nothing above the saved ceiling is sent, and a restart carries on from it.
 - **If the folder is lost, or is an old copy,** set up a new folder with a new number. The server can't recognize an old copy of its folder, or a number that was used before with another folder. The old number is only safe again once the clock has passed all that it issued.
+- **A damaged folder is refused with 4, by `--init` too, and counts as lost.** That includes one whose journal, `state.0` and `state.1`, is gone or empty while `state.end`, `state.repeats` or `state.room` is left. It's left as it is, except that if one journal file is gone and the other is damaged further in, the store adds an empty one.
+- **Some damage can't be told from a new folder, or from an `--init` that was cut short.** That's a folder that has lost its journal and those three files as well, or whose journal is back to before it had an owner, with `state.end` lost. An earlier build left that if it was started on an emptied journal. A start says that it isn't set up, and `--init` accepts it. So never answer that message with `--init` for a number that has been used.
 - **If a batch was chosen while the clock was far ahead,** callers are told to wait after the clock is put right, until it nears that batch. The way out is to retire that number, and set up a new folder with a new number. Its identifiers will sort before those that were far ahead.
 - **Listen only on a private network.** There's no sign-in or quota, so any caller can use up the server's identifiers for as long as it keeps asking, fill its room for keys, or find or renew another's key.
 
@@ -148,5 +150,5 @@ While a key or its renewal is being saved, or is in doubt after `unavailable`, t
 - Receiving datagrams, dropping those that are too long, handing each to the proved code once with the right `--keep` and `--max-keys`, and that a reply really leaves. It doesn't if its request has taken over 5 s.
 - That no more requests wait for the disk than there's room for, and that others are answered meanwhile. Only the size of that room is proved: 8,000, or 8 for each MiB of the memory limit if that's fewer.
 - Reading the command line, and how each error's word is spelled.
-- That a refused start leaves a folder with no store as it was. It's proved to look for a store before it opens one, but the look goes by the names of the store's files.
+- That a damaged folder, or one with no store, is refused and left as it was, and that no crash gets a sound one refused. A run is proved to look before it opens a store, and to heed what it finds. But the look goes by the names and first lines of the store's files, which a new release of Stet could change.
 - That a server starts on its own folder, refuses one that's in use and shuts down cleanly, and its exit codes.

@@ -6,6 +6,7 @@ import serving
 import tasks
 import server/config
 import server/saved_state
+import ./data_folder
 import ./ids { Server }
 import ./issuer { Issuer, MaxAhead }
 import ./keys { Keep, Limits, MaxKeys }
@@ -55,10 +56,13 @@ claim before service.serve(_, limits) {
 
 claim before Udp.listen { Issuer.new called }
 
-// Opening a store creates any that's missing, so only --init may do that without looking first.
+// Opening a store creates any that's missing, so only --init may open a folder that has none, and
+// nothing may open one that's damaged.
 claim before saved_state.Database<reservation.State>.open_in(_, folder) {
   any cli.read<Options> returned options {
-    folder == options.data.path() and (options.init or reservation.has_store(folder) returned true)
+    folder == options.data.path()
+      and last data_folder.examine(folder) returned contents
+      and (contents is :store or (options.init and contents is :no_store))
   }
 }
 
@@ -100,6 +104,8 @@ fn set_up(folder: Path, server: Server) {
   // It prints nothing until the store has saved this server as the folder's first owner.
   claim before Console.line { reservation.save_first_owner(server) returned none }
 
+  if data_folder.examine(folder) is :damaged(problem) { fail damaged_folder(folder, problem) }
+
   with saved_state.Store = database.open_in(folder) {
     if reservation.save_first_owner(server) is some(owner) {
       fail config.exit_error(2, "--data is already set up, and belongs to server {owner}")
@@ -114,11 +120,15 @@ fn set_up(folder: Path, server: Server) {
 fn run_server(options: Options) {
   address = options.listen else fail cli.invalid("idserver", "--listen is needed")
   folder = options.data.path()
-  has_store = reservation.has_store(folder) catch e {
+  contents = data_folder.examine(folder) catch e {
     fail wrong_folder(folder, "can't be read ({e})")
   }
 
-  if not has_store { fail wrong_folder(folder) }
+  match contents {
+    :no_store => fail wrong_folder(folder)
+    :damaged(problem) => fail damaged_folder(folder, problem)
+    :store => {}
+  }
 
   with saved_state.Store = database.open_in(folder) {
     // A store has no owner if --init was cut short.
@@ -142,6 +152,13 @@ fn wrong_folder(folder: Path, problem: LogLine = "isn't set up") -> error.Error 
   config.exit_error(
     2,
     "--data {folder} {problem}. The path may be wrong, or the volume not mounted. If this server's number has never been used, set the folder up with --init",
+  )
+}
+
+fn damaged_folder(folder: Path, problem: LogLine) -> error.Error {
+  config.exit_error(
+    4,
+    "--data {folder} is damaged: {problem}. Identifiers may have been issued from it, so set up a new folder with a new number",
   )
 }
 

@@ -2,7 +2,6 @@
 // a little above them, sends no identifier above the saved ceiling, and after a restart carries on
 // from there. It does save a batch that has a key, along with a ceiling that covers it.
 import error
-import io
 import runtime
 import server/rules
 import server/saved_state
@@ -64,12 +63,6 @@ pub State is saved_state.Stored {
 }
 
 pub const database = saved_state.Database<State>.new()
-
-// Whether there's a store to open in the folder. The library can't be asked without creating one,
-// so this looks for the two files of its journal. If one is missing, the store judges the damage.
-pub fn has_store(folder: Path) -> Bool {
-  io.exists("{folder}/state.0") or io.exists("{folder}/state.1")
-}
 
 // Whether the store has shown that the folder is this server's.
 pub spec fn belongs_to(server: Server) -> Bool {
