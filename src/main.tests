@@ -1734,8 +1734,10 @@ const start_data = "--listen 127.0.0.1:8090 --server 7 --data data"
 const hint_at_900ms = 1061577507314073600
 const ids_at_900ms = "ids 1061577507314102272 1061577507314102272"
 
-fn files_in_data() -> List<(Text, List<u8>?)> {
-  io.list_names("data").sorted().map(name => (copy name, read_file_bytes("data/{name}")))
+fn contents_of(path: Str) -> List<u8> { read_file_bytes(path) else panic("no such file") }
+
+fn files_in_data() -> List<(Text, List<u8>)> {
+  io.list_names("data").sorted().map(name => (copy name, contents_of("data/{name}")))
 }
 
 fn expect_damaged() {
@@ -1775,7 +1777,7 @@ type FileSize = Int where 0 <= it <= 700
 type Loss = removed | cut(FileSize) | zeroed(FileSize)
 
 fn lose(path: Str, loss: Loss) {
-  contents = read_file_bytes(path) else panic("no such file")
+  contents = contents_of(path)
   match loss {
     :removed => remove_file(path)
     :cut(size) => write_file(path, contents.first_items(size))
@@ -1810,5 +1812,76 @@ test "however often --init is cut short, the folder isn't called damaged" {
     expect not codes.has(4) and run_command("--init --server 7 --data data").exit_code is 0 | 2
     start_on("data")
     _ = get_batch("ann")
+  })
+}
+
+// ## Folders that are cut short
+
+// Where that record ends in state.0. A line follows it, to mark it as synced.
+fn end_of_last_record() -> Int {
+  journal = contents_of("data/state.0")
+  (lines, _) = journal.cut_last('\n')
+  lines.find_last('\n') else panic("no record")
+}
+
+fn put_back(files: [(Text, List<u8>)]) {
+  for (name, contents) in files { write_file("data/{name}", contents) }
+}
+
+fn cut_journal(size: Int) {
+  write_file("data/state.0", contents_of("data/state.0")[..size])
+}
+
+test "a folder that was killed has its keys, and one that's cut after a clean shutdown is refused" {
+  with_keys(() => {
+    expect ask_at(0s, "once a 1") == early_ids(672, 672)
+    end_of_a = end_of_last_record()
+    expect ask_at(0s, "once b 1 after {hint_at_900ms}") == ids_at_900ms
+    if each(false, true) {
+      kill()
+      start([])
+      expect ask_at(0s, "find a") == early_ids(672, 672) and ask_at(0s, "find b") == ids_at_900ms
+    } else {
+      send_sigterm()
+      cut_journal(end_of_a)
+      expect run_command(start_data).exit_code == 4
+    }
+  })
+}
+
+// This is why README.md only allows a copy after a clean shutdown. If it fails, the store has
+// changed, and such a cut may have become possible to refuse.
+test "a journal that's cut after a kill can be just what a failed sync and a kill leave" {
+  with_keys(() => {
+    expect ask_at(0s, "once a 1") == early_ids(672, 672)
+    with_a = files_in_data()
+    end_of_a = end_of_last_record()
+    set_disk_fault(:error)
+    expect ask_at(0s, "once b 1 after {hint_at_900ms}") == "error unavailable"
+    kill()
+    set_disk_fault(:ok)
+    crashed = files_in_data()
+
+    // Saving b would only have added to state.0, so this is also what the cut leaves after that.
+    put_back(with_a)
+    cut_journal(end_of_a)
+    expect files_in_data() == crashed
+    start([])
+    expect ask_at(0s, "find a") == early_ids(672, 672)
+  })
+}
+
+test "a journal is refused if the folder shows that a later one was shut down with more writes" {
+  with_keys(() => {
+    expect ask_at(0s, "once a 1") == early_ids(672, 672)
+    send_sigterm()
+    earlier = files_in_data()
+    start([])
+    expect ask_at(0s, "once b 1 after {hint_at_900ms}") == ids_at_900ms
+    send_sigterm()
+
+    // A copy over an earlier one was interrupted when it had only brought state.end.
+    put_back(earlier.filter(((name, _)) => name != "state.end"))
+    expect_damaged()
   })
 }
