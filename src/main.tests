@@ -2,6 +2,7 @@
 import file_details
 import io
 import net
+import sim
 import tasks
 import time
 import server/scenarios {
@@ -1883,5 +1884,51 @@ test "a journal is refused if the folder shows that a later one was shut down wi
     // A copy over an earlier one was interrupted when it had only brought state.end.
     put_back(earlier.filter(((name, _)) => name != "state.end"))
     expect_damaged()
+  })
+}
+
+// A run of the server, which may hold one more key.
+data Run { adds_key: Bool, is_killed: Bool }
+type Runs = List<Run> where 1 <= it.size <= 4
+
+type Place = Int where 0 <= it <= 2000
+
+// What an interrupted copy has left of a file, where an earlier copy had been.
+type Copied = not_yet | whole | cut
+
+test "a copy that has a clean shutdown's state.end is refused, or has every key" (
+  runs: Runs,
+  place: Place,
+) {
+  set_time_limit(120s)
+  copied = List.filled_by(2, _ => each(Copied.all))
+  with_keys("--max-ahead 1h", () => {
+    var batches = List<Batch>(), copies = List<List<(Text, List<u8>)>>()
+    for run in runs + [Run { adds_key: true, is_killed: false }] {
+      if not copies.is_empty() { start([]) }
+      if run.adds_key {
+        batches.push(get_batch("ann", "t once key-{batches.size} 1"))
+      }
+
+      if run.is_killed { kill() } else { send_sigterm() }
+      copies.push(files_in_data())
+    }
+
+    earlier = copies[Sim.below(runs.size)]
+    for i, name in ["state.0", "state.1"] {
+      match copied[i] {
+        :not_yet => put_back(earlier.filter(file => file.0 == name))
+        :whole => {}
+        :cut => write_file("data/{name}", contents_of("data/{name}").first_items(place))
+      }
+    }
+
+    since = checkpoint()
+    start([])
+    if since.exit_codes() == [4] {
+      expect copied != [:whole, :whole]
+    } else {
+      for i, batch in batches { expect batch_in(send("ann", "t find key-{i}")) == batch }
+    }
   })
 }
