@@ -20,6 +20,7 @@ None.
 14. A renewal that I've been told of survives a crash or a power failure.
 15. Renewing never issues an identifier, and never changes a key's batch.
 16. No number of keys stops the server, or costs me a key that I was given.
+17. A crash or a power failure alone never gets my working folder refused.
 
 ## Other rules
 - New batches are in the order that the server read their requests. Replies to requests that overlap may arrive in another order.

@@ -77,6 +77,7 @@ A folder can have more keys than fit, if it was filled under a higher limit or b
 - **Never give two servers the same number.** Nothing can check that for you.
 - **Run `--init` once for each number, and never from a start script.** It creates the folder if need be, prints `set up server N` and exits. The store's warning that it has no data is normal then. A server only starts on a folder that's set up, so a wrong path or a volume that isn't mounted stops it. If `--init` is killed or its disk fails, run it again, and it either finishes or says whose the folder is. A folder that a server has run on needs no `--init`.
 - **Keep the data folder.** It holds the keys and a ceiling, a quarter of a second above the latest batch when it's saved. Nothing above the saved ceiling is sent, and a restart carries on from it.
+- **A folder is only safe to copy or move after a clean shutdown, and any other copy counts as an old one.** Stop the server with SIGTERM, check that it exited with 0, and copy every file. After a crash, first start it on the folder where it is, and stop it in that way. A journal that's cut short after a crash, or is copied without its `state.end`, can look just as a crash may leave it. The server then starts, without its latest keys, and can repeat identifiers. With `state.end`, a copy that lacks what that shutdown noted is refused with 4. Copy it again, and don't remove that file, as the store's message offers.
 - **If the folder is lost, or is an old copy,** set up a new folder with a new number. The server can't recognize an old copy of its folder, or a number that was used before with another folder. The old number is only safe again once the clock has passed all that it issued.
 - **A damaged folder is refused with 4, by `--init` too, and counts as lost.** That includes one whose journal, `state.0` and `state.1`, is gone or empty while `state.end`, `state.repeats` or `state.room` is left. It's left as it is, except that if one journal file is gone and the other is damaged further in, the store adds an empty one.
 - **Some damage can't be told from a new folder, or from an `--init` that was cut short.** That's a folder that has lost its journal and those three files as well, or whose journal is back to before it had an owner, with `state.end` lost. An earlier build left that if it was started on an emptied journal. A start says that it isn't set up, and `--init` accepts it. So never answer that message with `--init` for a number that has been used.
@@ -105,7 +106,7 @@ These hold for every request, clock reading and hint.
 - The ceiling is only raised for a request's own batch, or the one that's being saved for its key, and to no more than 250 ms above it.
 - A run makes just one issuer, the part that chooses batches. It has the number and the limit in the options, and starts from the saved ceiling of the folder that they name, which has to belong to that number already. Only requests use it.
 
-So every new batch sorts after all that earlier runs sent. Each of those steps is proved, but no proof spans two runs, and they take the store's word that what it saved is still on disk. After a crash, the store may not notice that its file has been cut short (see REVIEWS.md).
+So every new batch sorts after all that earlier runs sent. Each of those steps is proved, but no proof spans two runs, and they take the store's word that what it saved is still on disk. After a crash, the store may not notice that its file has been cut short (see Running it).
 
 **Keys**
 - A batch is only sent for a key once it's saved under that key.

@@ -18,10 +18,14 @@ const header_size = 64
 // `words` are from its first line, if that has the right checksum. A missing file has a size of 0.
 data File { size: Int = 0, words: List<Text> = [] }
 
+// Each rewrite has a higher generation than the last, and `size` is how much it wrote.
+data Header { generation: Int, size: Int }
+
 // Another process may be setting the folder up, so the order of these looks matters. Whatever shows
-// that a file should be there is read before that file is looked for.
+// that something should be there is read before that thing is looked for.
 pub fn examine(folder: Path) -> Contents {
   had_journal = later_names.any(name => io.exists("{folder}/{name}"))
+  last_closed = read_file("{folder}/state.end").closed_generation()
   journals = journal_names.map(name => read_file("{folder}/{name}"))
   present = journal_names.count(name => io.exists("{folder}/{name}"))
 
@@ -37,17 +41,28 @@ pub fn examine(folder: Path) -> Contents {
     return :damaged("part of its journal is gone")
   }
 
+  // The store refuses a journal that's shorter than it was closed with, but not an earlier one.
+  latest = journals.filter_map(file => file.header()?.generation).max()
+  if last_closed is some(closed) and latest is some(found) and found < closed {
+    return :damaged("its journal lacks writes that state.end shows were saved")
+  }
+
   :store
 }
 
 fn File.is_blank(self) -> Bool { @size < header_size and @words.is_empty() }
 
-// A header is `#GENERATION SIZE`, where SIZE is how long the file was when it was rewritten.
-fn File.has_snapshot(self) -> Bool {
-  @words[..] is [generation, size]
-    and generation.starts_with("#")
-    and size.to_int() is some(whole)
-    and whole <= @size
+fn File.has_snapshot(self) -> Bool { @header() is some(header) and header.size <= @size }
+
+fn File.header(self) -> Header? {
+  [generation, size] = @words[..] else return none
+  Header { generation: try generation.strip_prefix("#")?.to_int(), size: try size.to_int() }
+}
+
+// A shutdown that follows any writes notes in state.end which journal had them.
+fn File.closed_generation(self) -> Int? {
+  [_, _, generation, _] = @words[..] else return none
+  generation.to_int()
 }
 
 fn read_file(path: Path) -> File {

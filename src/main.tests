@@ -1887,6 +1887,25 @@ test "a journal is refused if the folder shows that a later one was shut down wi
   })
 }
 
+// This runs many times, with a kill, a power loss, a full disk or a failed sync at each write.
+test "whatever fails while a folder is started, used and shut down, it starts again" {
+  set_time_limit(120s)
+  with_keys(() => {
+    expect ask_at(0s, "once a 1") == early_ids(672, 672)
+    simulate(() => {
+      send_sigterm()
+      start([])
+      _ = send("ann", "t once b 1")
+      send_sigterm()
+      start([])
+    })
+
+    if each(false, true) { kill() } else { power_loss() }
+    start([])
+    expect ask_at(1m, "find a", "bo") == early_ids(672, 672)
+  })
+}
+
 // A run of the server, which may hold one more key.
 data Run { adds_key: Bool, is_killed: Bool }
 type Runs = List<Run> where 1 <= it.size <= 4
