@@ -1291,6 +1291,41 @@ test "a renewal that a full disk refused doesn't keep its key" {
   })
 }
 
+test "the answers for a key agree after its renewal fails and another key is saved" {
+  with_keys("--keep 3s", () => {
+    first = early_ids(672, 672)
+    expect ask_at(0s, "once a 1") == first
+    wait(2200ms)
+    set_disk_fault(:error)
+    expect ask_at(2300ms, "renew a 604800") == "error unavailable"
+    wait(1900ms)
+    set_disk_fault(:ok)
+    wait(each(0s, 3s))
+
+    expect ask_at(7300ms, "once b 1") == "ids 1061577534157647872 1061577534157647872"
+    requests = ["find a", "renew a 604800", "once a 2", "find a"]
+    replies = requests.map(request => ask_at(7300ms, request))
+    second = "ids 1061577534157647873 1061577534157647874"
+    expect replies == [first, "until 2027-01-15T09:30:07.300Z", "error conflict", first]
+      or replies == ["unknown", "unknown", second, second]
+    power_loss()
+    start([])
+    expect ask_at(8s, "find a") == replies[3]
+  })
+}
+
+test "a key that's called unknown while its renewal waits for the disk doesn't get its batch back" {
+  with_key_about_to_lapse(() => {
+    reply = during_sync("renew a 1", () => {
+      expect ask_at(1s, "find a") == "unknown"
+      expect ask_at(1s, "once a 1") == "error unavailable"
+    })
+
+    expect reply == until("09:30:01.000")
+    expect ask_at(5s, "once a 1") == "ids 1061577524510748672 1061577524510748672"
+  })
+}
+
 test "renewals share the room to wait for the disk" {
   scenarios.run(main_with_64_mib, autostart: false, () => {
     set_up_data()
