@@ -1443,6 +1443,80 @@ test "keys follow the tickets' rules through any requests, jumps and crashes" (
   })
 }
 
+// ## Any history of a key on a bad disk
+
+table Health | fault: scenarios.DiskFault {
+  sound      | :ok
+  full       | :full
+  failing    | :error
+  slow       | :slow(2s)
+  hanging    | :slow(7s)
+}
+
+table Ask       | request: Str {
+  once          | "once a 1"
+  renew_briefly | "renew a 1"
+  renew         | "renew a 600"
+  other_key     | "once b 1"
+}
+
+type Tenths = Int where 1 <= it <= 25
+
+// After a pause, the disk changes, and a request is sent without waiting for earlier ones.
+data Step { pause: Tenths, disk: Health, ask: Ask }
+type Steps = List<Step> where it.size <= 6
+
+data Exchange { request: Text, sent: Moment, answered: Moment, reply: Text }
+
+fn exchange(caller: Str, request: Str) -> Exchange {
+  sent = server_time()
+  reply = send(caller, "t {request}")
+  Exchange { request, sent, answered: server_time(), reply }
+}
+
+test "whatever the disk does, once a held key is called unknown, its batch never comes back" (
+  steps: Steps,
+) {
+  set_time_limit(120s)
+  first = Step { pause: 10, disk: each(Health.all), ask: each(Ask.renew_briefly, :renew) }
+  all_steps = [first].list() + steps
+  with_keys("--keep 2s", () => {
+    given = exchange("ann", "once a 1")
+    requests = tasks.map_index(all_steps.size, i => {
+      step = all_steps[i]
+      wait(100ms * all_steps[..i + 1].sum(earlier => earlier.pause))
+      set_disk_fault(step.disk.fault, optional: true)
+      (asked, found) = tasks.all(
+        () => exchange("caller-{i}", step.ask.request),
+        () => List.filled_by(4, _ => exchange("watcher-{i}", "find a")),
+      )
+
+      found + [asked]
+    })
+
+    var history = [given].list() + requests.flat_map(exchanges => copy exchanges)
+    set_disk_fault(:ok)
+    history.push(exchange("ann", "find a"))
+    if Sim.below(2) == 0 {
+      power_loss()
+      start([])
+    }
+
+    for request in ["once c 1", "find a", "once a 1", "find a"] {
+      history.push(exchange("bo", request))
+    }
+
+    history.retain(asked => asked.request.words().has("a"))
+    for told in history.filter(told => told.reply.starts_with("t ids ")) {
+      for gone in history.filter(
+        gone => gone.reply == "t unknown\n" and gone.sent >= told.answered
+      ) {
+        expect not history.any(later => later.sent >= gone.answered and later.reply == told.reply)
+      }
+    }
+  })
+}
+
 // ## Options
 
 test "the limit is a second unless it's set" {
