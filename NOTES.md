@@ -21,6 +21,7 @@ None.
 15. Renewing never issues an identifier, and never changes a key's batch.
 16. No number of keys stops the server, or costs me a key that I was given.
 17. A crash or a power failure alone never gets my working folder refused.
+18. Once my key has been held and is then called `unknown`, its old batch never comes back, unless the clock is set back.
 
 ## Other rules
 - New batches are in the order that the server read their requests. Replies to requests that overlap may arrive in another order.
@@ -45,7 +46,7 @@ None.
 - While a new key is being saved, `find` and `renew` say `unknown`, and the key counts toward `--max-keys`. That goes on after `unavailable`, until the store knows whether it was saved.
 - A `once` whose new key is being saved waits for the disk too, even if it then gets `conflict`.
 - Lapsed keys are cleared within about a second, 200 to a write. After a failed write, clearing pauses for 15 s.
-- Requests with one key that overlap never get different batches. So a key that lapses while it or its renewal is being saved isn't treated as new until they've all been answered.
+- Requests with one key that overlap never get different batches. So a key that lapses while it or its renewal is being saved isn't treated as new until they've all been answered. A `once` shares their batch meanwhile, or gets `unavailable` if the lapsed key has been called `unknown`.
 - A renewal is in time if the key is held when the server reads it. If the old end passes while it's being saved, the key still counts toward `--max-keys`, `find` still gives its batch, and it can be renewed again. A `once` for it then waits until that renewal is on disk. That goes on after `unavailable`, until the store knows whether it was saved.
 - A renewal that leaves the end where it was still waits for the writes before it.
 - If `--keep` left a key's end inside a millisecond, a renewal moves it up to a whole one, so that `until` is exact. An end after the year 9999 is written as that year's last millisecond.

@@ -3,12 +3,14 @@
 // later end.
 must only panic explicitly
 
+import ./issuer { Batch }
 import ./key_table
 import ./keys { Entry, Key, MaxKeys }
 
 // What a request finds for its key. Nobody may be shown the batch of one that's `saving`. If it's
-// `renewing`, its batch is on disk, but with an end that has passed, and a later one is on its way.
-pub type Standing = saved(Entry) | renewing(Entry) | saving(Entry) | new
+// `renewing`, its batch was saved, but with an end that has passed, and a later one is on its way.
+// If it's `ending`, it has lapsed and been called unknown, while requests still wait for its batch.
+pub type Standing = saved(Entry) | renewing(Entry) | saving(Entry) | ending | new
 
 // The key's entry, if it's held and its batch may be shown.
 pub fn Standing.held(self, now: Moment) -> Entry? {
@@ -24,6 +26,9 @@ pub type Stage = unsaved | in_doubt | saved
 pub data Save {
   entry: Entry,
   shown: Entry? = none,  // what the store had for its key, when they were last compared
+  // The last batch that a request found saved under the key. The store may have cleared it since.
+  saved_batch: Batch? = none,
+  ended_batch: Batch? = none,  // the last one that was called unknown after its end
   requests: Int = 0,
   stage: Stage = :unsaved,
 }
@@ -44,7 +49,10 @@ pub fn Saves.size(self) -> Size { @by_key.size }
 // `saved` is the entry that the store shows for a key, and `ongoing` is its save, if it has one.
 pub fn standing(now: Moment, saved: Entry?, ongoing: Save?) -> Standing {
   claim if result is :saved(entry) { saved == entry }
-  claim if result is :renewing(entry) { ongoing?.entry == entry and saved?.batch == entry.batch }
+  claim if result is :renewing(entry) {
+    ongoing is some(save) and save.entry == entry and has_saved_batch(save, saved)
+  }
+
   claim if result is :saving(entry) { ongoing?.entry == entry }
 
   // **Repeats.** A held key is answered from the store, unless another batch is to replace it.
@@ -54,12 +62,28 @@ pub fn standing(now: Moment, saved: Entry?, ongoing: Save?) -> Standing {
     result == :saved(entry)
   }
 
-  // **Renewals.** A key doesn't lapse while a later end is on its way to the disk.
-  claim if saved is some(entry)
-      and ongoing is some(save)
-      and save.entry.batch == entry.batch
-      and entry.end <= now < save.entry.end {
+  // **Renewals.** A key doesn't lapse while a later end is on its way to the disk or in doubt, even
+  // if its old entry has been cleared.
+  claim if ongoing is some(save)
+      and has_saved_batch(save, saved)
+      and (saved is not some(entry) or entry.end <= now)
+      and now < save.entry.end {
     result == :renewing(save.entry)
+  }
+
+  // **Ending.** A batch that has lapsed and been called unknown isn't offered to anyone again.
+  claim if ongoing is some(save)
+      and save.ended_batch == save.entry.batch
+      and save.entry.end <= now
+      and (saved is not some(entry) or entry.end <= now) {
+    result is :ending | :new
+  }
+
+  claim if result is :ending {
+    ongoing is some(save)
+      and save.requests != 0
+      and save.entry.end <= now
+      and save.ended_batch == save.entry.batch
   }
 
   // A key is new from its end on, but never while a request is still waiting for it.
@@ -75,9 +99,36 @@ pub fn standing(now: Moment, saved: Entry?, ongoing: Save?) -> Standing {
 
   // Requests that overlap share a batch, even if it lapses meanwhile. An older entry is ignored,
   // since it's about to be replaced, though a clock that's set back would make it look held.
-  if save.requests == 0 and not save.entry.is_held(now) { return :new }
+  if not save.entry.is_held(now) {
+    if save.requests == 0 { return :new }
+    if save.ended_batch == save.entry.batch { return :ending }
+  }
+
   if saved == save.entry { return :saved(save.entry) }
-  if has_batch { :renewing(save.entry) } else { :saving(save.entry) }
+  was_saved = has_batch or save.saved_batch == save.entry.batch
+  if was_saved { :renewing(save.entry) } else { :saving(save.entry) }
+}
+
+spec fn has_saved_batch(save: Save, saved: Entry?) -> Bool {
+  saved?.batch == save.entry.batch or save.saved_batch == save.entry.batch
+}
+
+// Whether no key's save has gained a `saved_batch`, which callers may be shown.
+spec fn adds_no_saved_batch(before: Saves, after: Saves) -> Bool {
+  every key: Key {
+    if after.by_key.get(key)?.saved_batch is some(batch) {
+      before.by_key.get(key)?.saved_batch == batch
+    }
+  }
+}
+
+// Notes that a caller is being told that the key is unknown.
+pub fn Saves.call_unknown(edit self, now: Moment, key: Key) {
+  claim adds_no_saved_batch(old self, self)
+
+  if edit @by_key.get(key) is some(save) and not save.entry.is_held(now) {
+    save.ended_batch = save.entry.batch
+  }
 }
 
 // Whether another key may be held. Those that are being saved count too, or a burst could go past
@@ -89,6 +140,8 @@ pub fn Saves.has_room(
   saved: key_table.Table,
   edits: Int,
 ) -> Bool {
+  claim adds_no_saved_batch(old self, self)
+
   room = max_keys - key_table.count_held(saved, now)
   if room <= 0 { return false }
   if @by_key.size < room { return true }
@@ -116,14 +169,23 @@ fn Saves.catch_up(edit self, saved: key_table.Table) {
 // Notes that a request is waiting for that entry to be saved, where the store now has `shown`. Of
 // renewals that overlap, it keeps track of the one with the latest end.
 pub fn Saves.begin(edit self, key: Key, entry: Entry, shown: Entry?) {
+  // Only the store's word makes a batch count as saved, and only under that key.
+  claim @by_key.get(key)?.saved_batch == (shown?.batch else (old @by_key).get(key)?.saved_batch)
+  claim every other: Key {
+    other == key or @by_key.get(other) == (old @by_key).get(other)
+  }
+
   edit save = @by_key.get_or_insert(key, Save { entry })
   if save.stage is :saved and entry.outlasts(save.entry) { save.stage = :unsaved }
   if not save.entry.outlasts(entry) { save.entry = entry }
   save.shown = shown
+  if shown is some(found) { save.saved_batch = found.batch }
   save.requests += 1
 }
 
 pub fn Saves.finish(edit self, key: Key, outcome: Outcome) {
+  claim adds_no_saved_batch(old self, self)
+
   edit save = @by_key.get(key) else panic("a save lasts until its requests have finished")
   save.requests -= 1
   match outcome {
@@ -150,6 +212,8 @@ pub fn Saves.unsettled(self) -> Int? {
 // Leaves those saves to the store. Call it once a change that began after `unsettled` has been
 // saved. It does nothing if there's been a new doubt since, which that change may not have seen.
 pub fn Saves.settle(edit self, mark: Int) {
+  claim adds_no_saved_batch(old self, self)
+
   if @doubts == mark { @by_key.retain((_, save) => save.requests > 0) }
 }
 

@@ -90,7 +90,20 @@ test "a key that's being renewed is answered from the store until its old end, a
   expect saves.standing(at(110) - 1us, "a", entry_at(100)) == :saved(entry_at(100))
   expect saves.standing(at(110), "a", entry_at(100)) == :renewing(renewed_until(200))
   expect saves.standing(at(110), "a", renewed_until(200)) == :saved(renewed_until(200))
-  expect saves.standing(at(110), "a", none) == :saving(renewed_until(200))
+  expect saves.standing(at(110), "a", none) == :renewing(renewed_until(200))
+}
+
+test "a batch that's called unknown after its end isn't shared again, but the key's next one is" {
+  var saves = Saves()
+  saves.begin("a", renewed_until(200), entry_at(100))
+  saves.call_unknown(at(200), "a")
+  expect saves.standing(at(200), "a", each(none, entry_at(100), renewed_until(200))) == :ending
+  saves.finish("a", :unknown)
+  expect saves.standing(at(200), "a", none) == :new
+
+  saves.begin("a", entry_at(200), none)
+  saves.call_unknown(at(200), "a")
+  expect saves.standing(at(each(200, 300)), "a", none) == :saving(entry_at(200))
 }
 
 test "a renewal that the store refused doesn't keep its key" {

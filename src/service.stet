@@ -12,7 +12,17 @@ import ./reservation { database }
 import ./search
 
 pub shared port Batches = Issuer { issue }
-pub shared port Pending = Saves { save_for, size, has_room, begin, finish, unsettled, settle }
+
+pub shared port Pending = Saves {
+  save_for,
+  size,
+  has_room,
+  call_unknown,
+  begin,
+  finish,
+  unsettled,
+  settle,
+}
 
 // A request that waits longer than this for the disk gets no reply. Until then, a shutdown doesn't
 // cut it off.
@@ -95,6 +105,7 @@ spec fn settles(standing: Standing, count: Count, hint: Id?, reply: Reply) -> Bo
   match standing {
     :saved(entry) => repeats(entry, count, hint, reply)
     :saving(_) | :renewing(_) => reports_save(count, hint, reply)
+    :ending => reply == :error(:unavailable)
     :new => (last Pending.has_room returned false and reply == :error(:full))
       or (last has_memory_for_key returned false and reply == :error(:unavailable))
       or (last Batches.issue returned decision
@@ -189,9 +200,18 @@ fn answer(socket: net.Socket, limits: Limits, datagram: Datagram) {
     }
   }
 
-  // With a key, it only has a batch that the store has saved under that key.
+  // With a key, it only has a batch that the store has saved under that key. The store may have
+  // shown that to an earlier request, whose renewal is still to be settled.
   claim before protocol.format(_, sent) {
-    if sent is :ids(batch) and key_in(datagram) is some(key) { reservation.has_saved(key, batch) }
+    if sent is :ids(batch) and key_in(datagram) is some(key) {
+      reservation.has_saved(key, batch)
+        or (last Pending.save_for(key) returned save and save?.saved_batch == batch)
+    }
+  }
+
+  claim before Pending.begin(key, _, shown) {
+    last saved_state.Database<reservation.State>.state returned saved
+      and shown == saved.entries.row(key)
   }
 
   // **Renewals.** An end is only told once the store has saved it, with the batch that the key was
@@ -210,7 +230,7 @@ fn answer(socket: net.Socket, limits: Limits, datagram: Datagram) {
   }
 
   // **Keys.** Only a new key that there's room and memory for gets a batch from the issuer.
-  claim never uses Pending except [look_up, has_room, has_memory_for_key, save]
+  claim never uses Pending except [look_up, has_room, has_memory_for_key, call_unknown, save]
   claim before Pending.has_room(now, max_keys, _, _) {
     max_keys == limits.max_keys and last look_up returned (time, _) and now == time
   }
@@ -293,6 +313,9 @@ fn batch_once(key: Key, count: Count, hint: Id?, limits: Limits) -> Reply {
   entry = match standing {
     :saved(found) => return reply_with(found, count, hint)
     :saving(found) | :renewing(found) => found
+
+    // Its old batch mustn't come back, and requests that overlap mustn't get different ones.
+    :ending => return :error(:unavailable)
     :new if not has_room(now, limits.max_keys) => return :error(:full)
     :new if not has_memory_for_key() => return :error(:unavailable)
     :new => match ask_issuer(count, hint) {
@@ -311,18 +334,23 @@ fn reply_with(entry: Entry, count: Count, hint: Id?) -> Reply {
 
 fn find(key: Key) -> Reply {
   (now, standing) = look_up(key)
-  if standing.held(now) is some(entry) { :ids(entry.batch) } else { :unknown }
+  if standing.held(now) is some(entry) { :ids(entry.batch) } else { call_unknown(now, key) }
 }
 
 // Even a renewal that adds no time goes through the store, since a clearing that's still being
 // written may have taken the key, just before the clock was set back.
 fn renew(key: Key, seconds: Seconds) -> Reply {
   (now, standing) = look_up(key)
-  held = standing.held(now) else return :unknown
+  held = standing.held(now) else return call_unknown(now, key)
   saved = save(key, held.renewed(now, seconds)) else return :error(:unavailable)
 
   // If the clock leapt ahead meanwhile, the key may have lapsed and taken another batch.
   if saved.batch == held.batch { :until(saved.end) } else { :unknown }
+}
+
+fn call_unknown(now: Moment, key: Key) -> Reply {
+  Pending.call_unknown(now, key)
+  :unknown
 }
 
 // Returns the time, and the key's standing at that time.
