@@ -1007,6 +1007,20 @@ test "once the disk is back, keys that were in doubt are held or take up no room
   })
 }
 
+test "keys that weren't saved give up their room within 3 s of the disk being well" {
+  with_keys("--max-keys 3", () => {
+    expect ask_at(0s, "once a 1") == early_ids(672, 672)
+    set_disk_fault(:error)
+    replies = tasks.map(["b", "c"], key => ask_at(0s, "once {key} 1", key))
+    expect replies.all(reply => reply == "error unavailable")
+    wait(9900ms)
+    set_disk_fault(:ok)
+    wait(3s)
+    expect ask_at(13s, "once d 1").starts_with("ids ")
+      or ["b", "c"].all(key => ask_at(13s, "find {key}").starts_with("ids "))
+  })
+}
+
 // ## Renewing keys
 
 // The reply for a key that ends at that time of day, on 2027-01-08.
