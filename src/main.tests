@@ -1021,6 +1021,35 @@ test "keys that weren't saved give up their room within 3 s of the disk being we
   })
 }
 
+type Outage = Int where 0 <= it <= 40_000  // in milliseconds
+
+test "3 s after any outage, just the keys that are held take room, and the log is still short" (
+  outage: Outage,
+) {
+  set_time_limit(120s)
+  later_fault = each(scenarios.DiskFault.error, :full)
+  with_keys("--keep 1h --max-keys 4", () => {
+    // Two old keys end during the outage or after it. One is being renewed.
+    for key in ["old", "renewed"] { expect ask_at(-1h, "once {key} 1").starts_with("ids ") }
+    begins = each(-1s, -10m)
+    set_clock(begins)
+    since = checkpoint()
+    set_disk_fault(:error)
+    requests = ["once a 1", "once b 1", "renew renewed 600"]
+    replies = tasks.map_index(3, i => ask_at(begins, requests[i], "caller-{i}"))
+    expect replies.all(reply => reply == "error unavailable")
+    set_disk_fault(later_fault, optional: true)
+    wait(1ms * outage)
+    set_disk_fault(:ok)
+    wait(3s)
+
+    expect since.log_lines().size < 15
+    held = ["old", "renewed", "a", "b"].count(key => send("bo", "t find {key}") != "t unknown\n")
+    added = ["c", "d", "e", "f"].count(key => batch_in(send("bo", "t once {key} 1")) is not none)
+    expect held + added == 4
+  })
+}
+
 // ## Renewing keys
 
 // The reply for a key that ends at that time of day, on 2027-01-08.
