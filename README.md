@@ -50,7 +50,7 @@ A key names what you're numbering, so that a retry or a job that's redone gets t
 
 - **`--keep TIME`** is 24h by default. A key is held until the clock reaches the time in its batch plus that, and is treated as new from then on. Neither asking again nor a restart with another `--keep` moves that end.
 - **`renew`** moves one held key's end later, whatever `--keep` is. It never brings it nearer, so TIME may be further off than you asked for. Anyone may renew a key, as often as they like, even while the server is `full` or `next` has to wait. The end is on disk before you're told it. After `unavailable`, or no reply, the key may be renewed or not, so ask again. It's held while that's in doubt. A key that has lapsed isn't brought back.
-- **`--max-keys N`** is from 1 to 1,000,000, and 100,000 by default. No key is dropped to make room, even on a restart with a lower number. Lapsed keys don't count, and are cleared in the background.
+- **`--max-keys N`** is from 1 to 1,000,000, and 100,000 by default. No key is dropped to make room, even on a restart with a lower number. Lapsed keys don't count, and are cleared in the background. Keys that a bad disk failed to save give up their room within 3 s of its being well.
 
 Their limits:
 - **A key belongs to one server, so always send it to the same one, even after a wait.** Another server would give it another batch.
@@ -120,7 +120,7 @@ So every new batch sorts after all that earlier runs sent. Each of those steps i
 - `until` is only sent once that end is saved under the key, with the batch that the key already had.
 - That end is never nearer than the old one, or than SECONDS from the clock's millisecond. The renewal adds no more time than that, apart from rounding up to a millisecond.
 - `renew` never issues an identifier.
-- Where `find` would say `unknown`, so does `renew`, and it saves nothing. A held key gets `until`, unless the server can't save, or the key has another batch by then.
+- Where `find` would say `unknown`, so does `renew`, and it saves nothing. A held key gets `until`, unless the server can't save or has no memory to, or the key has another batch by then.
 
 While a key or its renewal is being saved, or is in doubt after `unavailable`, the answers for it also depend on a list in memory, which is only tested. It's proved that a key stays held while its renewal is on that list, up to the renewal's end, even if its old entry is cleared from the disk. It's also proved that the list only calls a batch saved if the store has shown it under that key.
 
@@ -145,7 +145,7 @@ While a key or its renewal is being saved, or is in doubt after `unavailable`, t
 - That keys and their renewals are there after a restart, under the same simulated failures, and after the built server is killed with 100,000 of them.
 - The list of keys that are being saved, which is in memory. It's what lets overlapping requests share one batch without issuing another, and it has to keep each batch under its own key for nobody else to be given it. It's also what keeps a key's batch and its room if the old end passes while a renewal is being saved.
 - That a `once` for a lapsed key gets its new batch, and that the old one never comes back after `unknown`. The tests generate overlapping requests on a disk that fills, fails and hangs.
-- Counting the keys that are held, once each, and so when the reply is `full`.
+- Counting the keys that are held, once each, and so when the reply is `full`, and how soon unsaved keys give up their room.
 - That keys can't use up the memory. Only the formula for how many fit is proved. The built server is filled at 16M, and kept under load while its keys lapse. slow/limits.py has longer runs, which the gate leaves out.
 - That lapsed keys are cleared. Their effect on memory, disk and other requests' speed was measured by hand.
 - Receiving datagrams, dropping those that are too long, handing each to the proved code once with the right `--keep` and `--max-keys`, and that a reply really leaves. It doesn't if its request has taken over 5 s.

@@ -10,21 +10,21 @@ const keys_per_change = 200
 // It looks again this often, and doesn't sleep until the next key's end, since the clock may jump.
 const interval = 1s
 
-// The store logs each write that a full disk refuses, so it's slower to try again after a failure.
+// The store logs each write that a full disk refuses, so clearing is slower to try again.
 const retry_interval = 15s
 
 // A shutdown lets a change finish, as it does a request's.
 const change_timeout = 5s
 
 // Returns when it's canceled.
-pub fn run() {
+pub fn run() { _ = tasks.all(keep_clearing, keep_settling) }
+
+fn keep_clearing() {
   var pause = interval, limit: Size = keys_per_change
   while tasks.sleep(pause) is :woke {
     limit = min(limit + 1, keys_per_change)
-
-    // Work is stopped when memory runs out, and outside a task of its own, that ends the server.
-    // A change needs memory for each key that it clears, so it then starts again with fewer.
-    pause = tasks.uncanceled(change_timeout, () => tasks.isolated(() => tidy_some(limit))) catch _ {
+    pause = run_apart(() => clear_some(limit)) catch _ {
+      // A change needs memory for each key that it clears, so it starts again with fewer.
       limit = 0
       interval
     }
@@ -32,13 +32,27 @@ pub fn run() {
 }
 
 // Returns how long to pause before the next round.
-fn tidy_some(limit: Size) -> Duration {
-  unsettled = Pending.unsettled()
-  if unsettled is none and key_table.lapsed(database.state().entries, Clock.now(), 1).is_empty() {
-    return interval
-  }
-
+fn clear_some(limit: Size) -> Duration {
+  if key_table.lapsed(database.state().entries, Clock.now(), 1).is_empty() { return interval }
   cleared = reservation.clear_lapsed(limit) catch _ { return retry_interval }
-  if unsettled is some(mark) { Pending.settle(mark) }
   if cleared == limit { 1ms } else { interval }
+}
+
+// Keys in doubt take up room, so this doesn't pause for longer after a failure. It needn't, since a
+// change that clears nothing writes nothing for the store to log.
+fn keep_settling() {
+  while tasks.sleep(interval) is :woke {
+    run_apart(settle) catch _ {}
+  }
+}
+
+fn settle() {
+  mark = Pending.unsettled() else return
+  _ = reservation.clear_lapsed(0) catch _ { return }
+  Pending.settle(mark)
+}
+
+// Work is stopped when memory runs out, and outside a task of its own, that would end the server.
+fn run_apart<R: Copy + Owned>(work: concurrent fn() -> R) -> R {
+  tasks.uncanceled(change_timeout, () => tasks.isolated(work))
 }
