@@ -79,7 +79,7 @@ A folder can have more keys than fit, if it was filled under a higher limit or b
 - **Keep the data folder.** It holds the keys and a ceiling, a quarter of a second above the latest batch when it's saved. Nothing above the saved ceiling is sent, and a restart carries on from it.
 - **A folder is only safe to copy or move after a clean shutdown, and any other copy counts as an old one.** Stop the server with SIGTERM, check that it exited with 0, and copy every file. After a crash, first start it on the folder where it is, and stop it in that way. A journal that's cut short after a crash, or is copied without its `state.end`, can look just as a crash may leave it. The server then starts, without its latest keys, and can repeat identifiers. With `state.end`, a copy that lacks what that shutdown noted is refused with 4. Copy it again, and don't remove that file, as the store's message offers.
 - **If the folder is lost, or is an old copy,** set up a new folder with a new number. The server can't recognize an old copy of its folder, or a number that was used before with another folder. The old number is only safe again once the clock has passed all that it issued.
-- **A damaged folder is refused with 4, by `--init` too, and counts as lost.** That includes one whose journal, `state.0` and `state.1`, is gone or empty while `state.end`, `state.repeats` or `state.room` is left. It's left as it is, except that if one journal file is gone and the other is damaged further in, the store adds an empty one.
+- **A damaged folder is refused with 4, by `--init` too.** Unless you can copy it again, it counts as lost. That includes a folder whose journal, `state.0` and `state.1`, is gone or empty while `state.end`, `state.repeats` or `state.room` is left. It's left as it is, except that if one journal file is gone and the other is damaged further in, the store adds an empty one.
 - **Some damage can't be told from a new folder, or from an `--init` that was cut short.** That's a folder that has lost its journal and those three files as well, or whose journal is back to before it had an owner, with `state.end` lost. An earlier build left that if it was started on an emptied journal. A start says that it isn't set up, and `--init` accepts it. So never answer that message with `--init` for a number that has been used.
 - **If a batch was chosen while the clock was far ahead,** callers are told to wait after the clock is put right, until it nears that batch. The way out is to retire that number, and set up a new folder with a new number. Its identifiers will sort before those that were far ahead.
 - **Listen only on a private network.** There's no sign-in or quota, so any caller can use up the server's identifiers for as long as it keeps asking, fill its room for keys, or find or renew another's key.
@@ -122,7 +122,7 @@ So every new batch sorts after all that earlier runs sent. Each of those steps i
 - `renew` never issues an identifier.
 - Where `find` would say `unknown`, so does `renew`, and it saves nothing. A held key gets `until`, unless the server can't save or has no memory to, or the key has another batch by then.
 
-While a key or its renewal is being saved, or is in doubt after `unavailable`, the answers for it also depend on a list in memory, which is only tested. It's proved that a key stays held while its renewal is on that list, up to the renewal's end, even if its old entry is cleared from the disk. It's also proved that the list only calls a batch saved if the store has shown it under that key.
+While a key or its renewal is being saved, or is in doubt after `unavailable`, the answers for it also depend on a list in memory, and how long they stay on it is only tested. It's proved that a key is held while its renewal is on that list, up to the renewal's end, even if its old entry is cleared from the disk. It's also proved that a batch is only sent on the list's word if the store has shown it under that key.
 
 **Setting up**
 - Without `--init`, a run never gives a folder an owner, and doesn't open its socket or issue anything until the store has shown that the folder is its own.

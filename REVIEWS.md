@@ -1,4 +1,5 @@
 # Reviews
+The ticket "Five faults with memory, folders and disks" dealt with bugs 1 to 3, and the owner has settled the rest. README.md has the limits that remain.
 
 ## 2027-01-08, at b50ec14 (after `renew`)
 Two bugs, both seen on the built server, as server 7.

@@ -158,7 +158,7 @@ fn wrong_folder(folder: Path, problem: LogLine = "isn't set up") -> error.Error 
 fn damaged_folder(folder: Path, problem: LogLine) -> error.Error {
   config.exit_error(
     4,
-    "--data {folder} is damaged: {problem}. Identifiers may have been issued from it, so set up a new folder with a new number",
+    "--data {folder} is damaged: {problem}. If it's a copy, copy it again. Otherwise set up a new folder with a new number, since this one may have issued identifiers",
   )
 }
 
