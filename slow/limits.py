@@ -13,7 +13,7 @@ import time
 
 sys.path.insert(0, os.path.join(os.path.dirname(__file__), "..", "test"))
 from harness import ask_many, keep_in_flight, new_key, running, set_up
-from memory import check_any_load
+from load import check_any_load
 
 MOST_KEYS = ["--max-keys", "1000000"]
 
