@@ -7,8 +7,8 @@ import tasks
 import time
 import server/scenarios {
   becomes_true, check_concurrent, checkpoint, kill, move_clock, power_loss, read_file_bytes,
-  remove_file, run_command, send_sigterm, set_disk_fault, start, stored_rows, udp_connect_to, wait,
-  write_bytes, write_file,
+  remove_file, run_command, send_sigterm, set_disk_fault, start, start_command, stored_rows,
+  udp_connect_to, wait, write_bytes, write_file,
 }
 import ./ids
 import ./issuer { Batch, Count }
@@ -128,6 +128,16 @@ test "a span's nanoseconds decide whether it has the identifiers just before the
       == "t range 0000000000000000000 0000000000004194303\n"
     expect send("ann", "t bounds {second}.000000999Z {second}.001Z") == "t empty\n"
     expect send("ann", "t bounds {second}.0000002Z {second}.0000001Z") == "t error bad_span\n"
+  })
+}
+
+test "a span's times may have any offset, and its bounds take in every server" {
+  with_server(() => {
+    expect send("ann", "t bounds 2027-01-08T10:30:00+01:00 2027-01-08T04:30:00.001-05:00")
+      == "t range 1061577503539200000 1061577503543394303\n"
+    expect send("ann", "t decode 1061577503539200000") == "t parts 2027-01-08T09:30:00.000Z 0 0\n"
+    expect send("ann", "t decode 1061577503543394303")
+      == "t parts 2027-01-08T09:30:00.000Z 1023 4095\n"
   })
 }
 
@@ -657,6 +667,32 @@ test "a key that lapsed is new, and only has its latest batch if the clock is th
 
     expect ask_at(0s, "find a") == latest and ask_at(0s, "once a 2") == latest
     expect ask_at(0s, "once a 1") == "error conflict"
+  })
+}
+
+test "a key that has to wait isn't held, and one that's held doesn't wait" {
+  with_keys("--max-ahead 0s --keep 1s", () => {
+    expect ask_at(0s, "next 1") == early_ids(672, 672)
+    expect ask_at(0s, "once a 4096") == "wait 1 server"
+    expect ask_at(0s, "find a") == "unknown"
+
+    batch = "ids 1061577503543422976 1061577503543427071"
+    expect ask_at(1ms, "once a 4096") == batch
+    expect ask_at(1ms, "once b 1") == "wait 1 server"
+    expect ask_at(1ms, "once a 4096") == batch
+    expect ask_at(1000ms, "find a") == batch
+    expect ask_at(1001ms, "find a") == "unknown"
+  })
+}
+
+test "a key may be one of the protocol's words" {
+  with_keys(() => {
+    expect ask_at(0s, "once after 1 after 0") == early_ids(672, 672)
+    expect ask_at(0s, "once next 2") == early_ids(673, 674)
+    expect ask_at(0s, "find after") == early_ids(672, 672)
+    expect ask_at(0s, "once after 1") == "error conflict"
+    expect ask_at(0s, "once after after 1") == "error bad_request"
+    expect ask_at(0s, "renew next 1") == "until 2027-01-09T09:30:00.000Z"
   })
 }
 
@@ -1678,6 +1714,30 @@ test "a start needs --listen" {
   })
 }
 
+test "a server whose port is taken exits with 1, and can then start on another" {
+  with_server(() => {
+    expect run_command("--init --server 8 --data other").exit_code == 0
+    refused = run_command("--listen 127.0.0.1:8090 --server 8 --data other")
+    expect refused.exit_code == 1 and refused.stdout == ""
+    expect ids.unpack(get_batch("ann", "t next 1").first).server == 7
+
+    _second = start_command("--listen 127.0.0.1:8091 --server 8 --data other")
+    wait(1s)
+    udp_connect_to("bo", 8091)
+    reply = write_bytes("bo", "t next 1", 5s).bytes().utf8_lossy()
+    expect batch_in(reply) is some(batch) and ids.unpack(batch.first).server == 8
+  })
+}
+
+test "where the folder is an ordinary file, a start exits with 2 and --init with 1" {
+  with_machine(() => {
+    write_file("data", "not a folder")
+    expect run_command(start_data).exit_code == 2
+    expect run_command("--init --server 7 --data data").exit_code == 1
+    expect contents_of("data") == "not a folder"
+  })
+}
+
 // ## Setting up
 
 // Starts a server that has to exit with 2 before it listens, and say that it needs --init.
@@ -1999,6 +2059,25 @@ test "a folder that was killed has its keys, and one that's cut after a clean sh
       cut_journal(end_of_a)
       expect run_command(start_data).exit_code == 4
     }
+  })
+}
+
+test "a folder that's shut down cleanly after a crash can be copied, with its keys and ceiling" {
+  with_keys(() => {
+    expect ask_at(0s, "once a 1 after {hint_at_900ms}") == ids_at_900ms
+    expect ask_at(0s, "renew a 604800") == "until 2027-01-15T09:30:00.000Z"
+    kill()
+    start([])
+    since = checkpoint()
+    send_sigterm()
+    expect since.exit_codes() == [0]
+
+    for (name, contents) in files_in_data() { write_file("copy/{name}", contents) }
+    start_on("copy")
+    expect ask_at(0s, "find a") == ids_at_900ms
+    expect ask_at(0s, "renew a 1") == "until 2027-01-15T09:30:00.000Z"
+    expect ask_at(0s, "next 1") == "wait 151 server"
+    expect ask_at(151ms, "next 1") == "ids 1061577508366872576 1061577508366872576"
   })
 }
 

@@ -32,16 +32,21 @@ def start_server(memory=None, log=None, **options):
 
 
 @contextlib.contextmanager
-def running(**options):
-    """Runs a server that has to stay up until the block ends, and then kills it."""
+def running(shuts_down=False, **options):
+    """Runs a server that has to stay up until the block ends. It's then killed, or with
+    `shuts_down` it's sent SIGTERM, and has to exit with 0."""
     server = start_server(**options)
     try:
         yield server
     finally:
-        exit_code = server.poll()
-        server.kill()
-        server.wait()
-        assert exit_code is None, f"the server exited with {exit_code}"
+        try:
+            assert server.poll() is None, f"the server exited with {server.returncode}"
+            if shuts_down:
+                server.terminate()
+                assert server.wait(timeout=10) == 0, "the server didn't stop cleanly"
+        finally:
+            server.kill()
+            server.wait()
 
 
 def new_key():
