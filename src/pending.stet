@@ -17,25 +17,25 @@ pub fn Standing.held(self, now: Moment) -> Entry? {
   if self is :saved(entry) | :renewing(entry) and entry.is_held(now) { entry } else { none }
 }
 
-// How a request's wait for the disk ended. After `unknown`, the store may yet save its entry.
-pub type Outcome = saved(Entry) | refused | unknown
+// How a request's wait for the disk ended. After `in_doubt`, the store may yet save its entry.
+pub type Outcome = written(Entry) | refused | in_doubt
 
-pub type Stage = unsaved | in_doubt | saved
+pub type Stage = writing | doubted | confirmed
 
 // It lasts while any requests wait for it, and after that for as long as it's in doubt.
 pub data Save {
   entry: Entry,
   shown: Entry? = none,  // what the store had for its key, when they were last compared
   // The last batch that a request found saved under the key. The store may have cleared it since.
-  saved_batch: Batch? = none,
-  ended_batch: Batch? = none,  // the last one that was called unknown after its end
+  stored_batch: Batch? = none,
+  unknown_batch: Batch? = none,  // the last one that was called unknown after its end
   requests: Int = 0,
-  stage: Stage = :unsaved,
+  stage: Stage = :writing,
 }
 
 pub type Saves {
   by_key: Map<Key, Save> = Map(),
-  doubts: Int = 0,  // how many outcomes have ever been unknown
+  doubts: Int = 0,  // how many outcomes have ever been in doubt
   // how far the store's table had got when these were last compared with it
   edits_seen: Int? = none,
 }
@@ -46,17 +46,17 @@ pub fn Saves.save_for(self, key: Key) -> Save? { @by_key.get(key) }
 
 pub fn Saves.size(self) -> Size { @by_key.size }
 
-// `saved` is the entry that the store shows for a key, and `ongoing` is its save, if it has one.
-pub fn standing(now: Moment, saved: Entry?, ongoing: Save?) -> Standing {
-  claim if result is :saved(entry) { saved == entry }
+// `in_store` is the entry that the store shows for a key, and `ongoing` is its save, if it has one.
+pub fn standing(now: Moment, in_store: Entry?, ongoing: Save?) -> Standing {
+  claim if result is :saved(entry) { in_store == entry }
   claim if result is :renewing(entry) {
-    ongoing is some(save) and save.entry == entry and has_saved_batch(save, saved)
+    ongoing is some(save) and save.entry == entry and has_stored_batch(save, in_store)
   }
 
   claim if result is :saving(entry) { ongoing?.entry == entry }
 
   // **Repeats.** A held key is answered from the store, unless another batch is to replace it.
-  claim if saved is some(entry)
+  claim if in_store is some(entry)
       and now < entry.end
       and (ongoing is not some(save) or save.entry.batch == entry.batch) {
     result == :saved(entry)
@@ -65,17 +65,17 @@ pub fn standing(now: Moment, saved: Entry?, ongoing: Save?) -> Standing {
   // **Renewals.** A key doesn't lapse while a later end is on its way to the disk or in doubt, even
   // if its old entry has been cleared.
   claim if ongoing is some(save)
-      and has_saved_batch(save, saved)
-      and (saved is not some(entry) or entry.end <= now)
+      and has_stored_batch(save, in_store)
+      and (in_store is not some(entry) or entry.end <= now)
       and now < save.entry.end {
     result == :renewing(save.entry)
   }
 
   // **Ending.** A batch that has lapsed and been called unknown isn't offered to anyone again.
   claim if ongoing is some(save)
-      and save.ended_batch == save.entry.batch
+      and save.unknown_batch == save.entry.batch
       and save.entry.end <= now
-      and (saved is not some(entry) or entry.end <= now) {
+      and (in_store is not some(entry) or entry.end <= now) {
     result is :ending | :new
   }
 
@@ -83,84 +83,84 @@ pub fn standing(now: Moment, saved: Entry?, ongoing: Save?) -> Standing {
     ongoing is some(save)
       and save.requests != 0
       and save.entry.end <= now
-      and save.ended_batch == save.entry.batch
+      and save.unknown_batch == save.entry.batch
   }
 
   // A key is new from its end on, but never while a request is still waiting for it.
-  claim if ongoing is none and (saved is not some(entry) or now >= entry.end) { result == :new }
+  claim if ongoing is none and (in_store is not some(entry) or now >= entry.end) { result == :new }
   claim if ongoing is some(save) and save.requests > 0 { result != :new }
 
   save = ongoing else {
-    return if saved is some(entry) and entry.is_held(now) { :saved(entry) } else { :new }
+    return if in_store is some(entry) and entry.is_held(now) { :saved(entry) } else { :new }
   }
 
-  has_batch = saved?.batch == save.entry.batch
-  if has_batch and saved is some(entry) and entry.is_held(now) { return :saved(entry) }
+  has_batch = in_store?.batch == save.entry.batch
+  if has_batch and in_store is some(entry) and entry.is_held(now) { return :saved(entry) }
 
   // Requests that overlap share a batch, even if it lapses meanwhile. An older entry is ignored,
   // since it's about to be replaced, though a clock that's set back would make it look held.
   if not save.entry.is_held(now) {
     if save.requests == 0 { return :new }
-    if save.ended_batch == save.entry.batch { return :ending }
+    if save.unknown_batch == save.entry.batch { return :ending }
   }
 
-  if saved == save.entry { return :saved(save.entry) }
-  was_saved = has_batch or save.saved_batch == save.entry.batch
+  if in_store == save.entry { return :saved(save.entry) }
+  was_saved = has_batch or save.stored_batch == save.entry.batch
   if was_saved { :renewing(save.entry) } else { :saving(save.entry) }
 }
 
-spec fn has_saved_batch(save: Save, saved: Entry?) -> Bool {
-  saved?.batch == save.entry.batch or save.saved_batch == save.entry.batch
+spec fn has_stored_batch(save: Save, in_store: Entry?) -> Bool {
+  in_store?.batch == save.entry.batch or save.stored_batch == save.entry.batch
 }
 
-// Whether no key's save has gained a `saved_batch`, which callers may be shown.
-spec fn adds_no_saved_batch(before: Saves, after: Saves) -> Bool {
+// Whether no key's save has gained a `stored_batch`, which callers may be shown.
+spec fn adds_no_stored_batch(before: Saves, after: Saves) -> Bool {
   every key: Key {
-    if after.by_key.get(key)?.saved_batch is some(batch) {
-      before.by_key.get(key)?.saved_batch == batch
+    if after.by_key.get(key)?.stored_batch is some(batch) {
+      before.by_key.get(key)?.stored_batch == batch
     }
   }
 }
 
 // Notes that a caller is being told that the key is unknown.
-pub fn Saves.call_unknown(edit self, now: Moment, key: Key) {
-  claim adds_no_saved_batch(old self, self)
+pub fn Saves.note_unknown_reply(edit self, now: Moment, key: Key) {
+  claim adds_no_stored_batch(old self, self)
 
   if edit @by_key.get(key) is some(save) and not save.entry.is_held(now) {
-    save.ended_batch = save.entry.batch
+    save.unknown_batch = save.entry.batch
   }
 }
 
 // Whether another key may be held. Those that are being saved count too, or a burst could go past
-// the limit. `edits` has to change whenever `saved` does.
+// the limit. `edits` has to change whenever `in_store` does.
 pub fn Saves.has_room(
   edit self,
   now: Moment,
   max_keys: MaxKeys,
-  saved: key_table.Table,
+  in_store: key_table.Table,
   edits: Int,
 ) -> Bool {
-  claim adds_no_saved_batch(old self, self)
+  claim adds_no_stored_batch(old self, self)
 
-  room = max_keys - key_table.count_held(saved, now)
+  room = max_keys - key_table.count_held(in_store, now)
   if room <= 0 { return false }
   if @by_key.size < room { return true }
-  if @edits_seen != edits { @catch_up(saved) }
+  if @edits_seen != edits { @catch_up(in_store) }
   @edits_seen = edits
   @by_key.count((_, save) => save.takes_room(now)) < room
 }
 
 // The store counts a key that's being renewed until its old end, and this counts it from then on.
 fn Save.takes_room(self, now: Moment) -> Bool {
-  is_counted = @stage is :saved or (@shown is some(shown) and shown.is_held(now))
+  is_counted = @stage is :confirmed or (@shown is some(shown) and shown.is_held(now))
   @entry.is_held(now) and not is_counted
 }
 
 // The store shows an entry before its requests hear that it's saved, and it mustn't count twice.
-fn Saves.catch_up(edit self, saved: key_table.Table) {
+fn Saves.catch_up(edit self, in_store: key_table.Table) {
   for key, edit save in @by_key {
-    save.shown = saved.get(key)
-    if save.shown == save.entry { save.stage = :saved }
+    save.shown = in_store.get(key)
+    if save.shown == save.entry { save.stage = :confirmed }
   }
 
   @by_key.retain((_, save) => not save.is_over())
@@ -170,32 +170,32 @@ fn Saves.catch_up(edit self, saved: key_table.Table) {
 // renewals that overlap, it keeps track of the one with the latest end.
 pub fn Saves.begin(edit self, key: Key, entry: Entry, shown: Entry?) {
   // Only the store's word makes a batch count as saved, and only under that key.
-  claim @by_key.get(key)?.saved_batch == (shown?.batch else (old @by_key).get(key)?.saved_batch)
+  claim @by_key.get(key)?.stored_batch == (shown?.batch else (old @by_key).get(key)?.stored_batch)
   claim every other: Key {
     other == key or @by_key.get(other) == (old @by_key).get(other)
   }
 
   edit save = @by_key.get_or_insert(key, Save { entry })
-  if save.stage is :saved and entry.outlasts(save.entry) { save.stage = :unsaved }
+  if save.stage is :confirmed and entry.outlasts(save.entry) { save.stage = :writing }
   if not save.entry.outlasts(entry) { save.entry = entry }
   save.shown = shown
-  if shown is some(found) { save.saved_batch = found.batch }
+  if shown is some(found) { save.stored_batch = found.batch }
   save.requests += 1
 }
 
 pub fn Saves.finish(edit self, key: Key, outcome: Outcome) {
-  claim adds_no_saved_batch(old self, self)
+  claim adds_no_stored_batch(old self, self)
 
   edit save = @by_key.get(key) else panic("a save lasts until its requests have finished")
   save.requests -= 1
   match outcome {
-    :saved(entry) if save.entry.outlasts(entry) => {}  // A later end is still to come.
-    :saved(entry) => {
+    :written(entry) if save.entry.outlasts(entry) => {}  // A later end is still to come.
+    :written(entry) => {
       save.entry = entry
-      save.stage = :saved
+      save.stage = :confirmed
     }
-    :unknown => {
-      if save.stage is :unsaved { save.stage = :in_doubt }
+    :in_doubt => {
+      if save.stage is :writing { save.stage = :doubted }
       @doubts += 1
     }
     :refused => {}
@@ -212,9 +212,9 @@ pub fn Saves.unsettled(self) -> Int? {
 // Leaves those saves to the store. Call it once a change that began after `unsettled` has been
 // saved. It does nothing if there's been a new doubt since, which that change may not have seen.
 pub fn Saves.settle(edit self, mark: Int) {
-  claim adds_no_saved_batch(old self, self)
+  claim adds_no_stored_batch(old self, self)
 
   if @doubts == mark { @by_key.retain((_, save) => save.requests > 0) }
 }
 
-fn Save.is_over(self) -> Bool { @requests == 0 and @stage is not :in_doubt }
+fn Save.is_over(self) -> Bool { @requests == 0 and @stage is not :doubted }

@@ -17,7 +17,7 @@ pub shared port Pending = Saves {
   save_for,
   size,
   has_room,
-  call_unknown,
+  note_unknown_reply,
   begin,
   finish,
   unsettled,
@@ -205,7 +205,7 @@ fn answer(socket: net.Socket, limits: Limits, datagram: Datagram) {
   claim before protocol.format(_, sent) {
     if sent is :ids(batch) and key_in(datagram) is some(key) {
       reservation.has_saved(key, batch)
-        or (last Pending.save_for(key) returned save and save?.saved_batch == batch)
+        or (last Pending.save_for(key) returned save and save?.stored_batch == batch)
     }
   }
 
@@ -230,7 +230,7 @@ fn answer(socket: net.Socket, limits: Limits, datagram: Datagram) {
   }
 
   // **Keys.** Only a new key that there's room and memory for gets a batch from the issuer.
-  claim never uses Pending except [look_up, has_room, has_memory_for_key, call_unknown, save]
+  claim never uses Pending except [look_up, has_room, has_memory_for_key, reply_unknown, save]
   claim before Pending.has_room(now, max_keys, _, _) {
     max_keys == limits.max_keys and last look_up returned (time, _) and now == time
   }
@@ -334,22 +334,22 @@ fn reply_with(entry: Entry, count: Count, hint: Id?) -> Reply {
 
 fn find(key: Key) -> Reply {
   (now, standing) = look_up(key)
-  if standing.held(now) is some(entry) { :ids(entry.batch) } else { call_unknown(now, key) }
+  if standing.held(now) is some(entry) { :ids(entry.batch) } else { reply_unknown(now, key) }
 }
 
 // Even a renewal that adds no time goes through the store, since a clearing that's still being
 // written may have taken the key, just before the clock was set back.
 fn renew(key: Key, seconds: Seconds) -> Reply {
   (now, standing) = look_up(key)
-  held = standing.held(now) else return call_unknown(now, key)
+  held = standing.held(now) else return reply_unknown(now, key)
   saved = save(key, held.renewed(now, seconds)) else return :error(:unavailable)
 
   // If the clock leapt ahead meanwhile, the key may have lapsed and taken another batch.
   if saved.batch == held.batch { :until(saved.end) } else { :unknown }
 }
 
-fn call_unknown(now: Moment, key: Key) -> Reply {
-  Pending.call_unknown(now, key)
+fn reply_unknown(now: Moment, key: Key) -> Reply {
+  Pending.note_unknown_reply(now, key)
   :unknown
 }
 
@@ -389,7 +389,7 @@ fn has_memory_for_save() -> Bool {
 }
 
 // Ends a request's part in a save if its task is stopped.
-unique type Attempt { key: Key } cleanup Pending.finish(key, :unknown)
+unique type Attempt { key: Key } cleanup Pending.finish(key, :in_doubt)
 
 // Returns the entry that the key has on disk, or none if that can't be told yet. Each request for
 // the key tries the same save, so none of them depends on another's task.
@@ -397,13 +397,13 @@ fn save(key: Key, entry: Entry) -> Entry? {
   if not has_memory_for_save() { return none }
   Pending.begin(key, entry, database.state().entries.get(key))
   attempt = Attempt { key }
-  outcome = Outcome.saved(reservation.remember(key, entry)) catch e {
-    if e.had_no_effect() { :refused } else { :unknown }
+  outcome = Outcome.written(reservation.remember(key, entry)) catch e {
+    if e.had_no_effect() { :refused } else { :in_doubt }
   }
 
   attempt.cancel_cleanup()
   Pending.finish(key, outcome)
-  if outcome is :saved(saved) { saved } else { none }
+  if outcome is :written(saved) { saved } else { none }
 }
 
 // It has no way to wait, so the time can't go stale before the issuer gets it.
