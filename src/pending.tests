@@ -1,6 +1,7 @@
 import server/store
 import ./ids
 import ./issuer { Batch }
+import ./key_save { Standing }
 
 // A batch of one in that tick, whose key is kept for 10 ms.
 fn entry_at(tick: ids.Tick) -> Entry {
@@ -10,7 +11,7 @@ fn entry_at(tick: ids.Tick) -> Entry {
 fn at(tick: ids.Tick) -> Moment { ids.start_of(tick) }
 
 fn Saves.standing(self, now: Moment, key: Key, in_store: Entry?) -> Standing {
-  standing(now, in_store, @save_for(key))
+  key_save.standing(now, in_store, @save_for(key))
 }
 
 test "a key that isn't being saved is held until its end" {

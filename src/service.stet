@@ -5,8 +5,9 @@ import tasks
 import server/saved_state
 import ./ids { Id }
 import ./issuer { Count, Decision, Issuer }
+import ./key_save { Outcome, Standing }
 import ./keys { Entry, Key, Limits, MaxKeys, Seconds }
-import ./pending { Outcome, Saves, Standing }
+import ./pending { Saves }
 import ./protocol { Body, Command, Reply }
 import ./reservation { database }
 import ./search
@@ -209,9 +210,9 @@ fn answer(socket: net.Socket, limits: Limits, datagram: Datagram) {
     }
   }
 
-  claim before Pending.begin(key, _, shown) {
+  claim before Pending.begin(key, _, in_store) {
     last saved_state.Database<reservation.State>.state returned saved
-      and shown == saved.entries.row(key)
+      and in_store == saved.entries.row(key)
   }
 
   // **Renewals.** An end is only told once the store has saved it, with the batch that the key was
@@ -356,7 +357,7 @@ fn reply_unknown(now: Moment, key: Key) -> Reply {
 // Returns the time, and the key's standing at that time.
 fn look_up(key: Key) -> (Moment, Standing) {
   // It goes by the clock's time, just as it was read, and by what's known of that very key.
-  claim before pending.standing(time, entry, ongoing) {
+  claim before key_save.standing(time, entry, ongoing) {
     last Clock.now returned reading
       and time == reading
       and last saved_state.Database<reservation.State>.state returned saved
@@ -365,10 +366,10 @@ fn look_up(key: Key) -> (Moment, Standing) {
       and ongoing == found
   }
 
-  claim last pending.standing(time, _, _) returned standing and result == (time, standing)
+  claim last key_save.standing(time, _, _) returned standing and result == (time, standing)
 
   now = Clock.now()
-  (now, pending.standing(now, database.state().entries.get(key), Pending.save_for(key)))
+  (now, key_save.standing(now, database.state().entries.get(key), Pending.save_for(key)))
 }
 
 fn has_room(now: Moment, max_keys: MaxKeys) -> Bool {
