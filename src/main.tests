@@ -15,42 +15,85 @@ import ./issuer { Batch, Count }
 
 with scenarios
 
-// Runs a scene with no server started, and without the empty folder that a scene begins with.
-fn with_machine(scene: fn()) {
-  scenarios.run(main, autostart: false, () => {
-    expect io.remove_folder_if_empty("data")
-    scene()
-  })
-}
+// ## The clock
 
-fn set_up_data() {
-  expect run_command("--init --server 7 --data data").exit_code == 0
-}
+const half_past_nine = Moment.from_seconds(1_799_400_600)  // on 2027-01-08, in UTC
 
-fn start_on(folder: Str, server: Int = 7) {
-  start(["--listen", "127.0.0.1:8090", "--server", "{server}", "--data", folder])
-}
+fn server_time() -> Moment { Moment.from_ms(checkpoint().at) }
 
-fn with_server(max_ahead: Str = "1s", scene: fn()) {
-  with_machine(() => {
+// Sets the clock to that long after 09:30.
+fn set_clock(elapsed: Duration) { move_clock(half_past_nine + elapsed - server_time()) }
+
+// ## Starting a server
+
+// Runs a scene with server 7 started at 09:30, on a folder called data that's just been set up.
+// After a kill, `start([])` starts it again with the same options.
+fn with_server(options: Str = "", memory_mib: Int? = none, scene: fn()) {
+  with_machine(memory_mib, () => {
     set_up_data()
-    start([
-      "--listen",
-      "127.0.0.1:8090",
-      "--server",
-      "7",
-      "--data",
-      "data",
-      "--max-ahead",
-      max_ahead,
-    ])
+    start_server(options)
     scene()
   })
 }
+
+// Runs a scene from 09:30, with no server and no folder.
+fn with_machine(memory_mib: Int? = none, scene: fn()) {
+  if memory_mib is some(mib) {
+    scenarios.run(() => main_with_memory(mib), autostart: false, () => from_scratch(scene))
+  } else {
+    scenarios.run(main, autostart: false, () => from_scratch(scene))
+  }
+}
+
+fn from_scratch(scene: fn()) {
+  expect io.remove_folder_if_empty("data")
+  set_clock(0s)
+  scene()
+}
+
+// A scene has no memory limit, so this tells the server that it has one.
+data MemoryLimit { bytes: Int }
+
+MemoryLimit is ProcessCounters {
+  forward take, give, keep, count, watch
+
+  fn measure(self, what: net.Metric) -> Int? {
+    if what is :memory_limit { @bytes } else { ProcessCounters.measure(what) }
+  }
+}
+
+fn main_with_memory(mib: Int) -> u8 {
+  with ProcessCounters = MemoryLimit { bytes: mib << 20 } { main() }
+}
+
+const server_port = 8090
+
+// The command line that starts a server. To see a start refused, pass it to `run_command`.
+fn server_command(
+  options: Str = "",
+  folder: Str = "data",
+  server: Int = 7,
+  port: Int = server_port,
+) -> Text {
+  "--listen 127.0.0.1:{port} --server {server} --data {folder} {options}"
+}
+
+// Starts a server, after shutting down the one that's running.
+fn start_server(options: Str = "", folder: Str = "data", server: Int = 7) {
+  start(server_command(options, folder, server).words().map(word => copy word))
+}
+
+fn run_init(folder: Str = "data", server: Int = 7) -> scenarios.CommandResult {
+  run_command("--init --server {server} --data {folder}")
+}
+
+fn set_up_data() { expect run_init().exit_code == 0 }
+
+// ## Asking it
 
 // Sends a datagram from the named caller. Returns the reply, which is empty if there wasn't one.
 fn send(caller: Str, datagram: Str) -> Text {
-  udp_connect_to(caller, 8090)
+  udp_connect_to(caller, server_port)
   write_bytes(caller, datagram, 5s).bytes().utf8_lossy()
 }
 
@@ -73,8 +116,6 @@ fn get_batch(caller: Str, request: Str = "t next 10") -> Batch {
 fn are_in_order(batches: [Batch]) -> Bool {
   every i in 1..batches.size { batches[i - 1].last < batches[i].first }
 }
-
-fn server_time() -> Moment { Moment.from_ms(checkpoint().at) }
 
 test "a batch has the size that was asked for, the server's number and the time" {
   with_server(() => {
@@ -163,7 +204,7 @@ test "SIGTERM stops the server at once" {
 fn hint_ahead_by(lead: Duration) -> ids.Id { ids.last_in(ids.tick_at(server_time() + lead)) }
 
 test "a hint within the limit is followed at once, and so is its batch after a power failure" {
-  with_server(max_ahead: "1h", () => {
+  with_server("--max-ahead 1h", () => {
     hint = hint_ahead_by(59m)
     batch = get_batch("ann", "t next 10 after {hint}")
     expect batch.first > hint
@@ -243,7 +284,7 @@ test "a clock that leaps ahead and is put right costs a wait, and not the order"
 }
 
 test "with no borrowing, a quick restart costs a wait of no more than the margin" {
-  with_server(max_ahead: "0s", () => {
+  with_server("--max-ahead 0s", () => {
     before = get_batch("ann")
     kill()
     start([])
@@ -358,7 +399,7 @@ test "a shutdown answers a request that's waiting for the disk" {
 // turn. The clock is then set back to before all of it, so only what was saved keeps the order. The
 // limit is wide enough that the last request doesn't have to wait.
 test "whatever fails, no identifier is issued twice or out of order" {
-  with_server(max_ahead: "48h", () => {
+  with_server("--max-ahead 48h", () => {
     var batches: List<Batch> = [get_batch("ann")]
     wait(1s)
     replies = simulate(() => {
@@ -385,7 +426,7 @@ test "whatever fails, no identifier is issued twice or out of order" {
 
 // A caller that sends its requests without waiting for their replies.
 fn new_crowd() -> net.Socket {
-  :ok(socket) = Udp.connect("127.0.0.1", 8090) else panic("can't open a socket")
+  :ok(socket) = Udp.connect("127.0.0.1", server_port) else panic("can't open a socket")
   socket
 }
 
@@ -408,7 +449,7 @@ test "an identifier is decoded while a crowd waits for a disk that hangs" {
 test "whatever the disk and a crowd do, a request that needs no save is answered at once" {
   set_time_limit(120s)
   fault = each(scenarios.DiskFault.slow(3s), :slow(1m), :full, :error)
-  with_server(max_ahead: "1h", () => {
+  with_server("--max-ahead 1h", () => {
     request = each("next 4096", "next 1 after {hint_ahead_by(1m)}")
     crowd = new_crowd()
     set_disk_fault(fault)
@@ -454,25 +495,8 @@ test "8,000 requests can wait for the disk, each time, and any more are told to 
   })
 }
 
-// A scene has no memory limit, so this tells the server that it has one.
-data MemoryLimit { bytes: Int }
-
-MemoryLimit is ProcessCounters {
-  forward take, give, keep, count, watch
-
-  fn measure(self, what: net.Metric) -> Int? {
-    if what is :memory_limit { @bytes } else { ProcessCounters.measure(what) }
-  }
-}
-
-fn main_with_64_mib() -> u8 {
-  with ProcessCounters = MemoryLimit { bytes: 64 << 20 } { main() }
-}
-
 test "with 64 MiB of memory, 512 requests can wait for the disk, and the rest are told at once" {
-  scenarios.run(main_with_64_mib, autostart: false, () => {
-    set_up_data()
-    start_on("data")
+  with_server(memory_mib: 64, () => {
     crowds = List.filled_by(3, _ => new_crowd())
     set_disk_fault(:slow(1s))
     for crowd in crowds { send_many(crowd, 200, "next 1") }
@@ -559,23 +583,6 @@ test "the order and the limit hold through any hints, jumps and crashes" (histor
 
 // ## Keys
 
-fn start_with(options: Str) {
-  start("--listen 127.0.0.1:8090 --server 7 --data data {options}".words().map(word => copy word))
-}
-
-const half_past_nine = Moment.from_seconds(1_799_400_600)  // on 2027-01-08, in UTC
-
-fn set_clock(elapsed: Duration) { move_clock(half_past_nine + elapsed - server_time()) }
-
-fn with_keys(options: Str = "", scene: fn()) {
-  with_machine(() => {
-    set_clock(0s)
-    set_up_data()
-    start_with(options)
-    scene()
-  })
-}
-
 // Sends a request with the clock set to that time. Returns the reply without its tag.
 fn ask_at(elapsed: Duration, request: Str, caller: Str = "ann") -> Text {
   set_clock(elapsed)
@@ -609,7 +616,7 @@ fn number_two_applications() {
 }
 
 test "a key keeps its batch through a power failure, a clock that's set back and a full disk" {
-  with_keys(() => {
+  with_server(() => {
     number_two_applications()
     power_loss()
     set_clock(-1h)
@@ -628,7 +635,7 @@ test "a key keeps its batch through a power failure, a clock that's set back and
 }
 
 test "a hint is compared as a number, and a conflict comes before a wait or the end of time" {
-  with_keys(() => {
+  with_server(() => {
     expect ask_at(0s, "once a 1 after 7") == early_ids(672, 672)
     expect ask_at(0s, "once a 1 after 007") == early_ids(672, 672)
     for hint in ["", "after 8", "after 2000000000000000000", "after {Int.max_value()}"] {
@@ -642,13 +649,13 @@ test "a hint is compared as a number, and a conflict comes before a wait or the 
 
 test "a key ends just as long after the time in its batch as was set, which is a day unless it is" {
   (options, keep) = each(("", 24h), ("--keep 1500us", 1500us), ("--keep 876000h", 876_000h))
-  with_keys(options, () => {
+  with_server(options, () => {
     request = "once a 1 after {ids.last_in(ids.tick_at(half_past_nine + 499ms))}"
     batch = ask_at(0s, request)
     expect batch_in("t {batch}") is some(ahead)
       and ids.time_of(ahead.first) == half_past_nine + 500ms
     kill()
-    start_with("--keep 1h")
+    start_server("--keep 1h")
     end = 500ms + Duration.from_ms(keep.micros().ceil_div(1000))
     expect ask_at(end - 1ms, each(request, "find a")) == batch
     expect ask_at(end, "find a") == "unknown"
@@ -656,7 +663,7 @@ test "a key ends just as long after the time in its batch as was set, which is a
 }
 
 test "a key that lapsed is new, and only has its latest batch if the clock is then set back" {
-  with_keys("--keep 10s", () => {
+  with_server("--keep 10s", () => {
     expect ask_at(0s, "once a 1") == early_ids(672, 672)
     latest = ask_at(10s, "once a 2")
     expect latest == "ids 1061577545482268672 1061577545482268673"
@@ -671,7 +678,7 @@ test "a key that lapsed is new, and only has its latest batch if the clock is th
 }
 
 test "a key that has to wait isn't held, and one that's held doesn't wait" {
-  with_keys("--max-ahead 0s --keep 1s", () => {
+  with_server("--max-ahead 0s --keep 1s", () => {
     expect ask_at(0s, "next 1") == early_ids(672, 672)
     expect ask_at(0s, "once a 4096") == "wait 1 server"
     expect ask_at(0s, "find a") == "unknown"
@@ -686,7 +693,7 @@ test "a key that has to wait isn't held, and one that's held doesn't wait" {
 }
 
 test "a key may be one of the protocol's words" {
-  with_keys(() => {
+  with_server(() => {
     expect ask_at(0s, "once after 1 after 0") == early_ids(672, 672)
     expect ask_at(0s, "once next 2") == early_ids(673, 674)
     expect ask_at(0s, "find after") == early_ids(672, 672)
@@ -700,7 +707,7 @@ test "a key may be one of the protocol's words" {
 
 // The ticket's first four cases, which leave the clock at 09:30:01.
 fn with_two_applications(scene: fn()) {
-  with_keys(() => {
+  with_server(() => {
     number_two_applications()
     power_loss()
     start([])
@@ -757,7 +764,7 @@ fn ask_all(round: Int) -> List<Batch?> {
 // This runs many times, with a kill, a power loss, a full disk or a failed sync at each write.
 test "whatever fails, a key only ever has one batch, which nobody else is given" {
   set_time_limit(120s)
-  with_server(max_ahead: "48h", () => {
+  with_server("--max-ahead 48h", () => {
     var rounds = simulate(() => [ask_all(0), ask_all(1)].list())
     rounds.push(ask_all(2))
     power_loss()
@@ -792,7 +799,7 @@ fn during_sync(request: Str, scene: fn()) -> Text {
 }
 
 test "a key isn't shown, or called a conflict, until it's on disk, and held keys don't wait for it" {
-  with_keys(() => {
+  with_server(() => {
     expect ask_at(0s, "once old 1") == early_ids(672, 672)
     reply = during_sync("once a 1", () => {
       expect ask_at(0s, "find a") == "unknown"
@@ -808,7 +815,7 @@ test "a key isn't shown, or called a conflict, until it's on disk, and held keys
 }
 
 test "requests that overlap share a batch, even if it lapses before it's saved" {
-  with_keys("--keep 1ms", () => {
+  with_server("--keep 1ms", () => {
     reply = during_sync("once a 1", () => { expect ask_at(1s, "once a 1") == early_ids(672, 672) })
     expect reply == early_ids(672, 672)
     expect ask_at(5s, "once a 1") == "ids 1061577524510748672 1061577524510748672"
@@ -816,7 +823,7 @@ test "requests that overlap share a batch, even if it lapses before it's saved" 
 }
 
 test "a clock that's set back doesn't bring back a batch that's being replaced" {
-  with_keys("--keep 10s", () => {
+  with_server("--keep 10s", () => {
     expect ask_at(-10s, "once a 1") == "ids 1061577461596188672 1061577461596188672"
     reply = during_sync("once a 1", () => {
       expect ask_at(-5s, "find a") == "unknown"
@@ -829,7 +836,7 @@ test "a clock that's set back doesn't bring back a batch that's being replaced" 
 
 test "after a disk fails, asking again settles whether a key is held" {
   fault = each(scenarios.DiskFault.full, :error, :slow(20s))
-  with_keys(() => {
+  with_server(() => {
     set_disk_fault(fault)
     for _ in 0..2 {
       expect ask_at(0s, "once a 1") == if fault is :slow(_) { "" } else { "error unavailable" }
@@ -848,9 +855,7 @@ test "after a disk fails, asking again settles whether a key is held" {
 }
 
 test "requests with keys and without share the room to wait for the disk" {
-  scenarios.run(main_with_64_mib, autostart: false, () => {
-    set_up_data()
-    start_on("data")
+  with_server(memory_mib: 64, () => {
     crowds = List.filled_by(3, _ => new_crowd())
     set_disk_fault(:slow(1s))
     for i, request in ["next 1", "once a 1", "once b 1"] { send_many(crowds[i], 200, request) }
@@ -868,7 +873,7 @@ test "requests with keys and without share the room to wait for the disk" {
 // ## The limit on keys
 
 test "only keys that are held count toward the limit, and a lower one drops none of them" {
-  with_keys("--keep 10s --max-keys 2", () => {
+  with_server("--keep 10s --max-keys 2", () => {
     y = "ids 1061577524510748672 1061577524510748672"
     second_x = "ids 1061577545482268672 1061577545482268676"
     expect ask_at(0s, "once x 1") == early_ids(672, 672)
@@ -881,7 +886,7 @@ test "only keys that are held count toward the limit, and a lower one drops none
     expect ask_at(10s, "once z 1") == "error full"
 
     if each(false, true) { power_loss() } else { send_sigterm() }
-    start_with("--keep 1s --max-keys 1")
+    start_server("--keep 1s --max-keys 1")
     expect ask_at(14s, "find y") == y and ask_at(14s, "find x") == second_x
     expect ask_at(15s, "find y") == "unknown"
     expect ask_at(15s, "once z 1") == "error full"
@@ -890,7 +895,7 @@ test "only keys that are held count toward the limit, and a lower one drops none
 }
 
 test "being full comes after a bad request or a conflict, and before a wait or the end of time" {
-  with_keys("--max-keys 1", () => {
+  with_server("--max-keys 1", () => {
     expect ask_at(0s, "once a 1") == early_ids(672, 672)
     expect ask_at(0s, "once a 2") == "error conflict"
     expect ask_at(0s, "once b 1 after x") == "error bad_id"
@@ -901,7 +906,7 @@ test "being full comes after a bad request or a conflict, and before a wait or t
 test "callers who ask at the same time fill the limit exactly" {
   set_time_limit(120s)
   max_keys = each(3, 4)
-  with_keys("--max-keys {max_keys}", () => {
+  with_server("--max-keys {max_keys}", () => {
     set_disk_fault(:slow(10ms))
     replies = simulate(only: [], () => tasks.map_index(4, i => {
       wait(10ms * (i / 2))
@@ -914,7 +919,7 @@ test "callers who ask at the same time fill the limit exactly" {
 }
 
 test "a key that a full disk refused takes up no room" {
-  with_keys("--max-keys 1", () => {
+  with_server("--max-keys 1", () => {
     set_disk_fault(:full)
     for key in ["a", "b"] { expect ask_at(0s, "once {key} 1") == "error unavailable" }
     set_disk_fault(:ok)
@@ -924,17 +929,12 @@ test "a key that a full disk refused takes up no room" {
 
 // ## Memory for keys
 
-// No real limit is this low, but it only has memory for 2,000 keys.
-fn main_with_9_mib() -> u8 {
-  with ProcessCounters = MemoryLimit { bytes: 9 << 20 } { main() }
-}
-
 test "when keys fill their memory, only new ones are refused, until an old one lapses" {
   set_time_limit(120s)
   (max_keys, refusal) = each((2000, "error full"), (2001, "error unavailable"))
-  scenarios.run(main_with_9_mib, autostart: false, () => {
-    set_up_data()
-    start_with("--keep 1h --max-keys {max_keys}")
+
+  // No real limit is this low, but it only has memory for 2,000 keys.
+  with_server("--keep 1h --max-keys {max_keys}", memory_mib: 9, () => {
     expect ask_at(0s, "once a 1") == early_ids(672, 672)
     set_clock(1m)
     hold_many(1950)
@@ -967,7 +967,7 @@ fn hold_many(count: Int) {
 }
 
 test "lapsed keys leave the disk with no request's help, and held ones stay" {
-  with_keys("--keep 1h", () => {
+  with_server("--keep 1h", () => {
     hold_many(1000)
     kept = ask_at(30m, "once kept 1")
     if each(false, true) {
@@ -985,7 +985,7 @@ test "lapsed keys leave the disk with no request's help, and held ones stay" {
 
 test "clearing waits out a bad disk quietly, and holds up no request that needs no save" {
   fault = each(scenarios.DiskFault.full, :error, :slow(30s))
-  with_keys("--keep 1h", () => {
+  with_server("--keep 1h", () => {
     hold_many(300)
     kept = ask_at(30m, "once kept 1")
     since = checkpoint()
@@ -1000,7 +1000,7 @@ test "clearing waits out a bad disk quietly, and holds up no request that needs 
 }
 
 test "a shutdown lets a clearing finish" {
-  with_keys("--keep 1s", () => {
+  with_server("--keep 1s", () => {
     expect ask_at(0s, "once a 1") == early_ids(672, 672)
     set_disk_fault(:slow(3s))
     wait(2500ms)
@@ -1013,7 +1013,7 @@ test "a shutdown lets a clearing finish" {
 // This runs many times, with a kill, a power loss, a full disk or a failed sync at each write.
 test "whatever fails while keys are cleared and replaced, no key goes back to an older batch" {
   set_time_limit(120s)
-  with_keys("--keep 1h", () => {
+  with_server("--keep 1h", () => {
     for key in ["a", "b"] { expect ask_at(0s, "once {key} 1").starts_with("ids ") }
     kept = ask_at(30m, "once kept 1")
     renewed = simulate(() => {
@@ -1032,7 +1032,7 @@ test "whatever fails while keys are cleared and replaced, no key goes back to an
 }
 
 test "once the disk is back, keys that were in doubt are held or take up no room" {
-  with_keys("--max-keys 3", () => {
+  with_server("--max-keys 3", () => {
     set_disk_fault(each(scenarios.DiskFault.error, :slow(8s)))
     for key in ["a", "b", "c"] { expect not ask_at(0s, "once {key} 1").starts_with("ids ") }
     set_disk_fault(:ok)
@@ -1044,7 +1044,7 @@ test "once the disk is back, keys that were in doubt are held or take up no room
 }
 
 test "keys that weren't saved give up their room within 3 s of the disk being well" {
-  with_keys("--max-keys 3", () => {
+  with_server("--max-keys 3", () => {
     expect ask_at(0s, "once a 1") == early_ids(672, 672)
     set_disk_fault(:error)
     replies = tasks.map(["b", "c"], key => ask_at(0s, "once {key} 1", key))
@@ -1064,7 +1064,7 @@ test "3 s after any outage, just the keys that are held take room, and the log i
 ) {
   set_time_limit(120s)
   later_fault = each(scenarios.DiskFault.error, :full)
-  with_keys("--keep 1h --max-keys 4", () => {
+  with_server("--keep 1h --max-keys 4", () => {
     // Two old keys end during the outage or after it. One is being renewed.
     for key in ["old", "renewed"] { expect ask_at(-1h, "once {key} 1").starts_with("ids ") }
     begins = each(-1s, -10m)
@@ -1115,10 +1115,10 @@ fn renew_an_application() {
 }
 
 test "a renewed key is held until just the end that was given, through a power failure and a kill" {
-  with_keys("--keep 10s --max-keys 1", () => {
+  with_server("--keep 10s --max-keys 1", () => {
     renew_an_application()
     power_loss()
-    start_with("--keep 1s --max-keys 1")
+    start_server("--keep 1s --max-keys 1")
     expect ask_at(150s - 1ms, "find app-1") == early_ids(672, 674)
     expect ask_at(150s - 1ms, "once app-2 1") == "error full"
     expect ask_at(150s, "renew app-1 60") == "unknown"
@@ -1135,7 +1135,7 @@ test "a renewed key is held until just the end that was given, through a power f
 }
 
 test "a key isn't renewed while the disk is full, and is once it has room" {
-  with_keys("--keep 10s --max-keys 1", () => {
+  with_server("--keep 10s --max-keys 1", () => {
     expect ask_at(0s, "once x 1") == early_ids(672, 672)
     set_disk_fault(:full)
     expect ask_at(0s, "renew x 60") == "error unavailable"
@@ -1154,8 +1154,7 @@ test "a key from a build without renewals can be renewed in its last millisecond
   with_machine(() => {
     io.make_folders("data")
     for (name, bytes) in folder_before_renew { write_file("data/{name}", bytes) }
-    set_clock(0s)
-    start_with("--keep 10s --max-keys 1")
+    start_server("--keep 10s --max-keys 1")
     expect ask_at(9999ms, "renew x 1") == until("09:30:10.999")
     expect ask_at(10_998ms, "once x 1") == early_ids(672, 672)
     expect ask_at(10_999ms, "find x") == "unknown"
@@ -1163,7 +1162,7 @@ test "a key from a build without renewals can be renewed in its last millisecond
 }
 
 test "nobody's renewal shortens a key, and its reply has the end that the key keeps" {
-  with_keys("--keep 10s", () => {
+  with_server("--keep 10s", () => {
     expect ask_at(0s, "once a 1") == early_ids(672, 672)
     expect ask_at(0s, "renew a 1") == until("09:30:10.000")
     expect ask_at(0s, "renew a 60") == until("09:31:00.000")
@@ -1179,14 +1178,14 @@ test "an end that --keep gave is written in whole milliseconds, however far off 
     ("876000h", "2126-12-15T09:30:00.000Z"),
     ("87600000h", "9999-12-31T23:59:59.999Z"),
   )
-  with_keys("--keep {keep}", () => {
+  with_server("--keep {keep}", () => {
     expect ask_at(0s, "once a 1") == early_ids(672, 672)
     expect ask_at(0s, "renew a 1") == "until {end}"
   })
 }
 
 test "a key is renewed while next has to wait, and keeps its hint" {
-  with_keys("--keep 10s", () => {
+  with_server("--keep 10s", () => {
     expect ask_at(0s, "once a 1 after 7") == early_ids(672, 672)
     expect ask_at(-1m, "next 1") == "wait 59000 server"
     expect ask_at(-1m, "renew a 120") == until("09:31:00.000")
@@ -1197,7 +1196,7 @@ test "a key is renewed while next has to wait, and keeps its hint" {
 }
 
 test "a renewed key counts once, and is cleared at its new end" {
-  with_keys("--keep 10s --max-keys 2", () => {
+  with_server("--keep 10s --max-keys 2", () => {
     expect ask_at(0s, "once a 1") == early_ids(672, 672)
     expect ask_at(0s, "renew a 60") == until("09:31:00.000")
     expect ask_at(0s, "once b 1") == early_ids(673, 673)
@@ -1213,7 +1212,7 @@ test "a renewed key counts once, and is cleared at its new end" {
 
 // Holds the key `a`, which ends half a second after 09:30. Its reply is `old_ids`.
 fn with_key_about_to_lapse(options: Str = "", scene: fn()) {
-  with_keys("--keep 10s {options}", () => {
+  with_server("--keep 10s {options}", () => {
     expect ask_at(-9500ms, "once a 1") == old_ids
     scene()
   })
@@ -1296,7 +1295,7 @@ test "a renewal is kept though its key was being cleared when the clock was set 
 }
 
 test "a key that's still being saved can't be renewed" {
-  with_keys("--keep 10s", () => {
+  with_server("--keep 10s", () => {
     reply = during_sync("once a 1", () => { expect ask_at(0s, "renew a 60") == "unknown" })
     expect reply == early_ids(672, 672) and ask_at(10s, "find a") == "unknown"
   })
@@ -1325,7 +1324,7 @@ fn end_in(reply: Str) -> Moment? {
 // This runs many times, with a kill, a power loss, a full disk or a failed sync at each write.
 test "whatever fails, a renewal that was told is kept, and the key keeps its batch" {
   set_time_limit(120s)
-  with_keys("--keep 1h", () => {
+  with_server("--keep 1h", () => {
     batch = ask_at(0s, "once a 1")
     requests = ["t renew a 10800", "t renew a 7200", "t once a 1", "t once b 1"]
     replies = simulate(() => tasks.map_index(4, i => send("caller-{i}", requests[i])))
@@ -1371,7 +1370,7 @@ test "a renewal that a full disk refused doesn't keep its key" {
 }
 
 test "the answers for a key agree after its renewal fails and another key is saved" {
-  with_keys("--keep 3s", () => {
+  with_server("--keep 3s", () => {
     first = early_ids(672, 672)
     expect ask_at(0s, "once a 1") == first
     wait(2200ms)
@@ -1406,9 +1405,7 @@ test "a key that's called unknown while its renewal waits for the disk doesn't g
 }
 
 test "renewals share the room to wait for the disk" {
-  scenarios.run(main_with_64_mib, autostart: false, () => {
-    set_up_data()
-    start_on("data")
+  with_server(memory_mib: 64, () => {
     batch = get_batch("ann", "t once a 1")
     crowds = List.filled_by(3, _ => new_crowd())
     set_disk_fault(:slow(1s))
@@ -1494,7 +1491,7 @@ test "keys follow the tickets' rules through any requests, jumps and crashes" (
   history: KeyHistory,
 ) {
   set_time_limit(120s)
-  with_keys("--keep 3s --max-keys 2 --max-ahead 1h", () => {
+  with_server("--keep 3s --max-keys 2 --max-ahead 1h", () => {
     var model = KeyModel {}, elapsed = 0s
     for event in history {
       now = half_past_nine + elapsed
@@ -1559,7 +1556,7 @@ test "whatever the disk does, once a held key is called unknown, its batch never
   set_time_limit(120s)
   first = Step { pause: 10, disk: each(Health.all), ask: each(Ask.renew_briefly, :renew) }
   all_steps = [first].list() + steps
-  with_keys("--keep 2s", () => {
+  with_server("--keep 2s", () => {
     given = exchange("ann", "once a 1")
     requests = tasks.map_index(all_steps.size, i => {
       step = all_steps[i]
@@ -1599,19 +1596,17 @@ test "whatever the disk does, once a held key is called unknown, its batch never
 // ## Options
 
 test "the limit is a second unless it's set" {
-  with_machine(() => {
-    set_up_data()
-    start_on("data")
+  with_server(() => {
     expect send("ann", "t next 1 after {hint_ahead_by(1s)}") == "t wait 1 hint\n"
     _ = get_batch("ann", "t next 1 after {hint_ahead_by(999ms)}")
   })
 }
 
 test "after a restart with a lower limit, callers wait for what was borrowed under the old one" {
-  with_server(max_ahead: "1h", () => {
+  with_server("--max-ahead 1h", () => {
     before = get_batch("ann", "t next 1 after {hint_ahead_by(1m)}")
     kill()
-    start(["--listen", "127.0.0.1:8090", "--server", "7", "--data", "data", "--max-ahead", "1s"])
+    start_server("--max-ahead 1s")
     expect send("ann", "t next 1 after {hint_ahead_by(2m)}").ends_with(" hint\n")
     reply = send("ann", "t next 1 after {hint_ahead_by(30s)}")
     expect reply.ends_with(" server\n") and 58s < wait_in(reply) < 60s
@@ -1625,10 +1620,10 @@ test "a folder can't be used by another server" {
     before = get_batch("ann")
     if each(false, true) { power_loss() } else { send_sigterm() }
     since = checkpoint()
-    start_on("data", server: 8)
+    start_server(server: 8)
     expect since.exit_codes() == [2] and since.was_logged("belongs to server 7")
 
-    start_on("data")
+    start_server()
     expect are_in_order([before, get_batch("ann")])
   })
 }
@@ -1639,7 +1634,7 @@ test "a mistyped folder is refused, and doesn't start the numbering again" {
     before = get_batch("ann", request)
     kill()
     since = checkpoint()
-    start_on("dtaa")
+    start_server(folder: "dtaa")
     expect batch_in(send("bo", request)) != before
     expect since.exit_codes() == [2]
   })
@@ -1664,7 +1659,7 @@ test "a start on any path that isn't set up is refused, each time, and leaves it
 
     for _ in 0..2 {
       since = checkpoint()
-      start_on(path)
+      start_server(folder: path)
       expect send("ann", "t next 1") == ""
       expect since.exit_codes() == [2] and since.output() == ""
       expect [path, "--init", "path may be wrong", "not mounted"].all(
@@ -1680,10 +1675,10 @@ test "with DATA_THERE=1, a mistyped folder is refused, and doesn't start the num
     before = get_batch("ann", "t next 1 after {hint_ahead_by(900ms)}")
     kill()
     since = checkpoint()
-    start(["DATA_THERE=1", "--listen", "127.0.0.1:8090", "--server", "7", "--data", "date"])
+    start_server("DATA_THERE=1", folder: "date")
     expect since.exit_codes() == [2]
 
-    start(["DATA_THERE=1", "--listen", "127.0.0.1:8090", "--server", "7", "--data", "data"])
+    start_server("DATA_THERE=1")
     expect are_in_order([before, get_batch("ann")])
   })
 }
@@ -1716,12 +1711,12 @@ test "a start needs --listen" {
 
 test "a server whose port is taken exits with 1, and can then start on another" {
   with_server(() => {
-    expect run_command("--init --server 8 --data other").exit_code == 0
-    refused = run_command("--listen 127.0.0.1:8090 --server 8 --data other")
+    expect run_init("other", server: 8).exit_code == 0
+    refused = run_command(server_command(folder: "other", server: 8))
     expect refused.exit_code == 1 and refused.stdout == ""
     expect ids.unpack(get_batch("ann", "t next 1").first).server == 7
 
-    _second = start_command("--listen 127.0.0.1:8091 --server 8 --data other")
+    _second = start_command(server_command(folder: "other", server: 8, port: 8091))
     wait(1s)
     udp_connect_to("bo", 8091)
     reply = write_bytes("bo", "t next 1", 5s).bytes().utf8_lossy()
@@ -1732,8 +1727,8 @@ test "a server whose port is taken exits with 1, and can then start on another" 
 test "where the folder is an ordinary file, a start exits with 2 and --init with 1" {
   with_machine(() => {
     write_file("data", "not a folder")
-    expect run_command(start_data).exit_code == 2
-    expect run_command("--init --server 7 --data data").exit_code == 1
+    expect run_command(server_command()).exit_code == 2
+    expect run_init().exit_code == 1
     expect contents_of("data") == "not a folder"
   })
 }
@@ -1743,7 +1738,7 @@ test "where the folder is an ordinary file, a start exits with 2 and --init with
 // Starts a server that has to exit with 2 before it listens, and say that it needs --init.
 fn expect_not_set_up(folder: Str) {
   since = checkpoint()
-  start_on(folder)
+  start_server(folder: folder)
   expect since.exit_codes() == [2] and since.output() == ""
   expect since.was_logged(folder) and since.was_logged("--init")
 }
@@ -1755,10 +1750,10 @@ test "a folder is set up once, and then only that folder and that number can be 
       expect names_in("data") is none
     }
 
-    first = run_command("--init --server 7 --data data")
+    first = run_init()
     expect first.exit_code == 0 and first.stdout == "set up server 7\n"
     power_loss()
-    start_on("data")
+    start_server()
     hint = hint_ahead_by(900ms)
     before = get_batch("ann", "a next 100 after {hint}")
     expect before.first > hint and before.last - before.first == 99
@@ -1772,23 +1767,23 @@ test "a folder is set up once, and then only that folder and that number can be 
     expect names_in("volume") == []
 
     for server in [7, 8] {
-      again = run_command("--init --server {server} --data data")
+      again = run_init(server: server)
       expect again.exit_code == 2 and again.stdout == ""
       expect again.stderr.contains("belongs to server 7")
     }
 
     since = checkpoint()
-    start_on("data", server: 8)
+    start_server(server: 8)
     expect since.exit_codes() == [2] and since.was_logged("belongs to server 7")
 
-    start_on("data")
+    start_server()
     expect server_time() < ids.time_of(hint)  // So only the ceiling can keep the order.
     expect are_in_order([before, ask_and_check(100, hint) else panic("no batch")])
-    expect run_command("--init --server 7 --data data").exit_code == 3
+    expect run_init().exit_code == 3
 
     other = run_command("--init --listen 127.0.0.1:7401 --server 9 --data volume")
     expect other.exit_code == 0 and other.stdout == "set up server 9\n"
-    expect run_command("--init --server 1024 --data other").exit_code == 2
+    expect run_init("other", server: 1024).exit_code == 2
     expect names_in("other") is none
   })
 }
@@ -1797,12 +1792,12 @@ test "a folder is set up once, and then only that folder and that number can be 
 test "whatever cuts --init short, the folder is set up, or running it again does that" {
   set_time_limit(120s)
   with_machine(() => {
-    first = simulate(() => run_command("--init --server 7 --data data"))
+    first = simulate(() => run_init())
     expect first.exit_code != 0 or first.stdout == "set up server 7\n"
     if each(false, true) { power_loss() }
 
     since = checkpoint()
-    start_on("data")
+    start_server()
     was_set_up = since.exit_codes().is_empty()
     if was_set_up {
       kill()
@@ -1812,13 +1807,13 @@ test "whatever cuts --init short, the folder is set up, or running it again does
 
     expect was_set_up or first.stdout == ""
 
-    second = run_command("--init --server 7 --data data")
+    second = run_init()
     expect second.exit_code == if was_set_up { 2 } else { 0 }
 
     var batches = List<Batch>()
     for _ in 0..2 {
       power_loss()
-      start_on("data")
+      start_server()
       batches.push(ask_and_check(1, 0) else panic("no batch"))
       move_clock(-1m)
     }
@@ -1830,13 +1825,13 @@ test "whatever cuts --init short, the folder is set up, or running it again does
 test "whatever cut the first --init short, what the second one says outlasts a power failure" {
   set_time_limit(120s)
   with_machine(() => {
-    _ = simulate(() => run_command("--init --server 7 --data data"))
-    second = run_command("--init --server 7 --data data")
+    _ = simulate(() => run_init())
+    second = run_init()
     expect (second.exit_code == 0 and second.stdout == "set up server 7\n")
       or (second.exit_code == 2 and second.stderr.contains("belongs to server 7"))
 
     power_loss()
-    start_on("data")
+    start_server()
     _ = get_batch("ann")
   })
 }
@@ -1861,7 +1856,7 @@ test "a store that was left with no owner is refused, each time, until --init fi
     with saved_state.Store = database.open_in("data") {}
     for _ in 0..2 { expect_not_set_up("data") }
     set_up_data()
-    start_on("data")
+    start_server()
     _ = get_batch("ann")
   })
 }
@@ -1872,12 +1867,12 @@ test "whatever fails, --init on a folder that's set up keeps its owner and its c
   with_server(() => {
     before = get_batch("ann", "t next 1 after {hint_ahead_by(900ms)}")
     kill()
-    again = simulate(() => run_command("--init --server {server} --data data"))
+    again = simulate(() => run_init(server: server))
     expect again.exit_code != 0 and again.stdout == ""
 
     power_loss()
     move_clock(-1h)
-    start_on("data")
+    start_server()
     expect are_in_order([before, ask_and_check(1, 0) else panic("no batch")])
   })
 }
@@ -1899,7 +1894,7 @@ fn with_journals(scene: fn(Str, Str)) {
   with_machine(() => {
     set_up_data()
     if each(false, true) { return scene("data/state.1", "data/state.0") }
-    start_on("data")
+    start_server()
     _ = get_batch("ann")
     send_sigterm()
     scene("data/state.0", "data/state.1")
@@ -1910,8 +1905,8 @@ test "a damaged folder can't be started or set up again" {
   with_journals((in_use, _) => {
     if each(false, true) { remove_file(in_use) } else { write_file(in_use, "junk".repeat(300)) }
     for _ in 0..2 {
-      expect run_command("--listen 127.0.0.1:8090 --server 7 --data data").exit_code == 4
-      expect run_command("--init --server 7 --data data").exit_code == 4
+      expect run_command(server_command()).exit_code == 4
+      expect run_init().exit_code == 4
     }
   })
 }
@@ -1919,7 +1914,7 @@ test "a damaged folder can't be started or set up again" {
 test "a folder that has lost only its spare journal file is still set up" {
   with_journals((_, spare) => {
     remove_file(spare)
-    start_on("data")
+    start_server()
     _ = get_batch("ann")
   })
 }
@@ -1941,8 +1936,6 @@ test "--init checks the options that it doesn't use, and heeds DATA_THERE=1" {
 
 // ## Damaged folders
 
-const start_data = "--listen 127.0.0.1:8090 --server 7 --data data"
-
 // An identifier that's 900 ms after 09:30, and the batch that follows it.
 const hint_at_900ms = 1061577507314073600
 const ids_at_900ms = "ids 1061577507314102272 1061577507314102272"
@@ -1955,7 +1948,7 @@ fn files_in_data() -> List<(Text, List<u8>)> {
 
 fn expect_damaged() {
   before = files_in_data()
-  for command in [start_data, "--init --server 7 --data data", start_data] {
+  for command in [server_command(), "--init --server 7 --data data", server_command()] {
     refused = run_command(command)
     expect refused.exit_code == 4 and refused.stdout == "" and refused.stderr.contains("damaged")
     expect files_in_data() == before
@@ -1963,7 +1956,7 @@ fn expect_damaged() {
 }
 
 test "a folder that has lost both of its journal files is damaged, and is left as it is" {
-  with_keys(() => {
+  with_server(() => {
     expect ask_at(0s, "once a 1 after {hint_at_900ms}") == ids_at_900ms
     if each(false, true) { kill() } else { send_sigterm() }
     is_emptied = each(false, true)
@@ -1979,7 +1972,7 @@ test "a folder that only has lost+found can be set up" {
   with_machine(() => {
     io.make_folders("data/lost+found")
     set_up_data()
-    start_on("data")
+    start_server()
     _ = get_batch("ann")
   })
 }
@@ -2019,11 +2012,10 @@ test "whatever a folder has lost with its journal, any other file of the store s
 test "however often --init is cut short, the folder isn't called damaged" {
   set_time_limit(120s)
   with_machine(() => {
-    codes =
-      simulate(() => List.filled_by(2, _ => run_command("--init --server 7 --data data").exit_code))
+    codes = simulate(() => List.filled_by(2, _ => run_init().exit_code))
     power_loss()
-    expect not codes.has(4) and run_command("--init --server 7 --data data").exit_code is 0 | 2
-    start_on("data")
+    expect not codes.has(4) and run_init().exit_code is 0 | 2
+    start_server()
     _ = get_batch("ann")
   })
 }
@@ -2046,7 +2038,7 @@ fn cut_journal(size: Int) {
 }
 
 test "a folder that was killed has its keys, and one that's cut after a clean shutdown is refused" {
-  with_keys(() => {
+  with_server(() => {
     expect ask_at(0s, "once a 1") == early_ids(672, 672)
     end_of_a = end_of_last_record()
     expect ask_at(0s, "once b 1 after {hint_at_900ms}") == ids_at_900ms
@@ -2057,13 +2049,13 @@ test "a folder that was killed has its keys, and one that's cut after a clean sh
     } else {
       send_sigterm()
       cut_journal(end_of_a)
-      expect run_command(start_data).exit_code == 4
+      expect run_command(server_command()).exit_code == 4
     }
   })
 }
 
 test "a folder that's shut down cleanly after a crash can be copied, with its keys and ceiling" {
-  with_keys(() => {
+  with_server(() => {
     expect ask_at(0s, "once a 1 after {hint_at_900ms}") == ids_at_900ms
     expect ask_at(0s, "renew a 604800") == "until 2027-01-15T09:30:00.000Z"
     kill()
@@ -2073,7 +2065,7 @@ test "a folder that's shut down cleanly after a crash can be copied, with its ke
     expect since.exit_codes() == [0]
 
     for (name, contents) in files_in_data() { write_file("copy/{name}", contents) }
-    start_on("copy")
+    start_server(folder: "copy")
     expect ask_at(0s, "find a") == ids_at_900ms
     expect ask_at(0s, "renew a 1") == "until 2027-01-15T09:30:00.000Z"
     expect ask_at(0s, "next 1") == "wait 151 server"
@@ -2084,7 +2076,7 @@ test "a folder that's shut down cleanly after a crash can be copied, with its ke
 // This is why README.md only allows a copy after a clean shutdown. If it fails, the store has
 // changed, and such a cut may have become possible to refuse.
 test "a journal that's cut after a kill can be just what a failed sync and a kill leave" {
-  with_keys(() => {
+  with_server(() => {
     expect ask_at(0s, "once a 1") == early_ids(672, 672)
     with_a = files_in_data()
     end_of_a = end_of_last_record()
@@ -2104,7 +2096,7 @@ test "a journal that's cut after a kill can be just what a failed sync and a kil
 }
 
 test "a journal is refused if the folder shows that a later one was shut down with more writes" {
-  with_keys(() => {
+  with_server(() => {
     expect ask_at(0s, "once a 1") == early_ids(672, 672)
     send_sigterm()
     earlier = files_in_data()
@@ -2121,7 +2113,7 @@ test "a journal is refused if the folder shows that a later one was shut down wi
 // This runs many times, with a kill, a power loss, a full disk or a failed sync at each write.
 test "whatever fails while a folder is started, used and shut down, it starts again" {
   set_time_limit(120s)
-  with_keys(() => {
+  with_server(() => {
     expect ask_at(0s, "once a 1") == early_ids(672, 672)
     simulate(() => {
       send_sigterm()
@@ -2152,7 +2144,7 @@ test "a copy that has a clean shutdown's state.end is refused, or has every key"
 ) {
   set_time_limit(120s)
   copied = List.filled_by(2, _ => each(Copied.all))
-  with_keys("--max-ahead 1h", () => {
+  with_server("--max-ahead 1h", () => {
     var batches = List<Batch>(), copies = List<List<(Text, List<u8>)>>()
     for run in runs + [Run { adds_key: true, is_killed: false }] {
       if not copies.is_empty() { start([]) }
