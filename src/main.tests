@@ -73,7 +73,7 @@ fn server_command(
   options: Str = "",
   folder: Str = "data",
   server: Int = 7,
-  port: Int = server_port,
+  port: net.Port = server_port,
 ) -> Text {
   "--listen 127.0.0.1:{port} --server {server} --data {folder} {options}"
 }
@@ -91,26 +91,52 @@ fn set_up_data() { expect run_init().exit_code == 0 }
 
 // ## Asking it
 
-// Sends a datagram from the named caller. Returns the reply, which is empty if there wasn't one.
-fn send(caller: Str, datagram: Str) -> Text {
-  udp_connect_to(caller, server_port)
-  write_bytes(caller, datagram, 5s).bytes().utf8_lossy()
+// Sends a request from the named caller, whose name is also its tag. Returns the reply without that
+// tag or its newline, which is empty if there wasn't one.
+fn ask(request: Str, caller: Str = "ann", port: net.Port = server_port) -> Text {
+  reply = send_datagram("{caller} {request}", caller, port)
+  expect reply == "" or (reply.starts_with("{caller} ") and reply.ends_with("\n"))
+  reply.trim_prefix("{caller} ").trim_suffix("\n")
 }
 
-fn batch_in(reply: Str) -> Batch? {
-  [_, "ids", first, last] = reply.words().list()[..] else return none
-  Batch { first: try first.to_int(), last: try last.to_int() }
-}
-
-fn wait_in(reply: Str) -> Duration {
-  [_, "wait", ms, _] = reply.words().list()[..] else panic("not a wait: {reply}")
-  Duration.from_ms(ms.to_int() else panic("not a number: {ms}"))
+// Asks with the clock set to that long after 09:30.
+fn ask_at(elapsed: Duration, request: Str, caller: Str = "ann") -> Text {
+  set_clock(elapsed)
+  ask(request, caller)
 }
 
 // Sends a request that has to get a batch.
-fn get_batch(caller: Str, request: Str = "t next 10") -> Batch {
-  reply = send(caller, request)
+fn get_batch(request: Str = "next 10", caller: Str = "ann") -> Batch {
+  reply = ask(request, caller)
   batch_in(reply) else panic("not a batch: {reply}")
+}
+
+// Sends just that datagram, and returns just what came back, for tests of tags and sizes.
+fn send_datagram(datagram: Str, caller: Str = "ann", port: net.Port = server_port) -> Text {
+  udp_connect_to(caller, port)
+  write_bytes(caller, datagram, 5s).bytes().utf8_lossy()
+}
+
+// ## Reading its replies
+
+fn batch_in(reply: Str) -> Batch? {
+  ["ids", first, last] = reply.words().list()[..] else return none
+  Batch { first: try first.to_int(), last: try last.to_int() }
+}
+
+// The batches in any of those replies, lowest first.
+fn batches_in(replies: [Text]) -> List<Batch> {
+  replies.filter_map(reply => batch_in(reply)).sorted_by(batch => batch.first)
+}
+
+fn wait_in(reply: Str) -> Duration {
+  ["wait", ms, _] = reply.words().list()[..] else panic("not a wait: {reply}")
+  Duration.from_ms(ms.to_int() else panic("not a number: {ms}"))
+}
+
+fn end_in(reply: Str) -> Moment? {
+  ["until", end] = reply.words().list()[..] else return none
+  time.parse(end)
 }
 
 fn are_in_order(batches: [Batch]) -> Bool {
@@ -120,73 +146,72 @@ fn are_in_order(batches: [Batch]) -> Bool {
 test "a batch has the size that was asked for, the server's number and the time" {
   with_server(() => {
     asked_at = server_time()
-    batch = get_batch("ann", "t next 4096")
+    batch = get_batch("next 4096")
     expect batch.last - batch.first == 4095
     expect asked_at <= ids.time_of(batch.first) <= server_time()
-    expect send("ann", "t decode {batch.last}") == "t parts {ids.time_of(batch.first)} 7 4095\n"
+    expect ask("decode {batch.last}") == "parts {ids.time_of(batch.first)} 7 4095"
   })
 }
 
 test "a request that's sent again gets a new batch" {
-  with_server(() => { expect are_in_order([get_batch("ann"), get_batch("ann")]) })
+  with_server(() => { expect are_in_order([get_batch(), get_batch()]) })
 }
 
 test "callers who ask at the same time get different identifiers" {
   with_server(() => {
     batches =
-      simulate(only: [], () => tasks.map_index(4, i => get_batch("caller-{i}", "t next 2000")))
+      simulate(only: [], () => tasks.map_index(4, i => get_batch("next 2000", "caller-{i}")))
     expect are_in_order(batches.sorted_by(batch => batch.first))
   })
 }
 
 test "an identifier is decoded, and the reply has the request's tag" {
   with_server(() => {
-    expect send("ann", "a1 decode 4202499\n") == "a1 parts 2019-01-01T00:00:00.001Z 2 3\n"
-    expect send("ann", "a2 decode -1") == "a2 error bad_id\n"
+    expect send_datagram("a1 decode 4202499\n") == "a1 parts 2019-01-01T00:00:00.001Z 2 3\n"
+    expect send_datagram("a2 decode -1") == "a2 error bad_id\n"
   })
 }
 
 test "a search for a span finds the batch that was issued in it, and not its neighbors" {
   with_server(() => {
-    earlier = get_batch("ann")
+    earlier = get_batch()
     from = server_time()
-    during = get_batch("ann")
+    during = get_batch()
     until = server_time()
-    later = get_batch("ann")
+    later = get_batch()
 
-    reply = send("bo", "t bounds {from} {until}")
-    expect reply.words().list()[..] is ["t", "range", low, high]
+    reply = ask("bounds {from} {until}", "bo")
+    expect reply.words().list()[..] is ["range", low, high]
       and "{earlier.last}" < low <= "{during.first}"
       and "{during.last}" <= high < "{later.first}"
-    expect send("bo", "t bounds {from} {from}") == "t empty\n"
+    expect ask("bounds {from} {from}", "bo") == "empty"
   })
 }
 
 test "a span's nanoseconds decide whether it has the identifiers just before them" {
   with_server(() => {
     second = "2019-01-01T00:00:00"
-    expect send("ann", "t bounds {second}Z {second}.000000001Z")
-      == "t range 0000000000000000000 0000000000004194303\n"
-    expect send("ann", "t bounds {second}.000000999Z {second}.001Z") == "t empty\n"
-    expect send("ann", "t bounds {second}.0000002Z {second}.0000001Z") == "t error bad_span\n"
+    expect ask("bounds {second}Z {second}.000000001Z")
+      == "range 0000000000000000000 0000000000004194303"
+    expect ask("bounds {second}.000000999Z {second}.001Z") == "empty"
+    expect ask("bounds {second}.0000002Z {second}.0000001Z") == "error bad_span"
   })
 }
 
 test "a span's times may have any offset, and its bounds take in every server" {
   with_server(() => {
-    expect send("ann", "t bounds 2027-01-08T10:30:00+01:00 2027-01-08T04:30:00.001-05:00")
-      == "t range 1061577503539200000 1061577503543394303\n"
-    expect send("ann", "t decode 1061577503539200000") == "t parts 2027-01-08T09:30:00.000Z 0 0\n"
-    expect send("ann", "t decode 1061577503543394303")
-      == "t parts 2027-01-08T09:30:00.000Z 1023 4095\n"
+    expect ask("bounds 2027-01-08T10:30:00+01:00 2027-01-08T04:30:00.001-05:00")
+      == "range 1061577503539200000 1061577503543394303"
+    expect ask("decode 1061577503539200000") == "parts 2027-01-08T09:30:00.000Z 0 0"
+    expect ask("decode 1061577503543394303") == "parts 2027-01-08T09:30:00.000Z 1023 4095"
   })
 }
 
 test "a datagram that isn't a request, or is too long, gets no reply" {
   with_server(() => {
-    expect send("ann", "t error bad_id\n") == ""
-    expect send("ann", "t decode 1".pad_end(513)) == ""
-    expect send("ann", "t decode 1".pad_end(512)) == "t parts 2019-01-01T00:00:00.000Z 0 1\n"
+    expect send_datagram("t error bad_id\n") == ""
+    expect send_datagram("t decode 1".pad_end(513)) == ""
+    expect send_datagram("t decode 1".pad_end(512)) == "t parts 2019-01-01T00:00:00.000Z 0 1\n"
   })
 }
 
@@ -206,35 +231,35 @@ fn hint_ahead_by(lead: Duration) -> ids.Id { ids.last_in(ids.tick_at(server_time
 test "a hint within the limit is followed at once, and so is its batch after a power failure" {
   with_server("--max-ahead 1h", () => {
     hint = hint_ahead_by(59m)
-    batch = get_batch("ann", "t next 10 after {hint}")
+    batch = get_batch("next 10 after {hint}")
     expect batch.first > hint
 
     power_loss()
     start([])
-    expect are_in_order([batch, get_batch("bo")])
+    expect are_in_order([batch, get_batch(caller: "bo")])
   })
 }
 
 test "a hint beyond the limit is followed after the wait that's given" {
   with_server(() => {
     hint = hint_ahead_by(5s)
-    reply = send("ann", "t next 10 after {hint}")
-    expect reply == "t wait 4001 hint\n"
+    reply = ask("next 10 after {hint}")
+    expect reply == "wait 4001 hint"
     wait(wait_in(reply))
-    expect get_batch("ann", "t next 10 after {hint}").first > hint
+    expect get_batch("next 10 after {hint}").first > hint
   })
 }
 
 test "a wild hint leaves no trace, even after a restart" {
   with_server(() => {
-    expect send("ann", "t next 1 after {hint_ahead_by(24h * 3650)}").ends_with(" hint\n")
-    expect send("ann", "t next 1 after {Int.max_value()}") == "t error exhausted\n"
+    expect ask("next 1 after {hint_ahead_by(24h * 3650)}").ends_with(" hint")
+    expect ask("next 1 after {Int.max_value()}") == "error exhausted"
     if each(false, true) {
       kill()
       start([])
     }
 
-    expect ids.time_of(get_batch("bo").last) <= server_time()
+    expect ids.time_of(get_batch(caller: "bo").last) <= server_time()
   })
 }
 
@@ -242,7 +267,7 @@ test "a wild hint leaves no trace, even after a restart" {
 
 test "after a restart with the clock set back, callers wait, and then the order carries on" {
   with_server(() => {
-    before = get_batch("ann")
+    before = get_batch()
     match each(0..3) {
       0 => kill()
       1 => power_loss()
@@ -251,88 +276,88 @@ test "after a restart with the clock set back, callers wait, and then the order 
 
     move_clock(-1m)
     start([])
-    delay = wait_in(send("ann", "t next 1"))
+    delay = wait_in(ask("next 1"))
     expect 58s < delay < 60s
     wait(delay)
-    expect are_in_order([before, get_batch("ann")])
+    expect are_in_order([before, get_batch()])
   })
 }
 
 test "a clock that jumps back is borrowed over up to the limit, and waited out beyond it" {
   with_server(() => {
-    first = get_batch("ann")
+    first = get_batch()
     move_clock(-900ms)
-    second = get_batch("ann")
+    second = get_batch()
     expect second.first == first.last + 1
 
     move_clock(-1m)
-    wait(wait_in(send("ann", "t next 1")))
-    expect are_in_order([second, get_batch("ann")])
+    wait(wait_in(ask("next 1")))
+    expect are_in_order([second, get_batch()])
   })
 }
 
 test "a clock that leaps ahead and is put right costs a wait, and not the order" {
   with_server(() => {
     move_clock(24h)
-    early = get_batch("ann")
+    early = get_batch()
     move_clock(-24h)
-    delay = wait_in(send("ann", "t next 1"))
+    delay = wait_in(ask("next 1"))
     expect 24h - 2s < delay < 24h
     move_clock(delay)
-    expect are_in_order([early, get_batch("ann")])
+    expect are_in_order([early, get_batch()])
   })
 }
 
 test "with no borrowing, a quick restart costs a wait of no more than the margin" {
   with_server("--max-ahead 0s", () => {
-    before = get_batch("ann")
+    before = get_batch()
     kill()
     start([])
-    delay = wait_in(send("ann", "t next 1"))
+    delay = wait_in(ask("next 1"))
     expect delay <= 251ms
     wait(delay)
-    expect are_in_order([before, get_batch("ann")])
+    expect are_in_order([before, get_batch()])
   })
 }
 
 test "while the disk is full no batch is issued, but identifiers are still decoded" {
   with_server(() => {
-    before = get_batch("ann")
+    before = get_batch()
     wait(1s)
     set_disk_fault(:full)
-    expect send("ann", "t next 1") == "t error unavailable\n"
-    expect send("ann", "t next 1") == "t error unavailable\n"
-    expect send("ann", "t decode 0") == "t parts 2019-01-01T00:00:00.000Z 0 0\n"
+    expect ask("next 1") == "error unavailable"
+    expect ask("next 1") == "error unavailable"
+    expect ask("decode 0") == "parts 2019-01-01T00:00:00.000Z 0 0"
 
     set_disk_fault(:ok)
-    expect are_in_order([before, get_batch("ann")])
+    expect are_in_order([before, get_batch()])
   })
 }
 
 test "while syncs fail, callers who share a write get no batch, but other requests are answered" {
   with_server(() => {
-    before = get_batch("ann")
+    before = get_batch()
     wait(1s)
     since = checkpoint()
     set_disk_fault(:error)
-    replies = tasks.map_index(3, i => send("caller-{i}", "t next 1"))
-    expect replies.all(reply => reply == "t error unavailable\n")
+    replies = tasks.map_index(3, i => ask("next 1", "caller-{i}"))
+    expect replies.all(reply => reply == "error unavailable")
     expect since.was_logged("a sync failed")
     wait(1m)
-    expect send("ann", "t decode 0") == "t parts 2019-01-01T00:00:00.000Z 0 0\n"
-    expect send("ann", "t bounds 2018-01-01T00:00:00Z 2019-01-01T00:00:00Z") == "t empty\n"
+    expect ask("decode 0") == "parts 2019-01-01T00:00:00.000Z 0 0"
+    expect ask("bounds 2018-01-01T00:00:00Z 2019-01-01T00:00:00Z") == "empty"
 
     set_disk_fault(:ok)
     wait(1m)
-    expect are_in_order([before, get_batch("ann")])
+    expect are_in_order([before, get_batch()])
   })
 }
 
 test "a batch under the saved ceiling doesn't need the disk" {
   with_server(() => {
-    before = get_batch("ann")
+    before = get_batch()
     set_disk_fault(:full, optional: true)
-    expect are_in_order([before, get_batch("ann")])
+    expect are_in_order([before, get_batch()])
   })
 }
 
@@ -342,12 +367,12 @@ test "a slow disk delays a batch, and nothing else" {
     asked_at = server_time()
     _ = tasks.all(
       () => {
-        _ = get_batch("ann")
+        _ = get_batch()
         expect server_time() - asked_at >= 2s
       },
       () => {
         wait(100ms)
-        expect send("bo", "t decode 0") == "t parts 2019-01-01T00:00:00.000Z 0 0\n"
+        expect ask("decode 0", "bo") == "parts 2019-01-01T00:00:00.000Z 0 0"
         expect server_time() - asked_at < 1s
       },
     )
@@ -360,7 +385,7 @@ test "a batch under a ceiling that's still being written waits for that write" {
     asked_at = server_time()
     batches = tasks.map_index(3, i => {
       wait(50ms * i)
-      batch = get_batch("caller-{i}")
+      batch = get_batch(caller: "caller-{i}")
       expect server_time() - asked_at >= 2s
       batch
     })
@@ -372,11 +397,11 @@ test "a batch under a ceiling that's still being written waits for that write" {
 test "a disk that hangs costs a request its reply, and the server carries on afterward" {
   with_server(() => {
     set_disk_fault(:slow(20s))
-    expect send("ann", "t next 1") == ""
+    expect ask("next 1") == ""
     set_disk_fault(:ok)
     wait(1m)
-    expect send("ann", "") == ""
-    _ = get_batch("bo")
+    expect send_datagram("") == ""
+    _ = get_batch(caller: "bo")
   })
 }
 
@@ -385,7 +410,7 @@ test "a shutdown answers a request that's waiting for the disk" {
     set_disk_fault(:slow(1s))
     since = checkpoint()
     _ = tasks.all(
-      () => get_batch("ann"),
+      () => get_batch(),
       () => {
         wait(100ms)
         send_sigterm()
@@ -400,22 +425,22 @@ test "a shutdown answers a request that's waiting for the disk" {
 // limit is wide enough that the last request doesn't have to wait.
 test "whatever fails, no identifier is issued twice or out of order" {
   with_server("--max-ahead 48h", () => {
-    var batches: List<Batch> = [get_batch("ann")]
+    var batches: List<Batch> = [get_batch()]
     wait(1s)
     replies = simulate(() => {
-      together = tasks.map_index(2, i => send("caller-{i}", "t next 4096"))
+      together = tasks.map_index(2, i => ask("next 4096", "caller-{i}"))
       wait(1s)
-      (together, send("bo", "t next 4096"))
+      (together, ask("next 4096", "bo"))
     })
 
-    batches.extend(replies.0.filter_map(reply => batch_in(reply)).sorted_by(batch => batch.first))
+    batches.extend(batches_in(replies.0))
     if batch_in(replies.1) is some(batch) { batches.push(batch) }
 
     move_clock(-24h)
     for caller in ["cy", "di"] {
       power_loss()
       start([])
-      batches.push(get_batch(caller))
+      batches.push(get_batch(caller: caller))
     }
 
     expect are_in_order(batches)
@@ -442,7 +467,7 @@ test "an identifier is decoded while a crowd waits for a disk that hangs" {
   with_server(() => {
     set_disk_fault(:slow(1m))
     send_many(new_crowd(), 12_000, "next 1")
-    expect send("bo", "t decode 0") == "t parts 2019-01-01T00:00:00.000Z 0 0\n"
+    expect ask("decode 0", "bo") == "parts 2019-01-01T00:00:00.000Z 0 0"
   })
 }
 
@@ -456,23 +481,25 @@ test "whatever the disk and a crowd do, a request that needs no save is answered
     for _ in 0..3 {
       send_many(crowd, 5000, request)
       asked_at = server_time()
-      expect send("bo", "t decode 0") == "t parts 2019-01-01T00:00:00.000Z 0 0\n"
-      expect send("bo", "t bounds 2018-01-01T00:00:00Z 2019-01-01T00:00:00Z") == "t empty\n"
-      expect send("bo", "t next 0") == "t error bad_count\n"
-      expect send("bo", "t next 1 after {hint_ahead_by(2h)}") == "t wait 3600001 hint\n"
+      expect ask("decode 0", "bo") == "parts 2019-01-01T00:00:00.000Z 0 0"
+      expect ask("bounds 2018-01-01T00:00:00Z 2019-01-01T00:00:00Z", "bo") == "empty"
+      expect ask("next 0", "bo") == "error bad_count"
+      expect ask("next 1 after {hint_ahead_by(2h)}", "bo") == "wait 3600001 hint"
       expect server_time() - asked_at < 1s
     }
   })
 }
 
-// Returns the crowd's replies, once none has come for the `quiet` time.
+// Returns the crowd's replies without their tags, once none has come for the `quiet` time.
 fn replies_to(crowd: net.Socket, quiet: Duration = 5s) -> List<Text> {
   var replies = List<Text>()
   loop {
     var bytes = List<u8>()
     :ok(_, _) =
       tasks.limit_waits(quiet, () => Udp.receive(crowd, edit bytes, 512)) else return replies
-    replies.push(bytes.utf8_lossy())
+    line = bytes.utf8_lossy()
+    (_, reply) = line.cut(' ')
+    replies.push(reply?.strip_suffix("\n") else panic("not a reply: {line}"))
   }
 }
 
@@ -486,8 +513,8 @@ test "8,000 requests can wait for the disk, each time, and any more are told to 
     for round in 1..=2 {
       for crowd in crowds { send_many(crowd, 200, "next 1") }
       replies = crowds.flat_map(crowd => replies_to(crowd))
-      batches.extend(replies.filter_map(reply => batch_in(reply)).sorted_by(batch => batch.first))
-      expect replies.count(reply => reply.ends_with(" error unavailable\n")) == 200
+      batches.extend(batches_in(replies))
+      expect replies.count(reply => reply == "error unavailable") == 200
       expect batches.size == 8000 * round
     }
 
@@ -502,9 +529,9 @@ test "with 64 MiB of memory, 512 requests can wait for the disk, and the rest ar
     for crowd in crowds { send_many(crowd, 200, "next 1") }
 
     at_once = crowds.flat_map(crowd => replies_to(crowd, quiet: 100ms))
-    expect at_once.size == 88 and at_once.all(reply => reply.ends_with(" error unavailable\n"))
+    expect at_once.size == 88 and at_once.all(reply => reply == "error unavailable")
     later = crowds.flat_map(crowd => replies_to(crowd))
-    batches = later.filter_map(reply => batch_in(reply)).sorted_by(batch => batch.first)
+    batches = batches_in(later)
     expect later.size == 512 and batches.size == 512 and are_in_order(batches)
   })
 }
@@ -538,15 +565,15 @@ type History = List<Event> where it.size <= 16
 
 // Asks for a batch, and checks it as its caller could. Returns none if it was told to try later.
 fn ask_and_check(count: Count, hint: ids.Id, may_fail: Bool = false) -> Batch? {
-  request = "t next {count} after {hint}"
-  var asked_at = server_time(), reply = send("ann", request)
-  if reply.starts_with("t wait ") {
+  request = "next {count} after {hint}"
+  var asked_at = server_time(), reply = ask(request)
+  if reply.starts_with("wait ") {
     wait(wait_in(reply))
     asked_at = server_time()
-    reply = send("ann", request)
+    reply = ask(request)
   }
 
-  if may_fail and reply == "t error unavailable\n" { return none }
+  if may_fail and reply == "error unavailable" { return none }
   batch = batch_in(reply) else panic("not a batch: {reply}")
   expect batch.last - batch.first + 1 == count and batch.first > hint
   expect ids.unpack(batch.first).server == 7 and ids.unpack(batch.last).server == 7
@@ -557,7 +584,7 @@ fn ask_and_check(count: Count, hint: ids.Id, may_fail: Bool = false) -> Batch? {
 // The proofs are each about one run. This joins many runs together.
 test "the order and the limit hold through any hints, jumps and crashes" (history: History) {
   with_server(() => {
-    var batches: List<Batch?> = [get_batch("ann")]
+    var batches: List<Batch?> = [get_batch()]
     for event in history {
       match event {
         :ask(count) => batches.push(ask_and_check(count, 0))
@@ -582,12 +609,6 @@ test "the order and the limit hold through any hints, jumps and crashes" (histor
 }
 
 // ## Keys
-
-// Sends a request with the clock set to that time. Returns the reply without its tag.
-fn ask_at(elapsed: Duration, request: Str, caller: Str = "ann") -> Text {
-  set_clock(elapsed)
-  send(caller, "{caller} {request}").trim_prefix("{caller} ").trim_suffix("\n")
-}
 
 // The reply for a batch at 09:30:00.000, given the last three digits of its ends.
 fn early_ids(first: Int, last: Int) -> Text { "ids 1061577503539228{first} 1061577503539228{last}" }
@@ -652,8 +673,7 @@ test "a key ends just as long after the time in its batch as was set, which is a
   with_server(options, () => {
     request = "once a 1 after {ids.last_in(ids.tick_at(half_past_nine + 499ms))}"
     batch = ask_at(0s, request)
-    expect batch_in("t {batch}") is some(ahead)
-      and ids.time_of(ahead.first) == half_past_nine + 500ms
+    expect batch_in(batch) is some(ahead) and ids.time_of(ahead.first) == half_past_nine + 500ms
     kill()
     start_server("--keep 1h")
     end = 500ms + Duration.from_ms(keep.micros().ceil_div(1000))
@@ -719,7 +739,7 @@ fn with_two_applications(scene: fn()) {
 fn batches_for_crowd(size: Int, request: Str) -> List<Batch?> {
   tasks.map_index(size, i => {
     wait(10ms * i)
-    batch_in(send("caller-{i}", "t{i} {request}"))
+    batch_in(ask(request, "caller-{i}"))
   })
 }
 
@@ -730,7 +750,7 @@ test "callers who send one key during a sync all get one batch, and no other is 
     first = batches[0] else panic("no batch")
     expect batches.all(batch => batch == first)
     expect first.last - first.first == 9 and first.first > 1061577503539228679
-    expect batch_in("t {ask_at(1s, "next 1")}")?.first == first.last + 1
+    expect batch_in(ask_at(1s, "next 1"))?.first == first.last + 1
   })
 }
 
@@ -749,7 +769,7 @@ test "if the power fails while callers wait for a key, any batch that was sent i
 
     set_disk_fault(:ok)
     start([])
-    settled = get_batch("ann", "t once app-3 10")
+    settled = get_batch("once app-3 10")
     expect batches.all(batch => batch is none or batch == settled)
     expect delay < 2s or batches.all(batch => batch == settled)
   })
@@ -757,8 +777,8 @@ test "if the power fails while callers wait for a key, any batch that was sent i
 
 // Three requests for one key, one for another and one with none, all at once.
 fn ask_all(round: Int) -> List<Batch?> {
-  requests = ["t once a 10", "t once a 10", "t find a", "t once b 10", "t next 10"]
-  tasks.map_index(requests.size, i => batch_in(send("caller-{round}-{i}", requests[i])))
+  requests = ["once a 10", "once a 10", "find a", "once b 10", "next 10"]
+  tasks.map_index(requests.size, i => batch_in(ask(requests[i], "caller-{round}-{i}")))
 }
 
 // This runs many times, with a kill, a power loss, a full disk or a failed sync at each write.
@@ -861,12 +881,12 @@ test "requests with keys and without share the room to wait for the disk" {
     for i, request in ["next 1", "once a 1", "once b 1"] { send_many(crowds[i], 200, request) }
 
     at_once = crowds.flat_map(crowd => replies_to(crowd, quiet: 100ms))
-    expect at_once.size == 88 and at_once.all(reply => reply.ends_with(" error unavailable\n"))
-    expect send("ann", "t once c 1") == "t error unavailable\n"
+    expect at_once.size == 88 and at_once.all(reply => reply == "error unavailable")
+    expect ask("once c 1") == "error unavailable"
     later = crowds.flat_map(crowd => replies_to(crowd))
     expect later.size == 512
       and Set.of(later.filter_map(reply => batch_in(reply)?.first)).size == 202
-    _ = get_batch("ann", "t once c 2")
+    _ = get_batch("once c 2")
   })
 }
 
@@ -910,11 +930,11 @@ test "callers who ask at the same time fill the limit exactly" {
     set_disk_fault(:slow(10ms))
     replies = simulate(only: [], () => tasks.map_index(4, i => {
       wait(10ms * (i / 2))
-      send("caller-{i}", "t once key-{i} 1")
+      ask("once key-{i} 1", "caller-{i}")
     }))
 
     expect replies.count(reply => batch_in(reply) is not none) == max_keys
-    expect replies.count(reply => reply == "t error full\n") == 4 - max_keys
+    expect replies.count(reply => reply == "error full") == 4 - max_keys
   })
 }
 
@@ -1080,8 +1100,8 @@ test "3 s after any outage, just the keys that are held take room, and the log i
     wait(3s)
 
     expect since.log_lines().size < 15
-    held = ["old", "renewed", "a", "b"].count(key => send("bo", "t find {key}") != "t unknown\n")
-    added = ["c", "d", "e", "f"].count(key => batch_in(send("bo", "t once {key} 1")) is not none)
+    held = ["old", "renewed", "a", "b"].count(key => ask("find {key}", "bo") != "unknown")
+    added = ["c", "d", "e", "f"].count(key => batch_in(ask("once {key} 1", "bo")) is not none)
     expect held + added == 4
   })
 }
@@ -1308,7 +1328,7 @@ test "callers who renew one key at the same time are each told an end that it ke
     set_disk_fault(:slow(10ms))
     asked = [90, 30, 60]
     replies =
-      simulate(only: [], () => tasks.map_index(3, i => send("caller-{i}", "t renew a {asked[i]}")))
+      simulate(only: [], () => tasks.map_index(3, i => ask("renew a {asked[i]}", "caller-{i}")))
     ends = replies.map(reply => end_in(reply) else panic("not renewed: {reply}"))
     expect every i in 0..3 { half_past_nine + 1s * asked[i] <= ends[i] <= ends[0] }
     elapsed = ends[0] - half_past_nine
@@ -1316,20 +1336,15 @@ test "callers who renew one key at the same time are each told an end that it ke
   })
 }
 
-fn end_in(reply: Str) -> Moment? {
-  [_, "until", end] = reply.words().list()[..] else return none
-  time.parse(end)
-}
-
 // This runs many times, with a kill, a power loss, a full disk or a failed sync at each write.
 test "whatever fails, a renewal that was told is kept, and the key keeps its batch" {
   set_time_limit(120s)
   with_server("--keep 1h", () => {
     batch = ask_at(0s, "once a 1")
-    requests = ["t renew a 10800", "t renew a 7200", "t once a 1", "t once b 1"]
-    replies = simulate(() => tasks.map_index(4, i => send("caller-{i}", requests[i])))
-    expect batch_in(replies[2]) is none or replies[2] == "t {batch}\n"
-    expect not replies.has("t unknown\n")
+    requests = ["renew a 10800", "renew a 7200", "once a 1", "once b 1"]
+    replies = simulate(() => tasks.map_index(4, i => ask(requests[i], "caller-{i}")))
+    expect batch_in(replies[2]) is none or replies[2] == batch
+    expect not replies.has("unknown")
     end = replies.filter_map(reply => end_in(reply)).max() else (half_past_nine + 1h)
     for _ in 0..2 {
       expect ask_at(end - half_past_nine - 1m, "find a", "bo") == batch
@@ -1406,7 +1421,7 @@ test "a key that's called unknown while its renewal waits for the disk doesn't g
 
 test "renewals share the room to wait for the disk" {
   with_server(memory_mib: 64, () => {
-    batch = get_batch("ann", "t once a 1")
+    batch = get_batch("once a 1")
     crowds = List.filled_by(3, _ => new_crowd())
     set_disk_fault(:slow(1s))
     for i, request in ["once b 1", "renew a 100000", "renew a 1"] {
@@ -1414,8 +1429,8 @@ test "renewals share the room to wait for the disk" {
     }
 
     at_once = crowds.flat_map(crowd => replies_to(crowd, quiet: 100ms))
-    expect at_once.size == 88 and at_once.all(reply => reply.ends_with(" error unavailable\n"))
-    expect get_batch("ann", "t once a 1") == batch
+    expect at_once.size == 88 and at_once.all(reply => reply == "error unavailable")
+    expect get_batch("once a 1") == batch
     later = crowds.flat_map(crowd => replies_to(crowd))
     expect later.size == 512 and later.count(reply => end_in(reply) is not none) == 312
   })
@@ -1452,7 +1467,7 @@ fn KeyModel.note_clock(edit self) {
 }
 
 fn KeyModel.check(edit self, now: Moment, key: Int, count: Int?, reply: Str) {
-  batch = batch_in("t {reply}")
+  batch = batch_in(reply)
   if @told.get(key) is some(told) and now < told.end {
     is_same = count is none or count == told.batch.last - told.batch.first + 1
     if (if is_same { batch == told.batch } else { reply == "error conflict" }) { return }
@@ -1500,7 +1515,7 @@ test "keys follow the tickets' rules through any requests, jumps and crashes" (
         :find(key) => model.check(now, key, none, ask_at(elapsed, "find k{key}"))
         :renew(key, seconds) =>
           model.check_renewal(now, key, seconds, ask_at(elapsed, "renew k{key} {seconds}"))
-        :next => model.issued.push(get_batch("ann"))
+        :next => model.issued.push(get_batch())
         :jump(seconds) => {
           elapsed += 1s * seconds
           set_clock(elapsed)
@@ -1546,7 +1561,7 @@ data Exchange { request: Text, sent: Moment, answered: Moment, reply: Text }
 
 fn exchange(caller: Str, request: Str) -> Exchange {
   sent = server_time()
-  reply = send(caller, "t {request}")
+  reply = ask(request, caller)
   Exchange { request, sent, answered: server_time(), reply }
 }
 
@@ -1583,10 +1598,8 @@ test "whatever the disk does, once a held key is called unknown, its batch never
     }
 
     history.retain(asked => asked.request.words().has("a"))
-    for told in history.filter(told => told.reply.starts_with("t ids ")) {
-      for gone in history.filter(
-        gone => gone.reply == "t unknown\n" and gone.sent >= told.answered
-      ) {
+    for told in history.filter(told => told.reply.starts_with("ids ")) {
+      for gone in history.filter(gone => gone.reply == "unknown" and gone.sent >= told.answered) {
         expect not history.any(later => later.sent >= gone.answered and later.reply == told.reply)
       }
     }
@@ -1597,45 +1610,45 @@ test "whatever the disk does, once a held key is called unknown, its batch never
 
 test "the limit is a second unless it's set" {
   with_server(() => {
-    expect send("ann", "t next 1 after {hint_ahead_by(1s)}") == "t wait 1 hint\n"
-    _ = get_batch("ann", "t next 1 after {hint_ahead_by(999ms)}")
+    expect ask("next 1 after {hint_ahead_by(1s)}") == "wait 1 hint"
+    _ = get_batch("next 1 after {hint_ahead_by(999ms)}")
   })
 }
 
 test "after a restart with a lower limit, callers wait for what was borrowed under the old one" {
   with_server("--max-ahead 1h", () => {
-    before = get_batch("ann", "t next 1 after {hint_ahead_by(1m)}")
+    before = get_batch("next 1 after {hint_ahead_by(1m)}")
     kill()
     start_server("--max-ahead 1s")
-    expect send("ann", "t next 1 after {hint_ahead_by(2m)}").ends_with(" hint\n")
-    reply = send("ann", "t next 1 after {hint_ahead_by(30s)}")
-    expect reply.ends_with(" server\n") and 58s < wait_in(reply) < 60s
+    expect ask("next 1 after {hint_ahead_by(2m)}").ends_with(" hint")
+    reply = ask("next 1 after {hint_ahead_by(30s)}")
+    expect reply.ends_with(" server") and 58s < wait_in(reply) < 60s
     wait(wait_in(reply))
-    expect are_in_order([before, get_batch("ann")])
+    expect are_in_order([before, get_batch()])
   })
 }
 
 test "a folder can't be used by another server" {
   with_server(() => {
-    before = get_batch("ann")
+    before = get_batch()
     if each(false, true) { power_loss() } else { send_sigterm() }
     since = checkpoint()
     start_server(server: 8)
     expect since.exit_codes() == [2] and since.was_logged("belongs to server 7")
 
     start_server()
-    expect are_in_order([before, get_batch("ann")])
+    expect are_in_order([before, get_batch()])
   })
 }
 
 test "a mistyped folder is refused, and doesn't start the numbering again" {
   with_server(() => {
-    request = "t next 100 after {hint_ahead_by(900ms)}"
-    before = get_batch("ann", request)
+    request = "next 100 after {hint_ahead_by(900ms)}"
+    before = get_batch(request)
     kill()
     since = checkpoint()
     start_server(folder: "dtaa")
-    expect batch_in(send("bo", request)) != before
+    expect batch_in(ask(request, "bo")) != before
     expect since.exit_codes() == [2]
   })
 }
@@ -1660,7 +1673,7 @@ test "a start on any path that isn't set up is refused, each time, and leaves it
     for _ in 0..2 {
       since = checkpoint()
       start_server(folder: path)
-      expect send("ann", "t next 1") == ""
+      expect ask("next 1") == ""
       expect since.exit_codes() == [2] and since.output() == ""
       expect [path, "--init", "path may be wrong", "not mounted"].all(
         text => since.was_logged(text)
@@ -1672,14 +1685,14 @@ test "a start on any path that isn't set up is refused, each time, and leaves it
 
 test "with DATA_THERE=1, a mistyped folder is refused, and doesn't start the numbering again" {
   with_server(() => {
-    before = get_batch("ann", "t next 1 after {hint_ahead_by(900ms)}")
+    before = get_batch("next 1 after {hint_ahead_by(900ms)}")
     kill()
     since = checkpoint()
     start_server("DATA_THERE=1", folder: "date")
     expect since.exit_codes() == [2]
 
     start_server("DATA_THERE=1")
-    expect are_in_order([before, get_batch("ann")])
+    expect are_in_order([before, get_batch()])
   })
 }
 
@@ -1714,12 +1727,11 @@ test "a server whose port is taken exits with 1, and can then start on another" 
     expect run_init("other", server: 8).exit_code == 0
     refused = run_command(server_command(folder: "other", server: 8))
     expect refused.exit_code == 1 and refused.stdout == ""
-    expect ids.unpack(get_batch("ann", "t next 1").first).server == 7
+    expect ids.unpack(get_batch("next 1").first).server == 7
 
     _second = start_command(server_command(folder: "other", server: 8, port: 8091))
     wait(1s)
-    udp_connect_to("bo", 8091)
-    reply = write_bytes("bo", "t next 1", 5s).bytes().utf8_lossy()
+    reply = ask("next 1", "bo", port: 8091)
     expect batch_in(reply) is some(batch) and ids.unpack(batch.first).server == 8
   })
 }
@@ -1755,7 +1767,7 @@ test "a folder is set up once, and then only that folder and that number can be 
     power_loss()
     start_server()
     hint = hint_ahead_by(900ms)
-    before = get_batch("ann", "a next 100 after {hint}")
+    before = get_batch("next 100 after {hint}")
     expect before.first > hint and before.last - before.first == 99
     expect ids.unpack(before.first).server == 7
 
@@ -1832,7 +1844,7 @@ test "whatever cut the first --init short, what the second one says outlasts a p
 
     power_loss()
     start_server()
-    _ = get_batch("ann")
+    _ = get_batch()
   })
 }
 
@@ -1857,7 +1869,7 @@ test "a store that was left with no owner is refused, each time, until --init fi
     for _ in 0..2 { expect_not_set_up("data") }
     set_up_data()
     start_server()
-    _ = get_batch("ann")
+    _ = get_batch()
   })
 }
 
@@ -1865,7 +1877,7 @@ test "whatever fails, --init on a folder that's set up keeps its owner and its c
   set_time_limit(120s)
   server = each(7, 8)
   with_server(() => {
-    before = get_batch("ann", "t next 1 after {hint_ahead_by(900ms)}")
+    before = get_batch("next 1 after {hint_ahead_by(900ms)}")
     kill()
     again = simulate(() => run_init(server: server))
     expect again.exit_code != 0 and again.stdout == ""
@@ -1895,7 +1907,7 @@ fn with_journals(scene: fn(Str, Str)) {
     set_up_data()
     if each(false, true) { return scene("data/state.1", "data/state.0") }
     start_server()
-    _ = get_batch("ann")
+    _ = get_batch()
     send_sigterm()
     scene("data/state.0", "data/state.1")
   })
@@ -1915,7 +1927,7 @@ test "a folder that has lost only its spare journal file is still set up" {
   with_journals((_, spare) => {
     remove_file(spare)
     start_server()
-    _ = get_batch("ann")
+    _ = get_batch()
   })
 }
 
@@ -1973,7 +1985,7 @@ test "a folder that only has lost+found can be set up" {
     io.make_folders("data/lost+found")
     set_up_data()
     start_server()
-    _ = get_batch("ann")
+    _ = get_batch()
   })
 }
 
@@ -2016,7 +2028,7 @@ test "however often --init is cut short, the folder isn't called damaged" {
     power_loss()
     expect not codes.has(4) and run_init().exit_code is 0 | 2
     start_server()
-    _ = get_batch("ann")
+    _ = get_batch()
   })
 }
 
@@ -2118,7 +2130,7 @@ test "whatever fails while a folder is started, used and shut down, it starts ag
     simulate(() => {
       send_sigterm()
       start([])
-      _ = send("ann", "t once b 1")
+      _ = ask("once b 1")
       send_sigterm()
       start([])
     })
@@ -2148,9 +2160,7 @@ test "a copy that has a clean shutdown's state.end is refused, or has every key"
     var batches = List<Batch>(), copies = List<List<(Text, List<u8>)>>()
     for run in runs + [Run { adds_key: true, is_killed: false }] {
       if not copies.is_empty() { start([]) }
-      if run.adds_key {
-        batches.push(get_batch("ann", "t once key-{batches.size} 1"))
-      }
+      if run.adds_key { batches.push(get_batch("once key-{batches.size} 1")) }
 
       if run.is_killed { kill() } else { send_sigterm() }
       copies.push(files_in_data())
@@ -2170,7 +2180,7 @@ test "a copy that has a clean shutdown's state.end is refused, or has every key"
     if since.exit_codes() == [4] {
       expect copied != [:whole, :whole]
     } else {
-      for i, batch in batches { expect batch_in(send("ann", "t find key-{i}")) == batch }
+      for i, batch in batches { expect batch_in(ask("find key-{i}")) == batch }
     }
   })
 }
