@@ -1,3 +1,8 @@
+// A batch of one in that tick, whose key is kept for 10 ms. Other modules' tests use it.
+pub fn entry_at(tick: ids.Tick) -> Entry {
+  Entry(Batch { first: ids.last_in(tick), last: ids.last_in(tick) }, none, 10ms)
+}
+
 fn at(micros: Int) -> Moment { Moment.epoch() + 1us * micros }
 
 fn ending(end: Moment) -> Entry { Entry { batch: Batch { first: 5, last: 7 }, hint: 3, end } }

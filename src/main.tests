@@ -6,9 +6,9 @@ import sim
 import tasks
 import time
 import server/scenarios {
-  becomes_true, check_concurrent, checkpoint, kill, move_clock, power_loss, read_file_bytes,
-  remove_file, run_command, send_sigterm, set_disk_fault, start, start_command, stored_rows,
-  udp_connect_to, wait, write_bytes, write_file,
+  becomes_true, check_concurrent, checkpoint, kill, move_clock, power_loss, read_file,
+  read_file_bytes, remove_file, run_command, send_sigterm, set_disk_fault, start, start_command,
+  stored_rows, udp_connect_to, wait, write_bytes, write_file,
 }
 import ./ids
 import ./issuer { Batch, Count }
@@ -522,14 +522,21 @@ test "8,000 requests can wait for the disk, each time, and any more are told to 
   })
 }
 
+// Sends each request 200 times while the disk is slow, to a server with 64 MiB of memory. The last
+// 88 have to be refused at once. Returns the crowds, whose other 512 replies are still to come.
+fn overfill_room_for_512(requests: [Str; 3]) -> List<net.Socket> {
+  crowds = List.filled_by(3, _ => new_crowd())
+  set_disk_fault(:slow(1s))
+  for i, request in requests { send_many(crowds[i], 200, request) }
+
+  at_once = crowds.flat_map(crowd => replies_to(crowd, quiet: 100ms))
+  expect at_once.size == 88 and at_once.all(reply => reply == "error unavailable")
+  crowds
+}
+
 test "with 64 MiB of memory, 512 requests can wait for the disk, and the rest are told at once" {
   with_server(memory_mib: 64, () => {
-    crowds = List.filled_by(3, _ => new_crowd())
-    set_disk_fault(:slow(1s))
-    for crowd in crowds { send_many(crowd, 200, "next 1") }
-
-    at_once = crowds.flat_map(crowd => replies_to(crowd, quiet: 100ms))
-    expect at_once.size == 88 and at_once.all(reply => reply == "error unavailable")
+    crowds = overfill_room_for_512(["next 1", "next 1", "next 1"])
     later = crowds.flat_map(crowd => replies_to(crowd))
     batches = batches_in(later)
     expect later.size == 512 and batches.size == 512 and are_in_order(batches)
@@ -613,7 +620,8 @@ test "the order and the limit hold through any hints, jumps and crashes" (histor
 // The reply for a batch at 09:30:00.000, given the last three digits of its ends.
 fn early_ids(first: Int, last: Int) -> Text { "ids 1061577503539228{first} 1061577503539228{last}" }
 
-// The ticket's first three cases.
+// Gives app-1 a batch of 3 and app-2 one of 2, at 09:30. On the way it tries repeats, conflicts,
+// bad requests and a wait, none of which may issue anything.
 fn number_two_applications() {
   expect ask_at(0s, "find app-1") == "unknown"
   expect ask_at(0s, "once app-1 3") == early_ids(672, 674)
@@ -725,7 +733,7 @@ test "a key may be one of the protocol's words" {
 
 // ## Keys that are being saved
 
-// The ticket's first four cases, which leave the clock at 09:30:01.
+// Runs a scene from 09:30:01, after app-1 and app-2 have been numbered and the power has failed.
 fn with_two_applications(scene: fn()) {
   with_server(() => {
     number_two_applications()
@@ -876,12 +884,7 @@ test "after a disk fails, asking again settles whether a key is held" {
 
 test "requests with keys and without share the room to wait for the disk" {
   with_server(memory_mib: 64, () => {
-    crowds = List.filled_by(3, _ => new_crowd())
-    set_disk_fault(:slow(1s))
-    for i, request in ["next 1", "once a 1", "once b 1"] { send_many(crowds[i], 200, request) }
-
-    at_once = crowds.flat_map(crowd => replies_to(crowd, quiet: 100ms))
-    expect at_once.size == 88 and at_once.all(reply => reply == "error unavailable")
+    crowds = overfill_room_for_512(["next 1", "once a 1", "once b 1"])
     expect ask("once c 1") == "error unavailable"
     later = crowds.flat_map(crowd => replies_to(crowd))
     expect later.size == 512
@@ -1111,7 +1114,8 @@ test "3 s after any outage, just the keys that are held take room, and the log i
 // The reply for a key that ends at that time of day, on 2027-01-08.
 fn until(time_of_day: Str) -> Text { "until 2027-01-08T{time_of_day}Z" }
 
-// The first three cases of the ticket for `renew`.
+// Gives app-1 a batch at 09:30, and renews it twice, so that it ends at 09:32:30. It needs a server
+// that keeps one key for 10 s, and also tries renewals that are refused.
 fn renew_an_application() {
   expect ask_at(0s, "renew app-1 60") == "unknown"
   expect ask_at(0s, "once app-1 3") == early_ids(672, 674)
@@ -1422,14 +1426,7 @@ test "a key that's called unknown while its renewal waits for the disk doesn't g
 test "renewals share the room to wait for the disk" {
   with_server(memory_mib: 64, () => {
     batch = get_batch("once a 1")
-    crowds = List.filled_by(3, _ => new_crowd())
-    set_disk_fault(:slow(1s))
-    for i, request in ["once b 1", "renew a 100000", "renew a 1"] {
-      send_many(crowds[i], 200, request)
-    }
-
-    at_once = crowds.flat_map(crowd => replies_to(crowd, quiet: 100ms))
-    expect at_once.size == 88 and at_once.all(reply => reply == "error unavailable")
+    crowds = overfill_room_for_512(["once b 1", "renew a 100000", "renew a 1"])
     expect get_batch("once a 1") == batch
     later = crowds.flat_map(crowd => replies_to(crowd))
     expect later.size == 512 and later.count(reply => end_in(reply) is not none) == 312
@@ -1457,7 +1454,7 @@ type KeyHistory = List<KeyEvent> where it.size <= 24
 // Once the clock has reached a key's end, the server is free to forget it.
 data Told { batch: Batch, end: Moment, has_lapsed: Bool = false }
 
-// The tickets' rules, as a caller who has seen every reply could check them.
+// README.md's rules for keys, as a caller who has seen every reply could check them.
 data KeyModel { told: Map<Int, Told> = Map(), issued: List<Batch> = [] }
 
 fn KeyModel.note_clock(edit self) {
@@ -1502,9 +1499,7 @@ fn KeyModel.check_renewal(edit self, now: Moment, key: Int, seconds: Int, reply:
   }
 }
 
-test "keys follow the tickets' rules through any requests, jumps and crashes" (
-  history: KeyHistory,
-) {
+test "keys follow their rules through any requests, jumps and crashes" (history: KeyHistory) {
   set_time_limit(120s)
   with_server("--keep 3s --max-keys 2 --max-ahead 1h", () => {
     var model = KeyModel {}, elapsed = 0s
@@ -1741,7 +1736,7 @@ test "where the folder is an ordinary file, a start exits with 2 and --init with
     write_file("data", "not a folder")
     expect run_command(server_command()).exit_code == 2
     expect run_init().exit_code == 1
-    expect contents_of("data") == "not a folder"
+    expect read_file("data") == "not a folder"
   })
 }
 

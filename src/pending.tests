@@ -1,12 +1,7 @@
 import server/store
 import ./ids
-import ./issuer { Batch }
 import ./key_save { Standing }
-
-// A batch of one in that tick, whose key is kept for 10 ms.
-fn entry_at(tick: ids.Tick) -> Entry {
-  Entry(Batch { first: ids.last_in(tick), last: ids.last_in(tick) }, none, 10ms)
-}
+import ./keys { entry_at }
 
 fn at(tick: ids.Tick) -> Moment { ids.start_of(tick) }
 

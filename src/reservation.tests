@@ -1,3 +1,5 @@
+import ./keys { entry_at }
+
 test "the ceiling is raised by a margin, and only when it's too low" {
   var state = State {}
   state.raise_to_cover(ids.last_in(1000))
@@ -15,11 +17,6 @@ test "the margin stops at the last identifier" {
 }
 
 // ## Keys
-
-// A batch of one in that tick, whose key is kept for 10 ms.
-fn entry_at(tick: ids.Tick) -> Entry {
-  Entry(Batch { first: ids.last_in(tick), last: ids.last_in(tick) }, none, 10ms)
-}
 
 test "a key is saved along with a ceiling that covers its batch" {
   var state = State {}
