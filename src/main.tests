@@ -4,144 +4,22 @@ import io
 import net
 import sim
 import tasks
-import time
+import server/saved_state
 import server/scenarios {
   becomes_true, check_concurrent, checkpoint, kill, move_clock, power_loss, read_file,
   read_file_bytes, remove_file, run_command, send_sigterm, set_disk_fault, start, start_command,
-  stored_rows, udp_connect_to, wait, write_bytes, write_file,
+  wait, write_file,
 }
 import ./ids
 import ./issuer { Batch, Count }
+import ./scenes/helpers {
+  are_in_order, ask, ask_and_check, ask_at, batch_in, batches_in, count_stored, during_sync,
+  early_ids, end_in, get_batch, half_past_nine, hint_ahead_by, hold_many, new_crowd, replies_to,
+  run_init, send_datagram, send_many, server_command, server_time, set_clock, set_up_data,
+  start_server, until, wait_in, with_machine, with_server,
+}
 
 with scenarios
-
-// ## The clock
-
-const half_past_nine = Moment.from_seconds(1_799_400_600)  // on 2027-01-08, in UTC
-
-fn server_time() -> Moment { Moment.from_ms(checkpoint().at) }
-
-// Sets the clock to that long after 09:30.
-fn set_clock(elapsed: Duration) { move_clock(half_past_nine + elapsed - server_time()) }
-
-// ## Starting a server
-
-// Runs a scene with server 7 started at 09:30, on a folder called data that's just been set up.
-// After a kill, `start([])` starts it again with the same options.
-fn with_server(options: Str = "", memory_mib: Int? = none, scene: fn()) {
-  with_machine(memory_mib, () => {
-    set_up_data()
-    start_server(options)
-    scene()
-  })
-}
-
-// Runs a scene from 09:30, with no server and no folder.
-fn with_machine(memory_mib: Int? = none, scene: fn()) {
-  if memory_mib is some(mib) {
-    scenarios.run(() => main_with_memory(mib), autostart: false, () => from_scratch(scene))
-  } else {
-    scenarios.run(main, autostart: false, () => from_scratch(scene))
-  }
-}
-
-fn from_scratch(scene: fn()) {
-  expect io.remove_folder_if_empty("data")
-  set_clock(0s)
-  scene()
-}
-
-// A scene has no memory limit, so this tells the server that it has one.
-data MemoryLimit { bytes: Int }
-
-MemoryLimit is ProcessCounters {
-  forward take, give, keep, count, watch
-
-  fn measure(self, what: net.Metric) -> Int? {
-    if what is :memory_limit { @bytes } else { ProcessCounters.measure(what) }
-  }
-}
-
-fn main_with_memory(mib: Int) -> u8 {
-  with ProcessCounters = MemoryLimit { bytes: mib << 20 } { main() }
-}
-
-const server_port = 8090
-
-// The command line that starts a server. To see a start refused, pass it to `run_command`.
-fn server_command(
-  options: Str = "",
-  folder: Str = "data",
-  server: Int = 7,
-  port: net.Port = server_port,
-) -> Text {
-  "--listen 127.0.0.1:{port} --server {server} --data {folder} {options}"
-}
-
-// Starts a server, after shutting down the one that's running.
-fn start_server(options: Str = "", folder: Str = "data", server: Int = 7) {
-  start(server_command(options, folder, server).words().map(word => copy word))
-}
-
-fn run_init(folder: Str = "data", server: Int = 7) -> scenarios.CommandResult {
-  run_command("--init --server {server} --data {folder}")
-}
-
-fn set_up_data() { expect run_init().exit_code == 0 }
-
-// ## Asking it
-
-// Sends a request from the named caller, whose name is also its tag. Returns the reply without that
-// tag or its newline, which is empty if there wasn't one.
-fn ask(request: Str, caller: Str = "ann", port: net.Port = server_port) -> Text {
-  reply = send_datagram("{caller} {request}", caller, port)
-  expect reply == "" or (reply.starts_with("{caller} ") and reply.ends_with("\n"))
-  reply.trim_prefix("{caller} ").trim_suffix("\n")
-}
-
-// Asks with the clock set to that long after 09:30.
-fn ask_at(elapsed: Duration, request: Str, caller: Str = "ann") -> Text {
-  set_clock(elapsed)
-  ask(request, caller)
-}
-
-// Sends a request that has to get a batch.
-fn get_batch(request: Str = "next 10", caller: Str = "ann") -> Batch {
-  reply = ask(request, caller)
-  batch_in(reply) else panic("not a batch: {reply}")
-}
-
-// Sends just that datagram, and returns just what came back, for tests of tags and sizes.
-fn send_datagram(datagram: Str, caller: Str = "ann", port: net.Port = server_port) -> Text {
-  udp_connect_to(caller, port)
-  write_bytes(caller, datagram, 5s).bytes().utf8_lossy()
-}
-
-// ## Reading its replies
-
-fn batch_in(reply: Str) -> Batch? {
-  ["ids", first, last] = reply.words().list()[..] else return none
-  Batch { first: try first.to_int(), last: try last.to_int() }
-}
-
-// The batches in any of those replies, lowest first.
-fn batches_in(replies: [Text]) -> List<Batch> {
-  replies.filter_map(reply => batch_in(reply)).sorted_by(batch => batch.first)
-}
-
-fn wait_in(reply: Str) -> Duration {
-  ["wait", ms, _] = reply.words().list()[..] else panic("not a wait: {reply}")
-  Duration.from_ms(ms.to_int() else panic("not a number: {ms}"))
-}
-
-fn end_in(reply: Str) -> Moment? {
-  ["until", end] = reply.words().list()[..] else return none
-  time.parse(end)
-}
-
-fn are_in_order(batches: [Batch]) -> Bool {
-  every i in 1..batches.size { batches[i - 1].last < batches[i].first }
-}
 
 test "a batch has the size that was asked for, the server's number and the time" {
   with_server(() => {
@@ -224,9 +102,6 @@ test "SIGTERM stops the server at once" {
 }
 
 // ## Hints
-
-// An identifier from a server with a higher number, whose clock is ahead by `lead`.
-fn hint_ahead_by(lead: Duration) -> ids.Id { ids.last_in(ids.tick_at(server_time() + lead)) }
 
 test "a hint within the limit is followed at once, and so is its batch after a power failure" {
   with_server("--max-ahead 1h", () => {
@@ -449,20 +324,6 @@ test "whatever fails, no identifier is issued twice or out of order" {
 
 // ## Crowds
 
-// A caller that sends its requests without waiting for their replies.
-fn new_crowd() -> net.Socket {
-  :ok(socket) = Udp.connect("127.0.0.1", server_port) else panic("can't open a socket")
-  socket
-}
-
-// It pauses now and then, so that the server's socket has room for them all.
-fn send_many(crowd: net.Socket, count: Int, request: Str) {
-  for i in 1..=count {
-    _ = Udp.write(crowd, "{i} {request}")
-    if i % 100 == 0 { _ = tasks.sleep(1ms) }
-  }
-}
-
 test "an identifier is decoded while a crowd waits for a disk that hangs" {
   with_server(() => {
     set_disk_fault(:slow(1m))
@@ -488,19 +349,6 @@ test "whatever the disk and a crowd do, a request that needs no save is answered
       expect server_time() - asked_at < 1s
     }
   })
-}
-
-// Returns the crowd's replies without their tags, once none has come for the `quiet` time.
-fn replies_to(crowd: net.Socket, quiet: Duration = 5s) -> List<Text> {
-  var replies = List<Text>()
-  loop {
-    var bytes = List<u8>()
-    :ok(_, _) =
-      tasks.limit_waits(quiet, () => Udp.receive(crowd, edit bytes, 512)) else return replies
-    line = bytes.utf8_lossy()
-    (_, reply) = line.cut(' ')
-    replies.push(reply?.strip_suffix("\n") else panic("not a reply: {line}"))
-  }
 }
 
 test "8,000 requests can wait for the disk, each time, and any more are told to try later" {
@@ -570,24 +418,6 @@ type Event =
 
 type History = List<Event> where it.size <= 16
 
-// Asks for a batch, and checks it as its caller could. Returns none if it was told to try later.
-fn ask_and_check(count: Count, hint: ids.Id, may_fail: Bool = false) -> Batch? {
-  request = "next {count} after {hint}"
-  var asked_at = server_time(), reply = ask(request)
-  if reply.starts_with("wait ") {
-    wait(wait_in(reply))
-    asked_at = server_time()
-    reply = ask(request)
-  }
-
-  if may_fail and reply == "error unavailable" { return none }
-  batch = batch_in(reply) else panic("not a batch: {reply}")
-  expect batch.last - batch.first + 1 == count and batch.first > hint
-  expect ids.unpack(batch.first).server == 7 and ids.unpack(batch.last).server == 7
-  expect asked_at <= ids.time_of(batch.first) and ids.time_of(batch.last) <= asked_at + 1s
-  batch
-}
-
 // The proofs are each about one run. This joins many runs together.
 test "the order and the limit hold through any hints, jumps and crashes" (history: History) {
   with_server(() => {
@@ -616,9 +446,6 @@ test "the order and the limit hold through any hints, jumps and crashes" (histor
 }
 
 // ## Keys
-
-// The reply for a batch at 09:30:00.000, given the last three digits of its ends.
-fn early_ids(first: Int, last: Int) -> Text { "ids 1061577503539228{first} 1061577503539228{last}" }
 
 // Gives app-1 a batch of 3 and app-2 one of 2, at 09:30. On the way it tries repeats, conflicts,
 // bad requests and a wait, none of which may issue anything.
@@ -812,20 +639,6 @@ test "whatever fails, a key only ever has one batch, which nobody else is given"
   })
 }
 
-// Runs `scene` a tenth of a second into the sync of `request`, and returns that request's reply.
-fn during_sync(request: Str, scene: fn()) -> Text {
-  set_disk_fault(:slow(2s))
-  (_, reply) = tasks.all(
-    () => {
-      wait(100ms)
-      scene()
-    },
-    () => ask_at(0s, request, "first"),
-  )
-  set_disk_fault(:ok)
-  reply
-}
-
 test "a key isn't shown, or called a conflict, until it's on disk, and held keys don't wait for it" {
   with_server(() => {
     expect ask_at(0s, "once old 1") == early_ids(672, 672)
@@ -978,17 +791,6 @@ test "when keys fill their memory, only new ones are refused, until an old one l
 
 // ## Clearing lapsed keys
 
-fn count_stored() -> Int { stored_rows("entries").size }
-
-// Holds that many keys, which lapse together.
-fn hold_many(count: Int) {
-  crowd = new_crowd()
-  for i in 1..=count {
-    _ = Udp.write(crowd, "{i} once key-{i} 1")
-    if i % 50 == 0 { expect replies_to(crowd, quiet: 10ms).size == 50 }
-  }
-}
-
 test "lapsed keys leave the disk with no request's help, and held ones stay" {
   with_server("--keep 1h", () => {
     hold_many(1000)
@@ -1110,9 +912,6 @@ test "3 s after any outage, just the keys that are held take room, and the log i
 }
 
 // ## Renewing keys
-
-// The reply for a key that ends at that time of day, on 2027-01-08.
-fn until(time_of_day: Str) -> Text { "until 2027-01-08T{time_of_day}Z" }
 
 // Gives app-1 a batch at 09:30, and renews it twice, so that it ends at 09:32:30. It needs a server
 // that keeps one key for 10 s, and also tries renewals that are refused.
