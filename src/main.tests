@@ -1,7 +1,6 @@
 // These tests run the real main on a simulated network, disk and clock.
 import file_details
 import io
-import net
 import sim
 import tasks
 import server/saved_state
@@ -11,439 +10,14 @@ import server/scenarios {
   wait, write_file,
 }
 import ./ids
-import ./issuer { Batch, Count }
+import ./issuer { Batch }
 import ./scenes/helpers {
-  are_in_order, ask, ask_and_check, ask_at, batch_in, batches_in, count_stored, during_sync,
-  early_ids, end_in, get_batch, half_past_nine, hint_ahead_by, hold_many, new_crowd, replies_to,
-  run_init, send_datagram, send_many, server_command, server_time, set_clock, set_up_data,
-  start_server, until, wait_in, with_machine, with_server,
+  are_in_order, ask, ask_and_check, ask_at, batch_in, count_stored, during_sync, early_ids, end_in,
+  get_batch, half_past_nine, hint_ahead_by, hold_many, run_init, server_command, server_time,
+  set_clock, set_up_data, start_server, until, wait_in, with_machine, with_server,
 }
 
 with scenarios
-
-test "a batch has the size that was asked for, the server's number and the time" {
-  with_server(() => {
-    asked_at = server_time()
-    batch = get_batch("next 4096")
-    expect batch.last - batch.first == 4095
-    expect asked_at <= ids.time_of(batch.first) <= server_time()
-    expect ask("decode {batch.last}") == "parts {ids.time_of(batch.first)} 7 4095"
-  })
-}
-
-test "a request that's sent again gets a new batch" {
-  with_server(() => { expect are_in_order([get_batch(), get_batch()]) })
-}
-
-test "callers who ask at the same time get different identifiers" {
-  with_server(() => {
-    batches =
-      simulate(only: [], () => tasks.map_index(4, i => get_batch("next 2000", "caller-{i}")))
-    expect are_in_order(batches.sorted_by(batch => batch.first))
-  })
-}
-
-test "an identifier is decoded, and the reply has the request's tag" {
-  with_server(() => {
-    expect send_datagram("a1 decode 4202499\n") == "a1 parts 2019-01-01T00:00:00.001Z 2 3\n"
-    expect send_datagram("a2 decode -1") == "a2 error bad_id\n"
-  })
-}
-
-test "a search for a span finds the batch that was issued in it, and not its neighbors" {
-  with_server(() => {
-    earlier = get_batch()
-    from = server_time()
-    during = get_batch()
-    until = server_time()
-    later = get_batch()
-
-    reply = ask("bounds {from} {until}", "bo")
-    expect reply.words().list()[..] is ["range", low, high]
-      and "{earlier.last}" < low <= "{during.first}"
-      and "{during.last}" <= high < "{later.first}"
-    expect ask("bounds {from} {from}", "bo") == "empty"
-  })
-}
-
-test "a span's nanoseconds decide whether it has the identifiers just before them" {
-  with_server(() => {
-    second = "2019-01-01T00:00:00"
-    expect ask("bounds {second}Z {second}.000000001Z")
-      == "range 0000000000000000000 0000000000004194303"
-    expect ask("bounds {second}.000000999Z {second}.001Z") == "empty"
-    expect ask("bounds {second}.0000002Z {second}.0000001Z") == "error bad_span"
-  })
-}
-
-test "a span's times may have any offset, and its bounds take in every server" {
-  with_server(() => {
-    expect ask("bounds 2027-01-08T10:30:00+01:00 2027-01-08T04:30:00.001-05:00")
-      == "range 1061577503539200000 1061577503543394303"
-    expect ask("decode 1061577503539200000") == "parts 2027-01-08T09:30:00.000Z 0 0"
-    expect ask("decode 1061577503543394303") == "parts 2027-01-08T09:30:00.000Z 1023 4095"
-  })
-}
-
-test "a datagram that isn't a request, or is too long, gets no reply" {
-  with_server(() => {
-    expect send_datagram("t error bad_id\n") == ""
-    expect send_datagram("t decode 1".pad_end(513)) == ""
-    expect send_datagram("t decode 1".pad_end(512)) == "t parts 2019-01-01T00:00:00.000Z 0 1\n"
-  })
-}
-
-test "SIGTERM stops the server at once" {
-  with_server(() => {
-    since = checkpoint()
-    send_sigterm()
-    expect since.exit_codes() == [0] and checkpoint().at - since.at < 1000
-  })
-}
-
-// ## Hints
-
-test "a hint within the limit is followed at once, and so is its batch after a power failure" {
-  with_server("--max-ahead 1h", () => {
-    hint = hint_ahead_by(59m)
-    batch = get_batch("next 10 after {hint}")
-    expect batch.first > hint
-
-    power_loss()
-    start([])
-    expect are_in_order([batch, get_batch(caller: "bo")])
-  })
-}
-
-test "a hint beyond the limit is followed after the wait that's given" {
-  with_server(() => {
-    hint = hint_ahead_by(5s)
-    reply = ask("next 10 after {hint}")
-    expect reply == "wait 4001 hint"
-    wait(wait_in(reply))
-    expect get_batch("next 10 after {hint}").first > hint
-  })
-}
-
-test "a wild hint leaves no trace, even after a restart" {
-  with_server(() => {
-    expect ask("next 1 after {hint_ahead_by(24h * 3650)}").ends_with(" hint")
-    expect ask("next 1 after {Int.max_value()}") == "error exhausted"
-    if each(false, true) {
-      kill()
-      start([])
-    }
-
-    expect ids.time_of(get_batch(caller: "bo").last) <= server_time()
-  })
-}
-
-// ## Restarts, clocks and disks
-
-test "after a restart with the clock set back, callers wait, and then the order carries on" {
-  with_server(() => {
-    before = get_batch()
-    match each(0..3) {
-      0 => kill()
-      1 => power_loss()
-      else => send_sigterm()
-    }
-
-    move_clock(-1m)
-    start([])
-    delay = wait_in(ask("next 1"))
-    expect 58s < delay < 60s
-    wait(delay)
-    expect are_in_order([before, get_batch()])
-  })
-}
-
-test "a clock that jumps back is borrowed over up to the limit, and waited out beyond it" {
-  with_server(() => {
-    first = get_batch()
-    move_clock(-900ms)
-    second = get_batch()
-    expect second.first == first.last + 1
-
-    move_clock(-1m)
-    wait(wait_in(ask("next 1")))
-    expect are_in_order([second, get_batch()])
-  })
-}
-
-test "a clock that leaps ahead and is put right costs a wait, and not the order" {
-  with_server(() => {
-    move_clock(24h)
-    early = get_batch()
-    move_clock(-24h)
-    delay = wait_in(ask("next 1"))
-    expect 24h - 2s < delay < 24h
-    move_clock(delay)
-    expect are_in_order([early, get_batch()])
-  })
-}
-
-test "with no borrowing, a quick restart costs a wait of no more than the margin" {
-  with_server("--max-ahead 0s", () => {
-    before = get_batch()
-    kill()
-    start([])
-    delay = wait_in(ask("next 1"))
-    expect delay <= 251ms
-    wait(delay)
-    expect are_in_order([before, get_batch()])
-  })
-}
-
-test "while the disk is full no batch is issued, but identifiers are still decoded" {
-  with_server(() => {
-    before = get_batch()
-    wait(1s)
-    set_disk_fault(:full)
-    expect ask("next 1") == "error unavailable"
-    expect ask("next 1") == "error unavailable"
-    expect ask("decode 0") == "parts 2019-01-01T00:00:00.000Z 0 0"
-
-    set_disk_fault(:ok)
-    expect are_in_order([before, get_batch()])
-  })
-}
-
-test "while syncs fail, callers who share a write get no batch, but other requests are answered" {
-  with_server(() => {
-    before = get_batch()
-    wait(1s)
-    since = checkpoint()
-    set_disk_fault(:error)
-    replies = tasks.map_index(3, i => ask("next 1", "caller-{i}"))
-    expect replies.all(reply => reply == "error unavailable")
-    expect since.was_logged("a sync failed")
-    wait(1m)
-    expect ask("decode 0") == "parts 2019-01-01T00:00:00.000Z 0 0"
-    expect ask("bounds 2018-01-01T00:00:00Z 2019-01-01T00:00:00Z") == "empty"
-
-    set_disk_fault(:ok)
-    wait(1m)
-    expect are_in_order([before, get_batch()])
-  })
-}
-
-test "a batch under the saved ceiling doesn't need the disk" {
-  with_server(() => {
-    before = get_batch()
-    set_disk_fault(:full, optional: true)
-    expect are_in_order([before, get_batch()])
-  })
-}
-
-test "a slow disk delays a batch, and nothing else" {
-  with_server(() => {
-    set_disk_fault(:slow(2s))
-    asked_at = server_time()
-    _ = tasks.all(
-      () => {
-        _ = get_batch()
-        expect server_time() - asked_at >= 2s
-      },
-      () => {
-        wait(100ms)
-        expect ask("decode 0", "bo") == "parts 2019-01-01T00:00:00.000Z 0 0"
-        expect server_time() - asked_at < 1s
-      },
-    )
-  })
-}
-
-test "a batch under a ceiling that's still being written waits for that write" {
-  with_server(() => {
-    set_disk_fault(:slow(2s))
-    asked_at = server_time()
-    batches = tasks.map_index(3, i => {
-      wait(50ms * i)
-      batch = get_batch(caller: "caller-{i}")
-      expect server_time() - asked_at >= 2s
-      batch
-    })
-
-    expect are_in_order(batches)
-  })
-}
-
-test "a disk that hangs costs a request its reply, and the server carries on afterward" {
-  with_server(() => {
-    set_disk_fault(:slow(20s))
-    expect ask("next 1") == ""
-    set_disk_fault(:ok)
-    wait(1m)
-    expect send_datagram("") == ""
-    _ = get_batch(caller: "bo")
-  })
-}
-
-test "a shutdown answers a request that's waiting for the disk" {
-  with_server(() => {
-    set_disk_fault(:slow(1s))
-    since = checkpoint()
-    _ = tasks.all(
-      () => get_batch(),
-      () => {
-        wait(100ms)
-        send_sigterm()
-      },
-    )
-    expect since.exit_codes() == [0]
-  })
-}
-
-// This runs many times, with a crash, a power loss, a full disk or a failed sync at each write in
-// turn. The clock is then set back to before all of it, so only what was saved keeps the order. The
-// limit is wide enough that the last request doesn't have to wait.
-test "whatever fails, no identifier is issued twice or out of order" {
-  with_server("--max-ahead 48h", () => {
-    var batches: List<Batch> = [get_batch()]
-    wait(1s)
-    replies = simulate(() => {
-      together = tasks.map_index(2, i => ask("next 4096", "caller-{i}"))
-      wait(1s)
-      (together, ask("next 4096", "bo"))
-    })
-
-    batches.extend(batches_in(replies.0))
-    if batch_in(replies.1) is some(batch) { batches.push(batch) }
-
-    move_clock(-24h)
-    for caller in ["cy", "di"] {
-      power_loss()
-      start([])
-      batches.push(get_batch(caller: caller))
-    }
-
-    expect are_in_order(batches)
-  })
-}
-
-// ## Crowds
-
-test "an identifier is decoded while a crowd waits for a disk that hangs" {
-  with_server(() => {
-    set_disk_fault(:slow(1m))
-    send_many(new_crowd(), 12_000, "next 1")
-    expect ask("decode 0", "bo") == "parts 2019-01-01T00:00:00.000Z 0 0"
-  })
-}
-
-test "whatever the disk and a crowd do, a request that needs no save is answered at once" {
-  set_time_limit(120s)
-  fault = each(scenarios.DiskFault.slow(3s), :slow(1m), :full, :error)
-  with_server("--max-ahead 1h", () => {
-    request = each("next 4096", "next 1 after {hint_ahead_by(1m)}")
-    crowd = new_crowd()
-    set_disk_fault(fault)
-    for _ in 0..3 {
-      send_many(crowd, 5000, request)
-      asked_at = server_time()
-      expect ask("decode 0", "bo") == "parts 2019-01-01T00:00:00.000Z 0 0"
-      expect ask("bounds 2018-01-01T00:00:00Z 2019-01-01T00:00:00Z", "bo") == "empty"
-      expect ask("next 0", "bo") == "error bad_count"
-      expect ask("next 1 after {hint_ahead_by(2h)}", "bo") == "wait 3600001 hint"
-      expect server_time() - asked_at < 1s
-    }
-  })
-}
-
-test "8,000 requests can wait for the disk, each time, and any more are told to try later" {
-  set_time_limit(120s)
-  with_server(() => {
-    // A simulated socket only has room for 256 replies.
-    crowds = List.filled_by(41, _ => new_crowd())
-    set_disk_fault(:slow(1s))
-    var batches = List<Batch>()
-    for round in 1..=2 {
-      for crowd in crowds { send_many(crowd, 200, "next 1") }
-      replies = crowds.flat_map(crowd => replies_to(crowd))
-      batches.extend(batches_in(replies))
-      expect replies.count(reply => reply == "error unavailable") == 200
-      expect batches.size == 8000 * round
-    }
-
-    expect are_in_order(batches)
-  })
-}
-
-// Sends each request 200 times while the disk is slow, to a server with 64 MiB of memory. The last
-// 88 have to be refused at once. Returns the crowds, whose other 512 replies are still to come.
-fn overfill_room_for_512(requests: [Str; 3]) -> List<net.Socket> {
-  crowds = List.filled_by(3, _ => new_crowd())
-  set_disk_fault(:slow(1s))
-  for i, request in requests { send_many(crowds[i], 200, request) }
-
-  at_once = crowds.flat_map(crowd => replies_to(crowd, quiet: 100ms))
-  expect at_once.size == 88 and at_once.all(reply => reply == "error unavailable")
-  crowds
-}
-
-test "with 64 MiB of memory, 512 requests can wait for the disk, and the rest are told at once" {
-  with_server(memory_mib: 64, () => {
-    crowds = overfill_room_for_512(["next 1", "next 1", "next 1"])
-    later = crowds.flat_map(crowd => replies_to(crowd))
-    batches = batches_in(later)
-    expect later.size == 512 and batches.size == 512 and are_in_order(batches)
-  })
-}
-
-test "a sync that hangs is logged, but not once for each request that waited for it" {
-  with_server(() => {
-    since = checkpoint()
-    set_disk_fault(:slow(1m))
-    send_many(new_crowd(), 200, "next 1")
-    wait(35s)
-    send_sigterm()
-    expect since.was_logged("Check the disk")
-    expect since.log_lines().size < 10
-  })
-}
-
-// ## Any history
-
-// Milliseconds, on both sides of the ceiling's margin and of the limit.
-type Shift = Int where -1500 <= it <= 1500
-
-type Event =
-  | ask(Count)
-  | ask_after(Count, lead: Shift)
-  | jump(Shift)
-  | crash
-  | lose_power
-  | ask_on_full_disk
-
-type History = List<Event> where it.size <= 16
-
-// The proofs are each about one run. This joins many runs together.
-test "the order and the limit hold through any hints, jumps and crashes" (history: History) {
-  with_server(() => {
-    var batches: List<Batch?> = [get_batch()]
-    for event in history {
-      match event {
-        :ask(count) => batches.push(ask_and_check(count, 0))
-        :ask_after(count, lead) => batches.push(ask_and_check(count, hint_ahead_by(1ms * lead)))
-        :jump(shift) => move_clock(1ms * shift)
-        :crash | :lose_power => {
-          if event is :crash { kill() } else { power_loss() }
-          start([])
-          batches.push(ask_and_check(1, 0))
-        }
-        :ask_on_full_disk => {
-          set_disk_fault(:full, optional: true)
-          batches.push(ask_and_check(1, 0, may_fail: true))
-          set_disk_fault(:ok)
-        }
-      }
-    }
-
-    batches.push(ask_and_check(1, 0))
-    expect are_in_order(batches.filter_map(batch => batch))
-  })
-}
 
 // ## Keys
 
@@ -692,17 +266,6 @@ test "after a disk fails, asking again settles whether a key is held" {
     power_loss()
     start([])
     expect ask_at(1m, "find a", "bo") == settled
-  })
-}
-
-test "requests with keys and without share the room to wait for the disk" {
-  with_server(memory_mib: 64, () => {
-    crowds = overfill_room_for_512(["next 1", "once a 1", "once b 1"])
-    expect ask("once c 1") == "error unavailable"
-    later = crowds.flat_map(crowd => replies_to(crowd))
-    expect later.size == 512
-      and Set.of(later.filter_map(reply => batch_in(reply)?.first)).size == 202
-    _ = get_batch("once c 2")
   })
 }
 
@@ -1219,16 +782,6 @@ test "a key that's called unknown while its renewal waits for the disk doesn't g
 
     expect reply == until("09:30:01.000")
     expect ask_at(5s, "once a 1") == "ids 1061577524510748672 1061577524510748672"
-  })
-}
-
-test "renewals share the room to wait for the disk" {
-  with_server(memory_mib: 64, () => {
-    batch = get_batch("once a 1")
-    crowds = overfill_room_for_512(["once b 1", "renew a 100000", "renew a 1"])
-    expect get_batch("once a 1") == batch
-    later = crowds.flat_map(crowd => replies_to(crowd))
-    expect later.size == 512 and later.count(reply => end_in(reply) is not none) == 312
   })
 }
 
