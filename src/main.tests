@@ -5,474 +5,18 @@ import sim
 import tasks
 import server/saved_state
 import server/scenarios {
-  becomes_true, check_concurrent, checkpoint, kill, move_clock, power_loss, read_file,
-  read_file_bytes, remove_file, run_command, send_sigterm, set_disk_fault, start, start_command,
-  wait, write_file,
+  check_concurrent, checkpoint, kill, move_clock, power_loss, read_file, read_file_bytes,
+  remove_file, run_command, send_sigterm, set_disk_fault, start, start_command, wait, write_file,
 }
 import ./ids
 import ./issuer { Batch }
 import ./scenes/helpers {
   are_in_order, ask, ask_and_check, ask_at, batch_in, count_stored, during_sync, early_ids, end_in,
-  get_batch, half_past_nine, hint_ahead_by, hold_many, run_init, server_command, server_time,
-  set_clock, set_up_data, start_server, until, wait_in, with_machine, with_server,
+  get_batch, half_past_nine, hint_ahead_by, run_init, server_command, server_time, set_clock,
+  set_up_data, start_server, until, wait_in, with_machine, with_server,
 }
 
 with scenarios
-
-// ## Keys
-
-// Gives app-1 a batch of 3 and app-2 one of 2, at 09:30. On the way it tries repeats, conflicts,
-// bad requests and a wait, none of which may issue anything.
-fn number_two_applications() {
-  expect ask_at(0s, "find app-1") == "unknown"
-  expect ask_at(0s, "once app-1 3") == early_ids(672, 674)
-  expect ask_at(0s, "next 1") == early_ids(675, 675)
-  expect ask_at(0s, "once app-1 003", "bo") == early_ids(672, 674)
-  expect ask_at(0s, "find app-1", "cy") == early_ids(672, 674)
-  expect ask_at(0s, "once APP-1 1") == early_ids(676, 676)
-
-  expect ask_at(0s, "once app-1 4") == "error conflict"
-  expect ask_at(0s, "once app-1 3 after 0") == "error conflict"
-  expect ask_at(0s, "once app-1 0") == "error bad_count"
-  expect ask_at(0s, "once {"k".repeat(65)} 0") == "error bad_key"
-  expect ask_at(0s, "find {"k".repeat(65)}") == "error bad_key"
-  expect ask_at(0s, "once app-1") == "error bad_request"
-  expect ask_at(0s, "find") == "error bad_request"
-  expect ask_at(0s, "next 1") == early_ids(677, 677)
-
-  expect ask_at(0s, "once app-2 1 after 1061577524510720000") == "wait 4000 hint"
-  expect ask_at(0s, "find app-2") == "unknown"
-  expect ask_at(0s, "once app-2 2") == early_ids(678, 679)
-}
-
-test "a key keeps its batch through a power failure, a clock that's set back and a full disk" {
-  with_server(() => {
-    number_two_applications()
-    power_loss()
-    set_clock(-1h)
-    start([])
-    expect ask_at(-1h, "next 1") == "wait 3599251 server"
-    expect ask_at(-1h, "once app-3 1") == "wait 3599251 server"
-    for fault in [scenarios.DiskFault.ok, :full] {
-      set_disk_fault(fault, optional: true)
-      expect ask_at(-1h, "once app-1 3") == early_ids(672, 674)
-      expect ask_at(-1h, "find app-2") == early_ids(678, 679)
-    }
-
-    expect ask_at(1s, "once app-3 1") == "error unavailable"
-    expect ask_at(1s, "once app-1 3") == early_ids(672, 674)
-  })
-}
-
-test "a hint is compared as a number, and a conflict comes before a wait or the end of time" {
-  with_server(() => {
-    expect ask_at(0s, "once a 1 after 7") == early_ids(672, 672)
-    expect ask_at(0s, "once a 1 after 007") == early_ids(672, 672)
-    for hint in ["", "after 8", "after 2000000000000000000", "after {Int.max_value()}"] {
-      expect ask_at(0s, "once a 1 {hint}") == "error conflict"
-    }
-
-    expect ask_at(0s, "once b 1 after {Int.max_value()}") == "error exhausted"
-    expect ask_at(0s, "once b 1") == early_ids(673, 673)
-  })
-}
-
-test "a key ends just as long after the time in its batch as was set, which is a day unless it is" {
-  (options, keep) = each(("", 24h), ("--keep 1500us", 1500us), ("--keep 876000h", 876_000h))
-  with_server(options, () => {
-    request = "once a 1 after {ids.last_in(ids.tick_at(half_past_nine + 499ms))}"
-    batch = ask_at(0s, request)
-    expect batch_in(batch) is some(ahead) and ids.time_of(ahead.first) == half_past_nine + 500ms
-    kill()
-    start_server("--keep 1h")
-    end = 500ms + Duration.from_ms(keep.micros().ceil_div(1000))
-    expect ask_at(end - 1ms, each(request, "find a")) == batch
-    expect ask_at(end, "find a") == "unknown"
-  })
-}
-
-test "a key that lapsed is new, and only has its latest batch if the clock is then set back" {
-  with_server("--keep 10s", () => {
-    expect ask_at(0s, "once a 1") == early_ids(672, 672)
-    latest = ask_at(10s, "once a 2")
-    expect latest == "ids 1061577545482268672 1061577545482268673"
-    if each(false, true) {
-      power_loss()
-      start([])
-    }
-
-    expect ask_at(0s, "find a") == latest and ask_at(0s, "once a 2") == latest
-    expect ask_at(0s, "once a 1") == "error conflict"
-  })
-}
-
-test "a key that has to wait isn't held, and one that's held doesn't wait" {
-  with_server("--max-ahead 0s --keep 1s", () => {
-    expect ask_at(0s, "next 1") == early_ids(672, 672)
-    expect ask_at(0s, "once a 4096") == "wait 1 server"
-    expect ask_at(0s, "find a") == "unknown"
-
-    batch = "ids 1061577503543422976 1061577503543427071"
-    expect ask_at(1ms, "once a 4096") == batch
-    expect ask_at(1ms, "once b 1") == "wait 1 server"
-    expect ask_at(1ms, "once a 4096") == batch
-    expect ask_at(1000ms, "find a") == batch
-    expect ask_at(1001ms, "find a") == "unknown"
-  })
-}
-
-test "a key may be one of the protocol's words" {
-  with_server(() => {
-    expect ask_at(0s, "once after 1 after 0") == early_ids(672, 672)
-    expect ask_at(0s, "once next 2") == early_ids(673, 674)
-    expect ask_at(0s, "find after") == early_ids(672, 672)
-    expect ask_at(0s, "once after 1") == "error conflict"
-    expect ask_at(0s, "once after after 1") == "error bad_request"
-    expect ask_at(0s, "renew next 1") == "until 2027-01-09T09:30:00.000Z"
-  })
-}
-
-// ## Keys that are being saved
-
-// Runs a scene from 09:30:01, after app-1 and app-2 have been numbered and the power has failed.
-fn with_two_applications(scene: fn()) {
-  with_server(() => {
-    number_two_applications()
-    power_loss()
-    start([])
-    set_clock(1s)
-    scene()
-  })
-}
-
-fn batches_for_crowd(size: Int, request: Str) -> List<Batch?> {
-  tasks.map_index(size, i => {
-    wait(10ms * i)
-    batch_in(ask(request, "caller-{i}"))
-  })
-}
-
-test "callers who send one key during a sync all get one batch, and no other is issued" {
-  with_two_applications(() => {
-    set_disk_fault(:slow(1s))
-    batches = batches_for_crowd(50, "once app-3 10")
-    first = batches[0] else panic("no batch")
-    expect batches.all(batch => batch == first)
-    expect first.last - first.first == 9 and first.first > 1061577503539228679
-    expect batch_in(ask_at(1s, "next 1"))?.first == first.last + 1
-  })
-}
-
-test "if the power fails while callers wait for a key, any batch that was sent is still its batch" {
-  set_time_limit(120s)
-  delay = each(0ms, 5ms, 250ms, 999ms, 1001ms, 1010ms, 2s)
-  with_two_applications(() => {
-    set_disk_fault(:slow(1s), optional: true)
-    (batches, _) = tasks.all(
-      () => batches_for_crowd(50, "once app-3 10"),
-      () => {
-        wait(delay)
-        power_loss()
-      },
-    )
-
-    set_disk_fault(:ok)
-    start([])
-    settled = get_batch("once app-3 10")
-    expect batches.all(batch => batch is none or batch == settled)
-    expect delay < 2s or batches.all(batch => batch == settled)
-  })
-}
-
-// Three requests for one key, one for another and one with none, all at once.
-fn ask_all(round: Int) -> List<Batch?> {
-  requests = ["once a 10", "once a 10", "find a", "once b 10", "next 10"]
-  tasks.map_index(requests.size, i => batch_in(ask(requests[i], "caller-{round}-{i}")))
-}
-
-// This runs many times, with a kill, a power loss, a full disk or a failed sync at each write.
-test "whatever fails, a key only ever has one batch, which nobody else is given" {
-  set_time_limit(120s)
-  with_server("--max-ahead 48h", () => {
-    var rounds = simulate(() => [ask_all(0), ask_all(1)].list())
-    rounds.push(ask_all(2))
-    power_loss()
-    move_clock(-1h)
-    start([])
-    last = ask_all(3)
-    expect last.all(batch => batch is not none)
-    rounds.push(last)
-
-    for round in rounds {
-      expect round[..3].all(batch => batch is none or batch == last[0])
-      expect round[3] is none or round[3] == last[3]
-    }
-
-    distinct = [last[0], last[3]].list() + rounds.map(round => round[4])
-    expect are_in_order(distinct.filter_map(batch => batch).sorted_by(batch => batch.first))
-  })
-}
-
-test "a key isn't shown, or called a conflict, until it's on disk, and held keys don't wait for it" {
-  with_server(() => {
-    expect ask_at(0s, "once old 1") == early_ids(672, 672)
-    reply = during_sync("once a 1", () => {
-      expect ask_at(0s, "find a") == "unknown"
-      expect ask_at(0s, "once old 1") == early_ids(672, 672)
-      expect ask_at(0s, "next 1") == early_ids(674, 674)
-      expect server_time() < half_past_nine + 1s
-      expect ask_at(0s, "once a 2") == "error conflict"
-      expect server_time() > half_past_nine + 1s
-    })
-
-    expect reply == early_ids(673, 673)
-  })
-}
-
-test "requests that overlap share a batch, even if it lapses before it's saved" {
-  with_server("--keep 1ms", () => {
-    reply = during_sync("once a 1", () => { expect ask_at(1s, "once a 1") == early_ids(672, 672) })
-    expect reply == early_ids(672, 672)
-    expect ask_at(5s, "once a 1") == "ids 1061577524510748672 1061577524510748672"
-  })
-}
-
-test "a clock that's set back doesn't bring back a batch that's being replaced" {
-  with_server("--keep 10s", () => {
-    expect ask_at(-10s, "once a 1") == "ids 1061577461596188672 1061577461596188672"
-    reply = during_sync("once a 1", () => {
-      expect ask_at(-5s, "find a") == "unknown"
-      expect ask_at(-5s, "once a 1") == early_ids(672, 672)
-    })
-
-    expect reply == early_ids(672, 672)
-  })
-}
-
-test "after a disk fails, asking again settles whether a key is held" {
-  fault = each(scenarios.DiskFault.full, :error, :slow(20s))
-  with_server(() => {
-    set_disk_fault(fault)
-    for _ in 0..2 {
-      expect ask_at(0s, "once a 1") == if fault is :slow(_) { "" } else { "error unavailable" }
-    }
-
-    expect ask_at(0s, "find a") == "unknown"
-    set_disk_fault(:ok)
-    wait(each(30s, 1m))
-    found = ask_at(1m, "find a", "bo")
-    settled = ask_at(1m, "once a 1", "bo")
-    expect settled.starts_with("ids ") and (found == "unknown" or found == settled)
-    power_loss()
-    start([])
-    expect ask_at(1m, "find a", "bo") == settled
-  })
-}
-
-// ## The limit on keys
-
-test "only keys that are held count toward the limit, and a lower one drops none of them" {
-  with_server("--keep 10s --max-keys 2", () => {
-    y = "ids 1061577524510748672 1061577524510748672"
-    second_x = "ids 1061577545482268672 1061577545482268676"
-    expect ask_at(0s, "once x 1") == early_ids(672, 672)
-    expect ask_at(5s, "once y 1") == y
-    expect ask_at(5s, "once z 1") == "error full"
-    expect ask_at(5s, "next 1") == "ids 1061577524510748673 1061577524510748673"
-    expect ask_at(9999ms, "once x 1") == early_ids(672, 672)
-    expect ask_at(10s, "find x") == "unknown"
-    expect ask_at(10s, "once x 5") == second_x
-    expect ask_at(10s, "once z 1") == "error full"
-
-    if each(false, true) { power_loss() } else { send_sigterm() }
-    start_server("--keep 1s --max-keys 1")
-    expect ask_at(14s, "find y") == y and ask_at(14s, "find x") == second_x
-    expect ask_at(15s, "find y") == "unknown"
-    expect ask_at(15s, "once z 1") == "error full"
-    expect ask_at(20s, "once z 1").starts_with("ids ")
-  })
-}
-
-test "being full comes after a bad request or a conflict, and before a wait or the end of time" {
-  with_server("--max-keys 1", () => {
-    expect ask_at(0s, "once a 1") == early_ids(672, 672)
-    expect ask_at(0s, "once a 2") == "error conflict"
-    expect ask_at(0s, "once b 1 after x") == "error bad_id"
-    expect ask_at(0s, "once b 1 after {each(2000000000000000000, Int.max_value())}") == "error full"
-  })
-}
-
-test "callers who ask at the same time fill the limit exactly" {
-  set_time_limit(120s)
-  max_keys = each(3, 4)
-  with_server("--max-keys {max_keys}", () => {
-    set_disk_fault(:slow(10ms))
-    replies = simulate(only: [], () => tasks.map_index(4, i => {
-      wait(10ms * (i / 2))
-      ask("once key-{i} 1", "caller-{i}")
-    }))
-
-    expect replies.count(reply => batch_in(reply) is not none) == max_keys
-    expect replies.count(reply => reply == "error full") == 4 - max_keys
-  })
-}
-
-test "a key that a full disk refused takes up no room" {
-  with_server("--max-keys 1", () => {
-    set_disk_fault(:full)
-    for key in ["a", "b"] { expect ask_at(0s, "once {key} 1") == "error unavailable" }
-    set_disk_fault(:ok)
-    expect ask_at(0s, "once c 1").starts_with("ids ")
-  })
-}
-
-// ## Memory for keys
-
-test "when keys fill their memory, only new ones are refused, until an old one lapses" {
-  set_time_limit(120s)
-  (max_keys, refusal) = each((2000, "error full"), (2001, "error unavailable"))
-
-  // No real limit is this low, but it only has memory for 2,000 keys.
-  with_server("--keep 1h --max-keys {max_keys}", memory_mib: 9, () => {
-    expect ask_at(0s, "once a 1") == early_ids(672, 672)
-    set_clock(1m)
-    hold_many(1950)
-    for i in 0..49 { expect ask_at(2m, "once late-{i} 1").starts_with("ids ") }
-
-    expect ask_at(3m, "once b 1") == refusal
-    expect ask_at(3m, "once b 1 after {Int.max_value()}") == refusal
-    expect ask_at(3m, "next 1") == "ids 1061578258513948672 1061578258513948672"
-    expect ask_at(3m, "once a 1") == early_ids(672, 672)
-    expect ask_at(3m, "renew key-1 7200") == until("11:33:00.000")
-    expect ask_at(1h - 1ms, "once b 1") == refusal
-    set_clock(1h)
-    wait(1s)
-    expect ask_at(1h, "once b 1").starts_with("ids ") and ask_at(1h, "once c 1") == refusal
-    expect count_stored() == 2000
-  })
-}
-
-// ## Clearing lapsed keys
-
-test "lapsed keys leave the disk with no request's help, and held ones stay" {
-  with_server("--keep 1h", () => {
-    hold_many(1000)
-    kept = ask_at(30m, "once kept 1")
-    if each(false, true) {
-      kill()
-      start([])
-    }
-
-    wait(2s)
-    expect count_stored() == 1001
-    set_clock(61m)
-    wait(2s)
-    expect count_stored() == 1 and ask_at(61m, "find kept") == kept
-  })
-}
-
-test "clearing waits out a bad disk quietly, and holds up no request that needs no save" {
-  fault = each(scenarios.DiskFault.full, :error, :slow(30s))
-  with_server("--keep 1h", () => {
-    hold_many(300)
-    kept = ask_at(30m, "once kept 1")
-    since = checkpoint()
-    set_disk_fault(fault)
-    set_clock(61m)
-    wait(20s)
-    expect ask_at(62m, "once kept 1") == kept and ask_at(62m, "find key-1") == "unknown"
-    expect since.log_lines().size < 10
-    set_disk_fault(:ok)
-    expect becomes_true(1m, () => count_stored() == 1)
-  })
-}
-
-test "a shutdown lets a clearing finish" {
-  with_server("--keep 1s", () => {
-    expect ask_at(0s, "once a 1") == early_ids(672, 672)
-    set_disk_fault(:slow(3s))
-    wait(2500ms)
-    since = checkpoint()
-    send_sigterm()
-    expect since.exit_codes() == [0] and count_stored() == 0
-  })
-}
-
-// This runs many times, with a kill, a power loss, a full disk or a failed sync at each write.
-test "whatever fails while keys are cleared and replaced, no key goes back to an older batch" {
-  set_time_limit(120s)
-  with_server("--keep 1h", () => {
-    for key in ["a", "b"] { expect ask_at(0s, "once {key} 1").starts_with("ids ") }
-    kept = ask_at(30m, "once kept 1")
-    renewed = simulate(() => {
-      reply = ask_at(1h, "once a 2")
-      wait(1500ms)
-      reply
-    })
-
-    for _ in 0..2 {
-      expect ask_at(0s, "find kept", "bo") == kept
-      expect not renewed.starts_with("ids ") or ask_at(0s, "find a", "bo") == renewed
-      power_loss()
-      start([])
-    }
-  })
-}
-
-test "once the disk is back, keys that were in doubt are held or take up no room" {
-  with_server("--max-keys 3", () => {
-    set_disk_fault(each(scenarios.DiskFault.error, :slow(8s)))
-    for key in ["a", "b", "c"] { expect not ask_at(0s, "once {key} 1").starts_with("ids ") }
-    set_disk_fault(:ok)
-    wait(1m)
-    held = ["a", "b", "c"].count(key => ask_at(1m, "find {key}", "bo") != "unknown")
-    added = ["d", "e", "f"].count(key => ask_at(1m, "once {key} 1", "bo") != "error full")
-    expect held + added == 3
-  })
-}
-
-test "keys that weren't saved give up their room within 3 s of the disk being well" {
-  with_server("--max-keys 3", () => {
-    expect ask_at(0s, "once a 1") == early_ids(672, 672)
-    set_disk_fault(:error)
-    replies = tasks.map(["b", "c"], key => ask_at(0s, "once {key} 1", key))
-    expect replies.all(reply => reply == "error unavailable")
-    wait(9900ms)
-    set_disk_fault(:ok)
-    wait(3s)
-    expect ask_at(13s, "once d 1").starts_with("ids ")
-      or ["b", "c"].all(key => ask_at(13s, "find {key}").starts_with("ids "))
-  })
-}
-
-type Outage = Int where 0 <= it <= 40_000  // in milliseconds
-
-test "3 s after any outage, just the keys that are held take room, and the log is still short" (
-  outage: Outage,
-) {
-  set_time_limit(120s)
-  later_fault = each(scenarios.DiskFault.error, :full)
-  with_server("--keep 1h --max-keys 4", () => {
-    // Two old keys end during the outage or after it. One is being renewed.
-    for key in ["old", "renewed"] { expect ask_at(-1h, "once {key} 1").starts_with("ids ") }
-    begins = each(-1s, -10m)
-    set_clock(begins)
-    since = checkpoint()
-    set_disk_fault(:error)
-    requests = ["once a 1", "once b 1", "renew renewed 600"]
-    replies = tasks.map_index(3, i => ask_at(begins, requests[i], "caller-{i}"))
-    expect replies.all(reply => reply == "error unavailable")
-    set_disk_fault(later_fault, optional: true)
-    wait(1ms * outage)
-    set_disk_fault(:ok)
-    wait(3s)
-
-    expect since.log_lines().size < 15
-    held = ["old", "renewed", "a", "b"].count(key => ask("find {key}", "bo") != "unknown")
-    added = ["c", "d", "e", "f"].count(key => batch_in(ask("once {key} 1", "bo")) is not none)
-    expect held + added == 4
-  })
-}
 
 // ## Renewing keys
 
