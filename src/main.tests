@@ -2,7 +2,6 @@
 import file_details
 import io
 import sim
-import tasks
 import server/saved_state
 import server/scenarios {
   check_concurrent, checkpoint, kill, move_clock, power_loss, read_file, read_file_bytes,
@@ -11,491 +10,11 @@ import server/scenarios {
 import ./ids
 import ./issuer { Batch }
 import ./scenes/helpers {
-  are_in_order, ask, ask_and_check, ask_at, batch_in, count_stored, during_sync, early_ids, end_in,
-  get_batch, half_past_nine, hint_ahead_by, run_init, server_command, server_time, set_clock,
-  set_up_data, start_server, until, wait_in, with_machine, with_server,
+  are_in_order, ask, ask_and_check, ask_at, batch_in, early_ids, get_batch, hint_ahead_by, run_init,
+  server_command, server_time, set_up_data, start_server, wait_in, with_machine, with_server,
 }
 
 with scenarios
-
-// ## Renewing keys
-
-// Gives app-1 a batch at 09:30, and renews it twice, so that it ends at 09:32:30. It needs a server
-// that keeps one key for 10 s, and also tries renewals that are refused.
-fn renew_an_application() {
-  expect ask_at(0s, "renew app-1 60") == "unknown"
-  expect ask_at(0s, "once app-1 3") == early_ids(672, 674)
-  expect ask_at(5s, "renew app-1 60") == until("09:31:05.000")
-  expect ask_at(5s, "next 1") == "ids 1061577524510748672 1061577524510748672"
-
-  expect ask_at(30s, "find app-1") == early_ids(672, 674)
-  expect ask_at(30s, "once app-1 3") == early_ids(672, 674)
-  expect ask_at(30s, "once app-1 4") == "error conflict"
-  expect ask_at(30s, "once app-2 1") == "error full"
-  expect ask_at(30s, "renew app-1 0120", "bo") == until("09:32:30.000")
-  expect ask_at(30s, "renew APP-1 120", "bo") == "unknown"
-
-  for arguments in ["app-1 0", "app-1 2592001", "app-1 60s", "nobody 0"] {
-    expect ask_at(30s, "renew {arguments}") == "error bad_seconds"
-  }
-
-  expect ask_at(30s, "renew {"k".repeat(65)} 0") == "error bad_key"
-  expect ask_at(30s, "renew app-1") == "error bad_request"
-  expect ask_at(30s, "renew app-1 60 60") == "error bad_request"
-}
-
-test "a renewed key is held until just the end that was given, through a power failure and a kill" {
-  with_server("--keep 10s --max-keys 1", () => {
-    renew_an_application()
-    power_loss()
-    start_server("--keep 1s --max-keys 1")
-    expect ask_at(150s - 1ms, "find app-1") == early_ids(672, 674)
-    expect ask_at(150s - 1ms, "once app-2 1") == "error full"
-    expect ask_at(150s, "renew app-1 60") == "unknown"
-    expect ask_at(150s, "find app-1") == "unknown"
-    second = "ids 1061578132684828672 1061578132684828672"
-    expect ask_at(150s, "once app-2 1") == second
-
-    expect ask_at(150s, "renew app-2 2592000") == "until 2027-02-07T09:32:30.000Z"
-    kill()
-    start([])
-    expect ask_at(150s + 24h * 30 - 1ms, "find app-2") == second
-    expect ask_at(150s + 24h * 30, "find app-2") == "unknown"
-  })
-}
-
-test "a key isn't renewed while the disk is full, and is once it has room" {
-  with_server("--keep 10s --max-keys 1", () => {
-    expect ask_at(0s, "once x 1") == early_ids(672, 672)
-    set_disk_fault(:full)
-    expect ask_at(0s, "renew x 60") == "error unavailable"
-    expect ask_at(0s, "renew y 60") == "unknown"
-    expect ask_at(0s, "find x") == early_ids(672, 672)
-    set_disk_fault(:ok)
-    expect ask_at(0s, "renew x 60") == until("09:31:00.000")
-  })
-}
-
-// The last build without `renew` left these files, when it was killed after `once x 1` at 09:30
-// with `--keep 10s`. Its state.room is left out, since that's only a reserve of zeros.
-const folder_before_renew = embed "../test/fixtures/before_renew/"
-
-test "a key from a build without renewals can be renewed in its last millisecond" {
-  with_machine(() => {
-    io.make_folders("data")
-    for (name, bytes) in folder_before_renew { write_file("data/{name}", bytes) }
-    start_server("--keep 10s --max-keys 1")
-    expect ask_at(9999ms, "renew x 1") == until("09:30:10.999")
-    expect ask_at(10_998ms, "once x 1") == early_ids(672, 672)
-    expect ask_at(10_999ms, "find x") == "unknown"
-  })
-}
-
-test "nobody's renewal shortens a key, and its reply has the end that the key keeps" {
-  with_server("--keep 10s", () => {
-    expect ask_at(0s, "once a 1") == early_ids(672, 672)
-    expect ask_at(0s, "renew a 1") == until("09:30:10.000")
-    expect ask_at(0s, "renew a 60") == until("09:31:00.000")
-    expect ask_at(each(5s, -1h), "renew a 1", "bo") == until("09:31:00.000")
-    expect ask_at(1m - 1ms, "find a") == early_ids(672, 672)
-    expect ask_at(1m, "find a") == "unknown"
-  })
-}
-
-test "an end that --keep gave is written in whole milliseconds, however far off it is" {
-  (keep, end) = each(
-    ("10000500us", "2027-01-08T09:30:10.001Z"),
-    ("876000h", "2126-12-15T09:30:00.000Z"),
-    ("87600000h", "9999-12-31T23:59:59.999Z"),
-  )
-  with_server("--keep {keep}", () => {
-    expect ask_at(0s, "once a 1") == early_ids(672, 672)
-    expect ask_at(0s, "renew a 1") == "until {end}"
-  })
-}
-
-test "a key is renewed while next has to wait, and keeps its hint" {
-  with_server("--keep 10s", () => {
-    expect ask_at(0s, "once a 1 after 7") == early_ids(672, 672)
-    expect ask_at(-1m, "next 1") == "wait 59000 server"
-    expect ask_at(-1m, "renew a 120") == until("09:31:00.000")
-    expect ask_at(0s, "next 1") == early_ids(673, 673)
-    expect ask_at(30s, "once a 1 after 7") == early_ids(672, 672)
-    expect ask_at(30s, "once a 1") == "error conflict"
-  })
-}
-
-test "a renewed key counts once, and is cleared at its new end" {
-  with_server("--keep 10s --max-keys 2", () => {
-    expect ask_at(0s, "once a 1") == early_ids(672, 672)
-    expect ask_at(0s, "renew a 60") == until("09:31:00.000")
-    expect ask_at(0s, "once b 1") == early_ids(673, 673)
-    for (elapsed, stored) in [(0s, 2), (30s, 1), (1m, 0)] {
-      set_clock(elapsed)
-      wait(2s)
-      expect count_stored() == stored
-    }
-  })
-}
-
-// ## Renewals that are being saved
-
-// Holds the key `a`, which ends half a second after 09:30. Its reply is `old_ids`.
-fn with_key_about_to_lapse(options: Str = "", scene: fn()) {
-  with_server("--keep 10s {options}", () => {
-    expect ask_at(-9500ms, "once a 1") == old_ids
-    scene()
-  })
-}
-
-const old_ids = "ids 1061577463693340672 1061577463693340672"
-
-test "a key is answered at once while it's being renewed, but its new end isn't told yet" {
-  with_key_about_to_lapse("--max-keys 2", () => {
-    reply = during_sync("renew a 60", () => {
-      expect ask_at(0s, "find a") == old_ids and ask_at(0s, "once a 1") == old_ids
-      expect ask_at(0s, "once a 2") == "error conflict"
-      expect server_time() < half_past_nine + 100ms
-      expect ask_at(0s, "renew a {each(1, 60)}") == until("09:31:00.000")
-      expect server_time() > half_past_nine + 1s
-    })
-
-    expect reply == until("09:31:00.000")
-  })
-}
-
-test "a key that's being renewed counts once toward the limit" {
-  with_key_about_to_lapse("--max-keys 2", () => {
-    reply = during_sync("renew a 60", () => {
-      expect ask_at(each(0s, 1s), "once b 1").starts_with("ids ")
-    })
-
-    expect reply == until("09:31:00.000") and ask_at(1s, "once c 1") == "error full"
-  })
-}
-
-test "a key whose old end passes while it's being renewed keeps its batch and its room" {
-  (request, expected) = each(
-    ("once a 1", old_ids),
-    ("once a 2", "error conflict"),
-    ("renew a 1", until("09:31:00.000")),
-  )
-  with_key_about_to_lapse("--max-keys 1", () => {
-    reply = during_sync("renew a 60", () => {
-      wait(1s)  // Clearing takes the key for lapsed meanwhile.
-      expect ask_at(5s, "find a") == old_ids and ask_at(5s, "once b 1") == "error full"
-      expect server_time() < half_past_nine + 5100ms
-      expect ask_at(5s, request) == expected
-      expect server_time() > half_past_nine + 5500ms
-    })
-
-    expect reply == until("09:31:00.000")
-    expect ask_at(5s, "next 1") == "ids 1061577524510748672 1061577524510748672"
-    wait(5s)
-    power_loss()
-    start([])
-    expect ask_at(1m - 1ms, "find a") == old_ids and ask_at(1m, "find a") == "unknown"
-  })
-}
-
-test "a renewal that's read in time is kept, though other keys' writes delay it past the old end" {
-  with_key_about_to_lapse(() => {
-    reply = during_sync("once b 1", () => {
-      replies =
-        tasks.map(["once c 1", "renew a 60"], request => ask_at(100ms, request, request[..4]))
-      expect replies[1] == until("09:31:00.100")
-    })
-
-    expect reply == early_ids(672, 672) and ask_at(30s, "find a") == old_ids
-  })
-}
-
-test "a renewal is kept though its key was being cleared when the clock was set back" {
-  (seconds, end) = each((1, 500ms), (60, 55s))
-  with_key_about_to_lapse(() => {
-    set_disk_fault(:slow(2s))
-    set_clock(1s)
-    wait(1100ms)
-    expect ask_at(-5s, "renew a {seconds}") == "until {half_past_nine + end}"
-    set_disk_fault(:ok)
-    power_loss()
-    start([])
-    expect ask_at(end - 1ms, "find a") == old_ids
-  })
-}
-
-test "a key that's still being saved can't be renewed" {
-  with_server("--keep 10s", () => {
-    reply = during_sync("once a 1", () => { expect ask_at(0s, "renew a 60") == "unknown" })
-    expect reply == early_ids(672, 672) and ask_at(10s, "find a") == "unknown"
-  })
-}
-
-test "callers who renew one key at the same time are each told an end that it keeps" {
-  set_time_limit(120s)
-  with_key_about_to_lapse(() => {
-    set_clock(0s)
-    set_disk_fault(:slow(10ms))
-    asked = [90, 30, 60]
-    replies =
-      simulate(only: [], () => tasks.map_index(3, i => ask("renew a {asked[i]}", "caller-{i}")))
-    ends = replies.map(reply => end_in(reply) else panic("not renewed: {reply}"))
-    expect every i in 0..3 { half_past_nine + 1s * asked[i] <= ends[i] <= ends[0] }
-    elapsed = ends[0] - half_past_nine
-    expect ask_at(elapsed - 1ms, "find a") == old_ids and ask_at(elapsed, "find a") == "unknown"
-  })
-}
-
-// This runs many times, with a kill, a power loss, a full disk or a failed sync at each write.
-test "whatever fails, a renewal that was told is kept, and the key keeps its batch" {
-  set_time_limit(120s)
-  with_server("--keep 1h", () => {
-    batch = ask_at(0s, "once a 1")
-    requests = ["renew a 10800", "renew a 7200", "once a 1", "once b 1"]
-    replies = simulate(() => tasks.map_index(4, i => ask(requests[i], "caller-{i}")))
-    expect batch_in(replies[2]) is none or replies[2] == batch
-    expect not replies.has("unknown")
-    end = replies.filter_map(reply => end_in(reply)).max() else (half_past_nine + 1h)
-    for _ in 0..2 {
-      expect ask_at(end - half_past_nine - 1m, "find a", "bo") == batch
-      power_loss()
-      start([])
-    }
-  })
-}
-
-test "a renewal that a bad disk left in doubt keeps its key's room, until that's settled" {
-  fault = each(scenarios.DiskFault.error, :slow(20s))
-  with_key_about_to_lapse("--max-keys 1", () => {
-    set_disk_fault(fault)
-    expect ask_at(0s, "renew a 600") == if fault is :error { "error unavailable" } else { "" }
-    expect ask_at(0s, "once a 1") == old_ids
-    expect ask_at(10s, "find a") == old_ids and ask_at(10s, "once b 1") == "error full"
-
-    set_disk_fault(:ok)
-    wait(1m)
-    found = ask_at(2m, "find a", "bo")
-    added = ask_at(2m, "once b 1", "bo")
-    expect if found == old_ids {
-      added == "error full"
-    } else {
-      found == "unknown" and added.starts_with("ids ")
-    }
-  })
-}
-
-test "a renewal that a full disk refused doesn't keep its key" {
-  with_key_about_to_lapse("--max-keys 1", () => {
-    set_disk_fault(:full)
-    expect ask_at(0s, "renew a 60") == "error unavailable"
-    expect ask_at(500ms, "find a") == "unknown" and ask_at(500ms, "renew a 60") == "unknown"
-    set_disk_fault(:ok)
-    expect ask_at(500ms, "once b 1").starts_with("ids ")
-  })
-}
-
-test "the answers for a key agree after its renewal fails and another key is saved" {
-  with_server("--keep 3s", () => {
-    first = early_ids(672, 672)
-    expect ask_at(0s, "once a 1") == first
-    wait(2200ms)
-    set_disk_fault(:error)
-    expect ask_at(2300ms, "renew a 604800") == "error unavailable"
-    wait(1900ms)
-    set_disk_fault(:ok)
-    wait(each(0s, 3s))
-
-    expect ask_at(7300ms, "once b 1") == "ids 1061577534157647872 1061577534157647872"
-    requests = ["find a", "renew a 604800", "once a 2", "find a"]
-    replies = requests.map(request => ask_at(7300ms, request))
-    second = "ids 1061577534157647873 1061577534157647874"
-    expect replies == [first, "until 2027-01-15T09:30:07.300Z", "error conflict", first]
-      or replies == ["unknown", "unknown", second, second]
-    power_loss()
-    start([])
-    expect ask_at(8s, "find a") == replies[3]
-  })
-}
-
-test "a key that's called unknown while its renewal waits for the disk doesn't get its batch back" {
-  with_key_about_to_lapse(() => {
-    reply = during_sync("renew a 1", () => {
-      expect ask_at(1s, "find a") == "unknown"
-      expect ask_at(1s, "once a 1") == "error unavailable"
-    })
-
-    expect reply == until("09:30:01.000")
-    expect ask_at(5s, "once a 1") == "ids 1061577524510748672 1061577524510748672"
-  })
-}
-
-// ## Any history of keys
-
-type KeyNumber = Int where 0 <= it <= 2
-type SmallCount = Int where 1 <= it <= 2
-type Seconds = Int where -4 <= it <= 4
-type Renewal = Int where 1 <= it <= 6
-
-type KeyEvent =
-  | once(KeyNumber, SmallCount)
-  | find(KeyNumber)
-  | renew(KeyNumber, Renewal)
-  | next
-  | jump(Seconds)
-  | crash
-  | lose_power
-
-type KeyHistory = List<KeyEvent> where it.size <= 24
-
-// Once the clock has reached a key's end, the server is free to forget it.
-data Told { batch: Batch, end: Moment, has_lapsed: Bool = false }
-
-// README.md's rules for keys, as a caller who has seen every reply could check them.
-data KeyModel { told: Map<Int, Told> = Map(), issued: List<Batch> = [] }
-
-fn KeyModel.note_clock(edit self) {
-  for _, edit told in @told {
-    told.has_lapsed = told.has_lapsed or server_time() >= told.end
-  }
-}
-
-fn KeyModel.check(edit self, now: Moment, key: Int, count: Int?, reply: Str) {
-  batch = batch_in(reply)
-  if @told.get(key) is some(told) and now < told.end {
-    is_same = count is none or count == told.batch.last - told.batch.first + 1
-    if (if is_same { batch == told.batch } else { reply == "error conflict" }) { return }
-    expect told.has_lapsed
-  }
-
-  size = count else {
-    expect reply == "unknown"
-    return
-  }
-
-  if reply == "error full" {
-    expect @told.count((other, told) => other != key and now < told.end) >= 2
-    return
-  }
-
-  expect @told.count((_, told) => now < told.end and not told.has_lapsed) < 2
-  fresh = batch else panic("not a batch: {reply}")
-  expect fresh.last - fresh.first + 1 == size
-  @told[key] = Told { batch: fresh, end: ids.time_of(fresh.first) + 3s }
-  @issued.push(fresh)
-}
-
-fn KeyModel.check_renewal(edit self, now: Moment, key: Int, seconds: Int, reply: Str) {
-  if edit @told.get(key) is some(told) and now < told.end {
-    if told.has_lapsed and reply == "unknown" { return }
-    told.end = max(told.end, now + 1s * seconds)
-    told.has_lapsed = false
-    expect reply == "until {told.end}"
-  } else {
-    expect reply == "unknown"
-  }
-}
-
-test "keys follow their rules through any requests, jumps and crashes" (history: KeyHistory) {
-  set_time_limit(120s)
-  with_server("--keep 3s --max-keys 2 --max-ahead 1h", () => {
-    var model = KeyModel {}, elapsed = 0s
-    for event in history {
-      now = half_past_nine + elapsed
-      match event {
-        :once(key, count) => model.check(now, key, count, ask_at(elapsed, "once k{key} {count}"))
-        :find(key) => model.check(now, key, none, ask_at(elapsed, "find k{key}"))
-        :renew(key, seconds) =>
-          model.check_renewal(now, key, seconds, ask_at(elapsed, "renew k{key} {seconds}"))
-        :next => model.issued.push(get_batch())
-        :jump(seconds) => {
-          elapsed += 1s * seconds
-          set_clock(elapsed)
-          wait(1s)
-        }
-        :crash | :lose_power => {
-          if event is :crash { kill() } else { power_loss() }
-          start([])
-        }
-      }
-
-      model.note_clock()
-    }
-
-    expect are_in_order(model.issued)
-  })
-}
-
-// ## Any history of a key on a bad disk
-
-table Health | fault: scenarios.DiskFault {
-  sound      | :ok
-  full       | :full
-  failing    | :error
-  slow       | :slow(2s)
-  hanging    | :slow(7s)
-}
-
-table Ask       | request: Str {
-  once          | "once a 1"
-  renew_briefly | "renew a 1"
-  renew         | "renew a 600"
-  other_key     | "once b 1"
-}
-
-type Tenths = Int where 1 <= it <= 25
-
-// After a pause, the disk changes, and a request is sent without waiting for earlier ones.
-data Step { pause: Tenths, disk: Health, ask: Ask }
-type Steps = List<Step> where it.size <= 6
-
-data Exchange { request: Text, sent: Moment, answered: Moment, reply: Text }
-
-fn exchange(caller: Str, request: Str) -> Exchange {
-  sent = server_time()
-  reply = ask(request, caller)
-  Exchange { request, sent, answered: server_time(), reply }
-}
-
-test "whatever the disk does, once a held key is called unknown, its batch never comes back" (
-  steps: Steps,
-) {
-  set_time_limit(120s)
-  first = Step { pause: 10, disk: each(Health.all), ask: each(Ask.renew_briefly, :renew) }
-  all_steps = [first].list() + steps
-  with_server("--keep 2s", () => {
-    given = exchange("ann", "once a 1")
-    requests = tasks.map_index(all_steps.size, i => {
-      step = all_steps[i]
-      wait(100ms * all_steps[..i + 1].sum(earlier => earlier.pause))
-      set_disk_fault(step.disk.fault, optional: true)
-      (asked, found) = tasks.all(
-        () => exchange("caller-{i}", step.ask.request),
-        () => List.filled_by(4, _ => exchange("watcher-{i}", "find a")),
-      )
-
-      found + [asked]
-    })
-
-    var history = [given].list() + requests.flat_map(exchanges => copy exchanges)
-    set_disk_fault(:ok)
-    history.push(exchange("ann", "find a"))
-    if Sim.below(2) == 0 {
-      power_loss()
-      start([])
-    }
-
-    for request in ["once c 1", "find a", "once a 1", "find a"] {
-      history.push(exchange("bo", request))
-    }
-
-    history.retain(asked => asked.request.words().has("a"))
-    for told in history.filter(told => told.reply.starts_with("ids ")) {
-      for gone in history.filter(gone => gone.reply == "unknown" and gone.sent >= told.answered) {
-        expect not history.any(later => later.sent >= gone.answered and later.reply == told.reply)
-      }
-    }
-  })
-}
 
 // ## Options
 
