@@ -2,7 +2,6 @@
 // a little above them, sends no identifier above the saved ceiling, and after a restart carries on
 // from there. It does save a batch that has a key, along with a ceiling that covers it.
 import error
-import runtime
 import server/rules
 import server/saved_state
 import server/slots
@@ -11,19 +10,11 @@ import ./ids { Id, Server }
 import ./issuer { Batch }
 import ./key_table
 import ./keys { Entry, Key }
+import ./memory
 
 // A larger margin means fewer writes, but a restart skips more time, which callers may have to wait
 // out.
 const margin_ticks = 250
-
-// Under a small memory limit, fewer requests may wait, so that their tasks stay well within it.
-const usual_max_waiting = 8000
-const memory_per_waiter = 128 << 10
-
-// The longest key takes about 170 bytes, but up to twice that while the journal is rewritten, and
-// the store only works well below three quarters of the limit. The server itself takes the rest.
-const keys_per_mib = 2000
-const mib_without_keys = 8
 
 pub type State {
   owner: Server? = none,
@@ -112,44 +103,13 @@ pub spec fn could_not_save() -> Bool {
     or slots.try_run<Entry> returned none
 }
 
-// How many requests may wait for the disk at once. Each holds a task until its sync returns, even
-// past a deadline, so a disk that hangs would otherwise take every task that the server has.
-pub fn max_waiting() -> Int {
-  // It's 8,000, or 8 for each MiB of the memory limit if that's fewer.
-  claim any ProcessCounters.measure(metric) returned limit {
-    metric is :memory_limit
-      and result == if limit is some(bytes) { min(8000, 8 * bytes / (1 << 20)) } else { 8000 }
-  }
-
-  memory = runtime.read(:memory_limit) else return usual_max_waiting
-  min(usual_max_waiting, memory / memory_per_waiter)
-}
-
-// How many keys there's memory for, or none if it has no limit. This doesn't go by the memory in
-// use, which can double with no new key, so that there'd be none left to clear the old ones with.
-pub fn keys_that_fit() -> Int? {
-  // It's 2,000 for each whole MiB of the memory limit after the first 8.
-  claim any ProcessCounters.measure(metric) returned limit {
-    metric is :memory_limit
-      and if limit is some(bytes) {
-        result == 2000 * (bytes / (1 << 20) - 8)
-      } else {
-        result is none
-      }
-  }
-
-  memory = try runtime.read(:memory_limit)
-  keys_per_mib * (memory / (1 << 20) - mib_without_keys)
-}
-
-fn waiting_room() -> slots.Limit { slots.Limit { name: "saves", max_per_key: max_waiting() } }
-
 // Returns once the ceiling on disk is at or above `id`. If it fails, `id` mustn't be sent.
 pub fn cover(id: Id) {
   claim if succeeds { is_covered(id) } else { could_not_save() }
 
   if saved_ceiling() >= id { return }
-  _ = slots.try_run(waiting_room(), "disk", () => save_ceiling(id)) else fail error.unavailable()
+  _ = slots.try_run(memory.waiting_room(), "disk", () => save_ceiling(id))
+    else fail error.unavailable()
 }
 
 // Raises the ceiling to cover `id`. It returns the ceiling that the store saved, since a claim can
@@ -206,7 +166,8 @@ spec fn carries_on(before: Entry, after: Entry) -> Bool {
 pub fn remember(key: Key, entry: Entry) -> Entry {
   claim if succeeds { has_saved(key, result.batch) } else { could_not_save() }
 
-  slots.try_run(waiting_room(), "disk", () => save_entry(key, entry)) else fail error.unavailable()
+  slots.try_run(memory.waiting_room(), "disk", () => save_entry(key, entry))
+    else fail error.unavailable()
 }
 
 // This reads the clock, since `tx.now` stays ahead of one that has just been set back.

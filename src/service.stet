@@ -1,12 +1,12 @@
 // Receives datagrams, and answers each one in a task of its own.
 import net
-import runtime
 import tasks
 import server/saved_state
 import ./ids { Id }
 import ./issuer { Count, Decision, Issuer }
 import ./key_save { Outcome, Standing }
 import ./keys { Entry, Key, Limits, MaxKeys, Seconds }
+import ./memory
 import ./pending { Saves }
 import ./protocol { Body, Command, Reply }
 import ./reservation { database }
@@ -29,19 +29,12 @@ pub shared port Pending = Saves {
 // cut it off.
 const request_timeout = 5s
 
-// These are left for other requests, however many are waiting for the disk.
-const spare_tasks = 64
-
-// At the very end of its memory the store refuses every change, even one that clears keys. A folder
-// that has more keys than fit can come near that, so saves of keys stop this many bytes short.
-const spare_memory = 512 << 10
-
 data Datagram { sender: net.Peer, bytes: List<u8> }
 
 // Returns when it's canceled, or if the socket fails.
 pub fn serve(socket: net.Socket, limits: Limits) {
   tasks.workers<Datagram>(
-    max_tasks: reservation.max_waiting() + spare_tasks,
+    max_tasks: memory.max_tasks(),
     limits: tasks.request_limits,
     () => receive(socket),
     datagram => tasks.uncanceled(request_timeout, () => answer(socket, limits, datagram)),
@@ -108,7 +101,7 @@ spec fn settles(standing: Standing, count: Count, hint: Id?, reply: Reply) -> Bo
     :saving(_) | :renewing(_) => reports_save(count, hint, reply)
     :ending => reply == :error(:unavailable)
     :new => (last Pending.has_room returned false and reply == :error(:full))
-      or (last has_memory_for_key returned false and reply == :error(:unavailable))
+      or (last memory.fits_another_key returned false and reply == :error(:unavailable))
       or (last Batches.issue returned decision
         and if decision is :issued(_) {
           reports_save(count, hint, reply)
@@ -124,7 +117,9 @@ spec fn reports_save(count: Count, hint: Id?, reply: Reply) -> Bool {
 }
 
 spec fn could_not_save_key() -> Bool {
-  reservation.could_not_save() or last has_memory_for_save returned false
+  reservation.could_not_save()
+    or last memory.can_track_another_save returned false
+    or last memory.is_nearly_used_up returned true
 }
 
 // Whether `reply` is the one for a renewal of a key that had that entry.
@@ -231,7 +226,7 @@ fn answer(socket: net.Socket, limits: Limits, datagram: Datagram) {
   }
 
   // **Keys.** Only a new key that there's room and memory for gets a batch from the issuer.
-  claim never uses Pending except [look_up, has_room, has_memory_for_key, reply_unknown, save]
+  claim never uses Pending except [look_up, has_room, keys_in_memory, reply_unknown, save]
   claim before Pending.has_room(now, max_keys, _, _) {
     max_keys == limits.max_keys and last look_up returned (time, _) and now == time
   }
@@ -240,7 +235,7 @@ fn answer(socket: net.Socket, limits: Limits, datagram: Datagram) {
     key_in(datagram) is none
       or (last look_up returned (_, :new)
         and last Pending.has_room returned true
-        and last has_memory_for_key returned true)
+        and last memory.fits_another_key returned true)
   }
 
   // What's saved for a key is the batch that was chosen for it, by this request or one that it
@@ -318,7 +313,7 @@ fn batch_once(key: Key, count: Count, hint: Id?, limits: Limits) -> Reply {
     // Its old batch mustn't come back, and requests that overlap mustn't get different ones.
     :ending => return :error(:unavailable)
     :new if not has_room(now, limits.max_keys) => return :error(:full)
-    :new if not has_memory_for_key() => return :error(:unavailable)
+    :new if not memory.fits_another_key(keys_in_memory()) => return :error(:unavailable)
     :new => match ask_issuer(count, hint) {
       :issued(batch) => Entry(batch, hint, limits.keep)
       :wait(delay, cause) => return :wait(delay, cause)
@@ -378,16 +373,7 @@ fn has_room(now: Moment, max_keys: MaxKeys) -> Bool {
 }
 
 // A lapsed key takes memory until it's cleared.
-fn has_memory_for_key() -> Bool {
-  fit = reservation.keys_that_fit() else return true
-  database.state().entries.size() + Pending.size() < fit
-}
-
-// Saves that are in doubt outlast their requests, so a disk that keeps failing could leave one for
-// every key. This lets there be as many of them as there may be requests that wait.
-fn has_memory_for_save() -> Bool {
-  Pending.size() < 2 * reservation.max_waiting() and runtime.reserve(spare_memory) is not none
-}
+fn keys_in_memory() -> Int { database.state().entries.size() + Pending.size() }
 
 // Ends a request's part in a save if its task is stopped.
 unique type Attempt { key: Key } cleanup Pending.finish(key, :in_doubt)
@@ -395,7 +381,7 @@ unique type Attempt { key: Key } cleanup Pending.finish(key, :in_doubt)
 // Returns the entry that the key has on disk, or none if that can't be told yet. Each request for
 // the key tries the same save, so none of them depends on another's task.
 fn save(key: Key, entry: Entry) -> Entry? {
-  if not has_memory_for_save() { return none }
+  if not memory.can_track_another_save(Pending.size()) or memory.is_nearly_used_up() { return none }
   Pending.begin(key, entry, database.state().entries.get(key))
   attempt = Attempt { key }
   outcome = Outcome.written(reservation.remember(key, entry)) catch e {
