@@ -11,7 +11,7 @@ import ./ids { Server }
 import ./issuer { Issuer, MaxAhead }
 import ./keys { Keep, Limits, MaxKeys }
 import ./pending { Saves }
-import ./reservation { database }
+import ./storage { database }
 import ./service { Batches, Pending }
 import ./tidying
 
@@ -33,18 +33,18 @@ claim before Issuer.new(server, max_ahead, latest) {
     and (any cli.read<Options> returned options {
       server == options.server and max_ahead == options.max_ahead and not options.init
     })
-    and last reservation.saved_ceiling returned ceiling
+    and last storage.saved_ceiling returned ceiling
     and latest == ceiling
 }
 
 // **Setting up.** It never starts from a folder that it gave to that number itself, since a new
 // folder says nothing about what the number has issued.
 claim before Issuer.new(server, _, _) {
-  reservation.belongs_to(server) and not saved_state.Database.change called
+  storage.belongs_to(server) and not saved_state.Database.change called
 }
 
 // Only --init gives a folder its owner, and it never listens.
-claim before reservation.save_first_owner(server) {
+claim before storage.save_first_owner(server) {
   any cli.read<Options> returned options { options.init and server == options.server }
 }
 
@@ -58,7 +58,7 @@ claim before Udp.listen { Issuer.new called }
 
 // Opening a store creates any that's missing, so only --init may open a folder that has none, and
 // nothing may open one that's damaged.
-claim before saved_state.Database<reservation.State>.open_in(_, folder) {
+claim before saved_state.Database<storage.State>.open_in(_, folder) {
   any cli.read<Options> returned options {
     folder == options.data.path()
       and last data_folder.examine(folder) returned contents
@@ -81,8 +81,8 @@ claim never uses Udp except [Udp.listen, Udp.receive, service.answer]
 claim never uses Issuer.issue except [service.answer]
 
 claim never uses saved_state.Database.change except [
-  reservation.save_first_owner,
-  reservation.clear_lapsed,
+  storage.save_first_owner,
+  storage.clear_lapsed,
   service.answer,
 ]
 
@@ -92,7 +92,7 @@ fn main() {
   // --init only succeeds once the store has saved the folder's first owner.
   claim if succeeds {
     after cli.read<Options> returned options {
-      if options.init { reservation.save_first_owner(options.server) returned none }
+      if options.init { storage.save_first_owner(options.server) returned none }
     }
   }
 
@@ -102,12 +102,12 @@ fn main() {
 
 fn set_up(folder: Path, server: Server) {
   // It prints nothing until the store has saved this server as the folder's first owner.
-  claim before Console.line { reservation.save_first_owner(server) returned none }
+  claim before Console.line { storage.save_first_owner(server) returned none }
 
   if data_folder.examine(folder) is :damaged(problem) { fail damaged_folder(folder, problem) }
 
   with saved_state.Store = database.open_in(folder) {
-    if reservation.save_first_owner(server) is some(owner) {
+    if storage.save_first_owner(server) is some(owner) {
       fail config.exit_error(2, "--data is already set up, and belongs to server {owner}")
     }
 
@@ -132,7 +132,7 @@ fn run_server(options: Options) {
 
   with saved_state.Store = database.open_in(folder) {
     // A store has no owner if --init was cut short.
-    owner = reservation.saved_owner() else fail wrong_folder(folder)
+    owner = storage.saved_owner() else fail wrong_folder(folder)
 
     // A ceiling says nothing about what a different server has issued, so two whose folders were
     // swapped could repeat themselves.
@@ -140,7 +140,7 @@ fn run_server(options: Options) {
       fail config.exit_error(2, "--data belongs to server {owner}, and not {options.server}")
     }
 
-    with Batches = Issuer(options.server, options.max_ahead, latest: reservation.saved_ceiling()),
+    with Batches = Issuer(options.server, options.max_ahead, latest: storage.saved_ceiling()),
         Pending = Saves() {
       limits = Limits { keep: options.keep, max_keys: options.max_keys }
       database.upkeep().run(() => serve_until_stopped(address, limits))

@@ -9,7 +9,7 @@ import ./keys { Entry, Key, Limits, MaxKeys, Seconds }
 import ./memory
 import ./pending { Saves }
 import ./protocol { Body, Command, Reply }
-import ./reservation { database }
+import ./storage { database }
 import ./search
 
 pub shared port Batches = Issuer { issue }
@@ -88,7 +88,7 @@ spec fn held_entry(now: Moment, standing: Standing) -> Entry? {
 spec fn reports(decision: Decision, reply: Reply) -> Bool {
   match decision {
     :issued(batch) =>
-      reply == :ids(batch) or (reply == :error(:unavailable) and reservation.could_not_save())
+      reply == :ids(batch) or (reply == :error(:unavailable) and storage.could_not_save())
     :wait(delay, cause) => reply == :wait(delay, cause)
     :exhausted => reply == :error(:exhausted)
   }
@@ -112,19 +112,19 @@ spec fn settles(standing: Standing, count: Count, hint: Id?, reply: Reply) -> Bo
 }
 
 spec fn reports_save(count: Count, hint: Id?, reply: Reply) -> Bool {
-  (last reservation.remember returned entry and repeats(entry, count, hint, reply))
+  (last storage.remember returned entry and repeats(entry, count, hint, reply))
     or (reply == :error(:unavailable) and could_not_save_key())
 }
 
 spec fn could_not_save_key() -> Bool {
-  reservation.could_not_save()
+  storage.could_not_save()
     or last memory.can_track_another_save returned false
     or last memory.is_nearly_used_up returned true
 }
 
 // Whether `reply` is the one for a renewal of a key that had that entry.
 spec fn reports_end(held: Entry, reply: Reply) -> Bool {
-  (last reservation.remember returned saved
+  (last storage.remember returned saved
       and reply == if saved.batch == held.batch { :until(saved.end) } else { :unknown })
     or (reply == :error(:unavailable) and could_not_save_key())
 }
@@ -192,7 +192,7 @@ fn answer(socket: net.Socket, limits: Limits, datagram: Datagram) {
     if sent is :ids(batch) and key_in(datagram) is none {
       last Batches.issue returned decision
         and decision == :issued(batch)
-        and reservation.is_covered(batch.last)
+        and storage.is_covered(batch.last)
     }
   }
 
@@ -200,13 +200,13 @@ fn answer(socket: net.Socket, limits: Limits, datagram: Datagram) {
   // shown that to an earlier request, whose renewal is still to be settled.
   claim before protocol.format(_, sent) {
     if sent is :ids(batch) and key_in(datagram) is some(key) {
-      reservation.has_saved(key, batch)
+      storage.has_saved(key, batch)
         or (last Pending.save_for(key) returned save and save?.stored_batch == batch)
     }
   }
 
   claim before Pending.begin(key, _, in_store) {
-    last saved_state.Database<reservation.State>.state returned saved
+    last saved_state.Database<storage.State>.state returned saved
       and in_store == saved.entries.row(key)
   }
 
@@ -217,7 +217,7 @@ fn answer(socket: net.Socket, limits: Limits, datagram: Datagram) {
       protocol.parse(datagram.bytes)?.body is some(:valid(:renew(key, seconds)))
         and last look_up(key) returned (now, standing)
         and held_entry(now, standing) is some(held)
-        and last reservation.save_entry(key, _) returned saved
+        and last storage.save_entry(key, _) returned saved
         and saved.batch == held.batch
         and saved.end == end
         and end >= held.end
@@ -240,7 +240,7 @@ fn answer(socket: net.Socket, limits: Limits, datagram: Datagram) {
 
   // What's saved for a key is the batch that was chosen for it, by this request or one that it
   // joined, or the one that it's held with.
-  claim before reservation.save_entry(key, entry) {
+  claim before storage.save_entry(key, entry) {
     is_own_entry(datagram, limits, key, entry) or is_renewal(datagram, key, entry)
   }
 
@@ -249,11 +249,8 @@ fn answer(socket: net.Socket, limits: Limits, datagram: Datagram) {
   }
 
   // The ceiling is only raised for a batch, so a wild hint can't drag the next run ahead either.
-  claim never uses saved_state.Database.change except [
-    reservation.save_ceiling,
-    reservation.save_entry,
-  ]
-  claim before reservation.save_ceiling(id) {
+  claim never uses saved_state.Database.change except [storage.save_ceiling, storage.save_entry]
+  claim before storage.save_ceiling(id) {
     any Batches.issue returned :issued(batch) { id == batch.last }
   }
 
@@ -294,7 +291,7 @@ fn run(command: Command, limits: Limits) -> Reply {
 fn next_batch(count: Count, hint: Id?) -> Reply {
   match ask_issuer(count, hint) {
     :issued(batch) => {
-      reservation.cover(batch.last) catch _ { return :error(:unavailable) }
+      storage.cover(batch.last) catch _ { return :error(:unavailable) }
       :ids(batch)
     }
     :wait(delay, cause) => :wait(delay, cause)
@@ -355,7 +352,7 @@ fn look_up(key: Key) -> (Moment, Standing) {
   claim before key_save.standing(time, entry, ongoing) {
     last Clock.now returned reading
       and time == reading
-      and last saved_state.Database<reservation.State>.state returned saved
+      and last saved_state.Database<storage.State>.state returned saved
       and entry == saved.entries.row(key)
       and last Pending.save_for(key) returned found
       and ongoing == found
@@ -384,7 +381,7 @@ fn save(key: Key, entry: Entry) -> Entry? {
   if not memory.can_track_another_save(Pending.size()) or memory.is_nearly_used_up() { return none }
   Pending.begin(key, entry, database.state().entries.get(key))
   attempt = Attempt { key }
-  outcome = Outcome.written(reservation.remember(key, entry)) catch e {
+  outcome = Outcome.written(storage.remember(key, entry)) catch e {
     if e.had_no_effect() { :refused } else { :in_doubt }
   }
 

@@ -1,7 +1,7 @@
 // Clears lapsed keys in the background, and settles the saves that a failing disk left in doubt.
 import tasks
 import ./key_table
-import ./reservation { database }
+import ./storage { database }
 import ./service { Pending }
 
 // Requests wait while a change runs, so each one is kept to about a millisecond.
@@ -34,7 +34,7 @@ fn keep_clearing() {
 // Returns how long to pause before the next round.
 fn clear_some(limit: Size) -> Duration {
   if key_table.lapsed(database.state().entries, Clock.now(), 1).is_empty() { return interval }
-  cleared = reservation.clear_lapsed(limit) catch _ { return retry_interval }
+  cleared = storage.clear_lapsed(limit) catch _ { return retry_interval }
   if cleared == limit { 1ms } else { interval }
 }
 
@@ -48,7 +48,7 @@ fn keep_settling() {
 
 fn settle() {
   mark = Pending.unsettled() else return
-  _ = reservation.clear_lapsed(0) catch _ { return }
+  _ = storage.clear_lapsed(0) catch _ { return }
   Pending.settle(mark)
 }
 

@@ -8,7 +8,7 @@ import server/scenarios {
 }
 import ../ids
 import ../issuer { Batch }
-import ../reservation { database }
+import ../storage { database }
 import ./helpers {
   are_in_order, ask, ask_and_check, batch_in, get_batch, hint_ahead_by, run_init, server_command,
   server_time, set_up_data, start_server, with_machine, with_server,
