@@ -11,8 +11,8 @@ import ./ids { Server }
 import ./issuer { Issuer, MaxAhead }
 import ./keys { Keep, Limits, MaxKeys }
 import ./pending { Saves }
-import ./storage { database }
 import ./service { Batches, Pending }
+import ./storage { database }
 import ./tidying
 
 // Issues identifiers that sort by time.
