@@ -83,6 +83,7 @@ claim never uses Issuer.issue except [service.answer]
 claim never uses saved_state.Database.change except [
   storage.save_first_owner,
   storage.clear_lapsed,
+  storage.wait_for_earlier_writes,
   service.answer,
 ]
 

@@ -58,3 +58,11 @@ pub spec fn could_not_save() -> Bool {
     or slots.try_run<Id> returned none
     or slots.try_run<Entry> returned none
 }
+
+// Returns once the store shows every earlier change that it will ever save, including those that
+// were in doubt. Changes run in order, so it makes one that changes nothing.
+pub fn wait_for_earlier_writes() {
+  database.change(rules.no_caller(), (state, _) => {
+    claim identical(state, old state)
+  })
+}

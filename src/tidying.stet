@@ -1,8 +1,8 @@
 // Clears lapsed keys in the background, and settles the saves that a failing disk left in doubt.
 import tasks
 import ./key_table
-import ./storage { database }
 import ./service { Pending }
+import ./storage { database }
 
 // Requests wait while a change runs, so each one is kept to about a millisecond.
 const keys_per_change = 200
@@ -22,12 +22,15 @@ pub fn run() { _ = tasks.all(keep_clearing, keep_settling) }
 fn keep_clearing() {
   var pause = interval, limit: Size = keys_per_change
   while tasks.sleep(pause) is :woke {
-    limit = min(limit + 1, keys_per_change)
     pause = run_apart(() => clear_some(limit)) catch _ {
-      // A change needs memory for each key that it clears, so it starts again with fewer.
-      limit = 0
-      interval
+      // A change needs memory for each key that it clears. So once that has run out, it starts
+      // again with one key, and takes one more in each round.
+      limit = 1
+      pause = interval
+      continue
     }
+
+    limit = min(limit + 1, keys_per_change)
   }
 }
 
@@ -38,8 +41,8 @@ fn clear_some(limit: Size) -> Duration {
   if cleared == limit { 1ms } else { interval }
 }
 
-// Keys in doubt take up room, so this doesn't pause for longer after a failure. It needn't, since a
-// change that clears nothing writes nothing for the store to log.
+// Keys in doubt take up room, so this doesn't pause for longer after a failure. It needn't, since
+// waiting writes nothing for the store to log.
 fn keep_settling() {
   while tasks.sleep(interval) is :woke {
     run_apart(settle) catch _ {}
@@ -48,7 +51,7 @@ fn keep_settling() {
 
 fn settle() {
   mark = Pending.unsettled() else return
-  _ = storage.clear_lapsed(0) catch _ { return }
+  storage.wait_for_earlier_writes() catch _ { return }
   Pending.settle(mark)
 }
 

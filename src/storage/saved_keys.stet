@@ -95,8 +95,7 @@ fn State.hold(edit self, now: Moment, key: Key, entry: Entry) -> Entry {
   entry
 }
 
-// Removes up to `limit` lapsed keys from the disk, and returns how many. By then the store shows
-// every earlier change that it will ever save.
+// Removes up to `limit` lapsed keys from the disk, and returns how many.
 pub fn clear_lapsed(limit: Size) -> Size {
   database.change(rules.no_caller(), (state, _) => {
     claim last Clock.now returned now and keeps_held_keys(old state, state, now)
