@@ -12,41 +12,37 @@ SERVER = 1023
 MAX_AHEAD_MS = 400
 
 
-def command(port, number=SERVER, folder="data", max_ahead=f"{MAX_AHEAD_MS}ms", more=()):
+def command(port, folder, number=SERVER, max_ahead=f"{MAX_AHEAD_MS}ms", more=()):
     return [os.environ["PROGRAM"], "--listen", f"127.0.0.1:{port}", "--server", str(number),
             "--data", folder, "--max-ahead", max_ahead, *more]
 
 
-def set_up(folder="data"):
-    done = subprocess.run(command(ADDRESS[1], folder=folder) + ["--init"], stdout=subprocess.PIPE,
+def set_up(folder):
+    done = subprocess.run(command(ADDRESS[1], folder) + ["--init"], stdout=subprocess.PIPE,
                           text=True, timeout=30)
     assert (done.returncode, done.stdout) == (0, f"set up server {SERVER}\n"), done
 
 
-def start_server(memory=None, log=None, **options):
+@contextlib.contextmanager
+def running(memory=None, log=None, shuts_down=False, **options):
+    """Runs a server that has to stay up until the block ends. It's then killed, or with
+    `shuts_down` it's sent SIGTERM, and has to exit with 0."""
     env = {**os.environ, "STET_MEMORY": memory} if memory else None
     server = subprocess.Popen(command(ADDRESS[1], **options), stdout=subprocess.PIPE, text=True,
                               stderr=log, env=env)
-    assert server.stdout.readline().startswith("listening on "), "the server didn't start"
-    return server
-
-
-@contextlib.contextmanager
-def running(shuts_down=False, **options):
-    """Runs a server that has to stay up until the block ends. It's then killed, or with
-    `shuts_down` it's sent SIGTERM, and has to exit with 0."""
-    server = start_server(**options)
     try:
-        yield server
-    finally:
+        assert server.stdout.readline().startswith("listening on "), "the server didn't start"
         try:
-            assert server.poll() is None, f"the server exited with {server.returncode}"
-            if shuts_down:
-                server.terminate()
-                assert server.wait(timeout=10) == 0, "the server didn't stop cleanly"
+            yield server
         finally:
-            server.kill()
-            server.wait()
+            assert server.poll() is None, f"the server exited with {server.returncode}"
+
+        if shuts_down:
+            server.terminate()
+            assert server.wait(timeout=10) == 0, "the server didn't stop cleanly"
+    finally:
+        server.kill()
+        server.wait()
 
 
 def new_key():

@@ -2,7 +2,7 @@
 """Checks the built server on real sockets and a real disk: bursts, kills, keys and the largest requests.
 
 The test runner sets PROGRAM and PORT. This reads identifiers as README.md says to, and not with
-the server's own code.
+the server's own code. Each check has a folder of its own, so they can run in any order.
 """
 import itertools
 import os
@@ -14,7 +14,8 @@ import time
 from concurrent.futures import ThreadPoolExecutor
 from datetime import datetime
 
-from harness import MAX_AHEAD_MS, SERVER, ask, ask_many, command, new_socket, set_up, start_server
+from harness import (MAX_AHEAD_MS, SERVER, ask, ask_many, command, new_key, new_socket, running,
+                     set_up)
 
 EPOCH_MS = 1546300800000
 MAX_COUNT = 4096
@@ -61,20 +62,17 @@ def call_until_killed(server, batches):
                 batches.append((first, last))
 
 
-def burst_and_kill():
+def burst_and_kill(folder):
     """Returns the batches of one run of the server, in order."""
-    server = start_server()
     by_caller = [[] for _ in range(CALLERS)]
-    with ThreadPoolExecutor(CALLERS) as pool:
-        try:
-            calls = [pool.submit(call_until_killed, server, batches) for batches in by_caller]
-            deadline = time.monotonic() + 30
-            while min(map(len, by_caller)) < 200 and not any(call.done() for call in calls):
-                assert time.monotonic() < deadline, "the callers got too few batches"
-                time.sleep(0.01)
-        finally:
-            server.kill()
-            server.wait()
+
+    # The server is killed first, while the callers are still asking.
+    with ThreadPoolExecutor(CALLERS) as pool, running(folder=folder) as server:
+        calls = [pool.submit(call_until_killed, server, batches) for batches in by_caller]
+        deadline = time.monotonic() + 30
+        while min(map(len, by_caller)) < 200 and not any(call.done() for call in calls):
+            assert time.monotonic() < deadline, "the callers got too few batches"
+            time.sleep(0.01)
 
     for call, batches in zip(calls, by_caller):
         call.result()
@@ -87,7 +85,20 @@ def check_order(batches):
         assert earlier[1] < later[0], f"{later} doesn't follow {earlier}"
 
 
-def check_extremes():
+def check_bursts_and_kills():
+    set_up("bursts")
+    check_order([batch for _ in range(4) for batch in burst_and_kill("bursts")])
+
+
+def check_extremes_and_shutdown():
+    set_up("extremes")
+    with running(folder="extremes", shuts_down=True):
+        ask_extremes()
+        second = subprocess.run(command(0, "extremes"), timeout=30)
+        assert second.returncode == 3, f"a second server on the folder gave {second.returncode}"
+
+
+def ask_extremes():
     tag = "t" * 64
     largest = 2**63 - 1
     assert ask(f"{tag} decode {largest}".ljust(512)) == (
@@ -107,13 +118,9 @@ def check_old_folder():
     with tarfile.open(OLD_FOLDER) as archive:
         archive.extractall()
 
-    server = start_server(number=7, folder="old", max_ahead="876000h")
-    try:
+    with running(number=7, folder="old", max_ahead="876000h"):
         reply = ask("t next 100").split()
         assert reply[1] == "ids" and int(reply[2]) > OLD_LAST, reply
-    finally:
-        server.kill()
-        server.wait()
 
 
 def renew_many(keys, seconds, has_one_answer):
@@ -127,10 +134,9 @@ def check_most_keys():
     with tarfile.open(KEYLESS_FOLDER) as archive:
         archive.extractall("keyless")
 
-    keys = [random.randbytes(32).hex() for _ in range(DEFAULT_MAX_KEYS)]
+    keys = [new_key() for _ in range(DEFAULT_MAX_KEYS)]
     options = dict(number=7, folder="keyless/old", max_ahead="1s")
-    server = start_server(**options)
-    try:
+    with running(**options):
         replies = ask_many([f"once {key} 1" for key in keys])
         for reply in replies:
             word, first, *last = reply.split()
@@ -144,64 +150,42 @@ def check_most_keys():
         latest = tick_now() + MAX_SECONDS * 1000
         assert earliest <= min(told) and max(told) <= latest, "a key has the wrong end"
 
-        server.kill()
-        server.wait()
-        server = start_server(**options)
+    with running(**options):
         assert ask_many([f"find {key}" for key in keys]) == replies, "a key lost its identifier"
         kept = renew_many(keys, 1, has_one_answer=True)
         assert all(was <= end <= latest for was, end in zip(told, kept)), "a renewal was lost"
         assert ask(f"t once {'x' * 64} 1") == "t error full\n"
-    finally:
-        server.kill()
-        server.wait()
 
 
 def check_limit_is_exact():
     """A key mustn't count twice between its sync and its reply. Only real timing reaches that."""
+    set_up("exact")
     for held in range(100, 2100, 100):
-        server = start_server(max_ahead="1h", more=["--max-keys", str(held)])
-        try:
+        with running(folder="exact", max_ahead="1h", more=["--max-keys", str(held)]):
             replies = ask_many([f"once key-{number} 1" for number in range(held - 100, held)])
             assert all(reply.startswith("ids ") for reply in replies), replies
             assert ask("t once another 1") == "t error full\n"
-        finally:
-            server.kill()
-            server.wait()
 
 
 def check_renewals_count_once():
-    """New keys get all the room that's left, while the last check's 2,000 are being renewed."""
-    server = start_server(max_ahead="1h", more=["--max-keys", "4000"])
-    try:
+    """New keys get all the room that's left, while 2,000 others are being renewed."""
+    set_up("renewed")
+    options = dict(folder="renewed", max_ahead="1h", more=["--max-keys", "4000"])
+    with running(**options):
+        replies = ask_many([f"once key-{number} 1" for number in range(2000)])
+        assert all(reply.startswith("ids ") for reply in replies), replies
+
+    with running(**options):
         requests = [request for number in range(2000)
                     for request in (f"renew key-{number} {MAX_SECONDS}", f"once new-{number} 1")]
         words = [reply.split()[0] for reply in ask_many(requests, has_one_answer=False)]
         assert words == ["until", "ids"] * 2000, set(words)
         assert ask("t once another 1") == "t error full\n"
-    finally:
-        server.kill()
-        server.wait()
 
 
-def main():
-    check_old_folder()
-    check_most_keys()
-    set_up()
-    check_order([batch for _ in range(4) for batch in burst_and_kill()])
-
-    server = start_server()
-    try:
-        check_extremes()
-        second = subprocess.run(command(0), timeout=30)
-        assert second.returncode == 3, f"a second server on the folder gave {second.returncode}"
-        server.terminate()
-        assert server.wait(timeout=10) == 0, "the server didn't stop cleanly"
-    finally:
-        server.kill()
-        server.wait()
-
-    check_limit_is_exact()
-    check_renewals_count_once()
-
-
-main()
+check_old_folder()
+check_most_keys()
+check_bursts_and_kills()
+check_extremes_and_shutdown()
+check_limit_is_exact()
+check_renewals_count_once()
