@@ -13,7 +13,7 @@ import time
 
 sys.path.insert(0, os.path.join(os.path.dirname(__file__), "..", "test"))
 from harness import ask_many, keep_in_flight, new_key, running, set_up
-from load import check_any_load
+from key_churn import check_churn
 
 MOST_KEYS = ["--max-keys", "1000000"]
 
@@ -70,4 +70,4 @@ check_most_keys_fit()
 check_doubts_fit()
 
 # The gate's build has more code, which leaves too little of its 16M for this many.
-check_any_load("overfull", held_before=50_000)
+check_churn("overfull", held_before=50_000)

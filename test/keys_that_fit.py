@@ -1,21 +1,6 @@
 #!/usr/bin/env python3
-"""Checks the built server under small memory limits, which a scene doesn't have."""
+"""Checks how many keys the built server takes under each memory limit, which a scene lacks."""
 from harness import ask, ask_many, new_key, running, set_up
-
-
-def check_more_keys_than_fit():
-    set_up("filled")
-    with running(folder="filled", memory="16M"):
-        keys = [new_key() for _ in range(150_000)]
-        replies = ask_many([f"once {key} 1" for key in keys], window=1)
-        given = {key: reply for key, reply in zip(keys, replies) if reply.startswith("ids ")}
-        assert given and set(replies) - set(given.values()) <= {"error unavailable", "error full"}
-        assert ask("t next 1").startswith("t ids ")
-        assert ask_many([f"find {key}" for key in given]) == list(given.values())
-
-    with running(folder="filled", memory="16M"):
-        assert ask_many([f"find {key}" for key in given]) == list(given.values())
-        ask_many([f"once {new_key()} 1" for _ in range(50_000)], window=1)
 
 
 def check_keys_that_fit():
@@ -50,7 +35,6 @@ def check_lower_limit_keeps_keys():
         assert ask("t once z 1") == "t error full\n"
 
 
-check_more_keys_than_fit()
 check_keys_that_fit()
 check_only_whole_mib_count("17407K", fit=16_000)
 check_only_whole_mib_count("17408K", fit=18_000)

@@ -1,5 +1,5 @@
 #!/usr/bin/env python3
-"""Keeps the built server busy with keys, under the smallest memory limit."""
+"""Has keys come, go and be renewed without a pause, under the smallest memory limit."""
 import random
 import time
 
@@ -13,9 +13,9 @@ def any_requests(keys):
                              f"renew {random.choice(keys)} {random.randint(1, 8)}"])
 
 
-def check_any_load(folder, held_before):
-    """Keys come, go and are renewed in the least memory that a server can be given. It stays up,
-    keeps the keys that it gave, and takes new ones again when old ones have lapsed."""
+def check_churn(folder, held_before):
+    """The server stays up, keeps the keys that it gave, and takes new ones again when old ones have
+    lapsed."""
     set_up(folder)
     with running(folder=folder):
         kept = {key: ask(f"t once {key} 1") for key in (new_key() for _ in range(100))}
@@ -42,5 +42,5 @@ def check_any_load(folder, held_before):
 
 
 if __name__ == "__main__":
-    check_any_load("new", held_before=1)
-    check_any_load("overfull", held_before=35_000)
+    check_churn("new", held_before=1)
+    check_churn("overfull", held_before=35_000)
